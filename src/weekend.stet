@@ -1,0 +1,158 @@
+// The weekend file: the matches to staff, and the officials who have signed up so far.
+import json { Json }
+import ./travel { Location, Speed }
+import ./wall_time { WallTime }
+
+pub type Name = Text where is_name(it), "must be one line, with no space at either end"
+
+// A region's name is also the name of its outbox file.
+pub type Region = Text where is_region(it), "must be only letters, digits, - and _"
+
+// A higher grade is more senior.
+pub type Grade = Size
+
+fn is_name(text: Str) -> Bool {
+  not text.is_empty() and text == text.trim() and not text.chars.any(c => c.is_unsafe_to_print())
+}
+
+fn is_region(text: Str) -> Bool {
+  not text.is_empty() and text.bytes.all(b => b.is_letter() or b.is_digit() or b is '-' | '_')
+}
+
+pub data Hours is Json { from: WallTime, to: WallTime }
+  where from.minute < to.minute, "must end after it starts"
+
+pub data Official is Json {
+  name: Name,
+  region: Region,
+  home: Location,
+  grade: Grade,
+  available: List<Hours>,
+  conflicts: List<Name>,  // These are names of teams and clubs.
+}
+
+pub data Venue is Json { name: Name, location: Location }
+pub data Team { name: Name, club: Name }
+
+// A match. That word is reserved in Stet.
+pub data Fixture {
+  name: Name,
+  start: WallTime,
+  end: WallTime,
+  venue: Venue,
+  home: Team,
+  away: Team,
+  grades: List<Grade>,  // The lowest grade for each role: the referee, and then each assistant.
+}
+
+pub data Weekend {
+  rest_minutes: Size,
+  travel_kmh: Speed,
+  regions: List<Region>,
+  clubs_and_teams: Set<Text>,
+  fixtures: List<Fixture>,
+  officials: List<Official>,
+}
+
+// The file as it's written, where a match refers to its venue and teams by name.
+data WeekendFile is Json {
+  rest_minutes: Size,
+  travel_kmh: Speed,
+  regions: List<Region>,
+  venues: List<Venue>,
+  clubs: List<Club>,
+  matches: List<MatchEntry>,
+  officials: List<Official>,
+}
+
+data Club is Json { name: Name, teams: List<Name> }
+
+data MatchEntry is Json {
+  name: Name,
+  start: WallTime,
+  end: WallTime,
+  venue: Name,
+  home: Name,
+  away: Name,
+  referee_grade: Grade,
+  assistant_grades: List<Grade> = [],
+} where start.minute < end.minute, "must end after it starts"
+
+// Input that can't be used. The message is for the assignor.
+pub data Invalid { message: Text }
+
+pub fn parse(source: [u8]) -> Weekend {
+  file = json.decode_strict<WeekendFile>(source) catch e { fail Invalid { message: "{e}" } }
+  check_distinct("regions", file.regions.map(region => Text(region)))
+  check_distinct("venues", file.venues.map(venue => Text(venue.name)))
+  check_distinct("clubs", file.clubs.map(club => Text(club.name)))
+  check_distinct("teams", file.clubs.flat_map(club => club.teams.map(team => Text(team))))
+  check_distinct("matches", file.matches.map(entry => Text(entry.name)))
+  check_distinct("officials", file.officials.map(official => Text(official.name)))
+
+  var teams = Map<Text, Team>(), clubs_and_teams = Set<Text>()
+  for club in file.clubs {
+    clubs_and_teams.add(club.name)
+    for name in club.teams {
+      clubs_and_teams.add(name)
+      teams[name] = Team { name, club: club.name }
+    }
+  }
+
+  var weekend = Weekend {
+    rest_minutes: file.rest_minutes,
+    travel_kmh: file.travel_kmh,
+    regions: file.regions,
+    clubs_and_teams,
+    fixtures: file.matches.map(entry => entry.resolve(file.venues, teams)),
+    officials: [],
+  }
+
+  weekend.officials = file.officials.map(official => weekend.admit(official))
+  weekend
+}
+
+fn check_distinct(what: Str, names: [Text]) {
+  var seen = Set<Text>()
+  for name in names {
+    if not seen.add(name) { fail Invalid { message: "two {what} are named {name}" } }
+  }
+}
+
+fn unknown(owner: Str, what: Str, name: Str) -> Invalid {
+  Invalid { message: "{owner}: there's no {what} named {name}" }
+}
+
+fn MatchEntry.resolve(self, venues: [Venue], teams: Map<Text, Team>) -> Fixture {
+  venue = venues.first_where(it => it.name == @venue) else fail unknown(@name, "venue", @venue)
+  home = teams.get(@home) else fail unknown(@name, "team", @home)
+  away = teams.get(@away) else fail unknown(@name, "team", @away)
+  var grades: List<Grade> = [@referee_grade]
+  grades.extend(@assistant_grades)
+  Fixture { name: @name, start: @start, end: @end, venue, home, away, grades }
+}
+
+// Checks an official's details against the weekend, and returns them ready for use. A conflict has
+// to name a known club or team, since one that's misspelled would protect nobody.
+pub fn Weekend.admit(self, official: Official) -> Official {
+  if not @regions.has(official.region) { fail unknown(official.name, "region", official.region) }
+  for name in official.conflicts {
+    if not @clubs_and_teams.has(name) { fail unknown(official.name, "club or team", name) }
+  }
+
+  Official { ..official, available: joined(official.available) }
+}
+
+// Joins hours that touch or overlap, so that a match may run from one into the next.
+fn joined(available: [Hours]) -> List<Hours> {
+  var spans = List<Hours>()
+  for hours in available.sorted_by(it => it.from.minute) {
+    if edit spans.last() is some(last) and hours.from.minute <= last.to.minute {
+      if hours.to.minute > last.to.minute { last = Hours { from: last.from, to: hours.to } }
+    } else {
+      spans.push(hours)
+    }
+  }
+
+  spans
+}

@@ -1,0 +1,63 @@
+const example: [u8] = embed "../example/weekend.json"
+
+// Returns the complaint about the example file, after one change to its text.
+fn complaint(before: Str, after: Str) -> Text {
+  expect example.contains(before)
+  _ = parse(example.replace(before, after)) catch e { return e.message }
+  "none"
+}
+
+test "a match knows its venue, its clubs and its crew's grades" {
+  fixture = parse(example).fixtures[2]
+  expect fixture.venue.location == Location { lat: 53.70, lon: -1.50 }
+  expect fixture.home == Team { name: "Albion Women", club: "Albion" }
+  expect fixture.away == Team { name: "Town Women", club: "Town" }
+  expect fixture.end.minute - fixture.start.minute == 105
+  expect fixture.grades == [3, 1, 1]
+}
+
+test "a name that isn't declared is refused" {
+  expect complaint(`["Rovers"]`, `["rovers"]`) == "Bo: there's no club or team named rovers"
+  expect complaint(`"home": "Town U12"`, `"home": "Town"`) == "Y1: there's no team named Town"
+  expect complaint(`"name": "Mill Park"`, `"name": "Mill"`)
+    == "Y1: there's no venue named Mill Park"
+  expect complaint(`"region": "north"`, `"region": "west"`) == "Ann: there's no region named west"
+}
+
+test "a name can't be used twice" {
+  expect complaint(`"Cy"`, `"Ann"`) == "two officials are named Ann"
+  expect complaint(`"Y2"`, `"Y1"`) == "two matches are named Y1"
+  expect complaint(`["Celtic U12"]`, `["Town U12"]`) == "two teams are named Town U12"
+  expect complaint(`"name": "Celtic"`, `"name": "Town"`) == "two clubs are named Town"
+  expect complaint(`"name": "Canal Road"`, `"name": "Mill Park"`)
+    == "two venues are named Mill Park"
+  expect complaint(`"south"]`, `"north"]`) == "two regions are named north"
+}
+
+test "a value that's out of range or misspelled is refused" {
+  expect complaint("2027-01-09 10:00", "2027-01-09 09:00").contains("must end after it starts")
+  expect complaint("2027-01-09 10:00", "Saturday").contains("such as 2027-01-09 14:30")
+  expect complaint("53.85", "93.85").contains("must be from -90 to 90")
+  expect complaint(`"north", `, `"../north", `).contains("only letters, digits")
+  expect complaint(`"Cy"`, `"Cy\n"`).contains("must be one line")
+  expect complaint(`"travel_kmh": 40`, `"travel_kmh": 0`).contains("travel_kmh")
+  expect complaint(`"rest_minutes": 20`, `"rest_minutes": -1`).contains("rest_minutes")
+  expect complaint("assistant_grades", "assistants").contains("line 21: the name at column 72")
+}
+
+type Minute = Int where 0 <= it <= 12
+
+test "joining hours keeps each minute, and leaves no seam" (spans: List<(Minute, Minute)>) {
+  available = spans.map(((from, extra)) => Hours {
+    from: WallTime { minute: from },
+    to: WallTime { minute: from + extra + 1 },
+  })
+
+  result = joined(available)
+  for minute in 0..30 {
+    expect result.any(it => it.from.minute <= minute < it.to.minute)
+      == available.any(it => it.from.minute <= minute < it.to.minute)
+  }
+
+  for at in 1..result.size { expect result[at - 1].to.minute < result[at].from.minute }
+}
