@@ -1,0 +1,250 @@
+// Who holds each slot. Every change goes through this module, whose claims are the slate's rules.
+import ./travel
+import ./weekend { Fixture, Official, Weekend }
+
+// A place in a crew. Both are positions: in the weekend's matches, and in that match's grades.
+pub data Slot { fixture: Size, role: Size }
+
+// What a slot holds. An official is a position in the roster.
+pub type Seat = vacant | offered(official: Size) | accepted(official: Size)
+
+pub fn Seat.holder(self) -> Size? {
+  match self {
+    :vacant => none
+    :offered(official) | :accepted(official) => official
+  }
+}
+
+pub data Member { official: Official, has_left: Bool = false }
+
+// Why an official can't work a slot, whatever else they hold.
+pub type Bar = has_left | conflict | grade | hours | declined
+
+pub type Slate {
+  pub readonly weekend: Weekend,
+  pub readonly roster: List<Member>,
+  pub readonly declines: Set<(Size, Size)>,  // Each is an official and a match.
+  pub readonly crews: List<List<Seat>>,
+}
+  claim @crews.size == @weekend.fixtures.size
+  claim every f in 0..@crews.size { @crews[f].size == @weekend.fixtures[f].grades.size }
+  // Whoever holds a slot is on the roster, and is fit for it.
+  claim every f in 0..@crews.size {
+    every r in 0..@crews[f].size {
+      if @crews[f][r].holder() is some(o) {
+        o < @roster.size
+          and not @roster[o].has_left
+          and not @declines.has((o, f))
+          and is_impartial(@roster[o].official, @weekend.fixtures[f])
+          and is_available(@roster[o].official, @weekend.fixtures[f])
+          and @roster[o].official.grade >= @weekend.fixtures[f].grades[r]
+      }
+    }
+  }
+  // Two slots with the same holder are in different matches, which are far enough apart.
+  claim every f in 0..@crews.size {
+    every r in 0..@crews[f].size {
+      every g in 0..@crews.size {
+        every s in 0..@crews[g].size {
+          if (f != g or r != s)
+              and @crews[f][r] is not :vacant
+              and @crews[f][r].holder() == @crews[g][s].holder() {
+            f != g and are_apart(@weekend, @weekend.fixtures[f], @weekend.fixtures[g])
+          }
+        }
+      }
+    }
+  }
+
+spec fn is_impartial(official: Official, fixture: Fixture) -> Bool {
+  not official.conflicts.has(fixture.home.name)
+    and not official.conflicts.has(fixture.home.club)
+    and not official.conflicts.has(fixture.away.name)
+    and not official.conflicts.has(fixture.away.club)
+}
+
+spec fn is_available(official: Official, fixture: Fixture) -> Bool {
+  any hours in official.available {
+    hours.from.minute <= fixture.start.minute and fixture.end.minute <= hours.to.minute
+  }
+}
+
+spec fn are_apart(weekend: Weekend, a: Fixture, b: Fixture) -> Bool {
+  can_follow(weekend, a, b) or can_follow(weekend, b, a)
+}
+
+spec fn can_follow(weekend: Weekend, first: Fixture, second: Fixture) -> Bool {
+  trip = Int(travel.minutes(first.venue.location, second.venue.location, weekend.travel_kmh))
+  first.end.minute + trip + weekend.rest_minutes <= second.start.minute
+}
+
+// The harm that the type's claims are meant to rule out, in the spec's own terms: nobody is still
+// playing, driving or resting when their next match kicks off.
+pub proof fn nobody_is_rushed(slate: Slate, first: Slot, second: Slot) {
+  require slate.has(first), slate.has(second), first != second
+  require slate.seat(first) is not :vacant,
+    slate.seat(first).holder() == slate.seat(second).holder()
+
+  spec a = slate.weekend.fixtures[first.fixture]
+  spec b = slate.weekend.fixtures[second.fixture]
+
+  require a.start.minute <= b.start.minute < b.end.minute
+
+  claim b.start.minute - a.end.minute >= slate.weekend.rest_minutes
+  claim b.start.minute - a.end.minute
+    >= Int(travel.minutes(a.venue.location, b.venue.location, slate.weekend.travel_kmh))
+}
+
+pub fn Slate.new(take weekend: Weekend) -> Slate {
+  roster = weekend.officials.map(official => Member { official })
+  crews = weekend.fixtures.map(fixture => List.filled(fixture.grades.size, Seat.vacant))
+  Slate { weekend, roster, declines: Set(), crews }
+}
+
+pub fn Slate.has(self, slot: Slot) -> Bool {
+  slot.fixture < @crews.size and slot.role < @crews[slot.fixture].size
+}
+
+pub fn Slate.seat(self, slot: Slot) -> Seat { @crews[slot.fixture][slot.role] }
+
+pub fn Slate.find_official(self, name: Str) -> Size? {
+  @roster.find_where(member => member.official.name == name)
+}
+
+pub fn Slate.bar(self, official: Size, slot: Slot) -> Bar? {
+  member = @roster[official]
+  fixture = @weekend.fixtures[slot.fixture]
+  if member.has_left { return :has_left }
+  if member.official.grade < fixture.grades[slot.role] { return :grade }
+  if not has_hours_for(member.official, fixture) { return :hours }
+  if has_conflict(member.official, fixture) { return :conflict }
+  if @declines.has((official, slot.fixture)) { return :declined }
+  none
+}
+
+fn has_hours_for(official: Official, fixture: Fixture) -> Bool {
+  claim result == is_available(official, fixture)
+
+  official.available.any(hours => {
+    hours.from.minute <= fixture.start.minute and fixture.end.minute <= hours.to.minute
+  })
+}
+
+fn has_conflict(official: Official, fixture: Fixture) -> Bool {
+  claim result == not is_impartial(official, fixture)
+
+  official.conflicts.any(name => {
+    name == fixture.home.name
+      or name == fixture.home.club
+      or name == fixture.away.name
+      or name == fixture.away.club
+  })
+}
+
+// Returns true if one person can't work both of these matches.
+pub fn clash(weekend: Weekend, a: Size, b: Size) -> Bool {
+  claim result == (a == b or not are_apart(weekend, weekend.fixtures[a], weekend.fixtures[b]))
+
+  a == b
+    or not (leaves_time(weekend, weekend.fixtures[a], weekend.fixtures[b])
+      or leaves_time(weekend, weekend.fixtures[b], weekend.fixtures[a]))
+}
+
+fn leaves_time(weekend: Weekend, first: Fixture, second: Fixture) -> Bool {
+  claim result == can_follow(weekend, first, second)
+
+  gap = second.start.minute - first.end.minute
+  gap >= weekend.rest_minutes
+    and gap - weekend.rest_minutes
+      >= Int(travel.minutes(first.venue.location, second.venue.location, weekend.travel_kmh))
+}
+
+// Returns true if the official holds a slot that rules out this match.
+pub fn Slate.is_busy(self, official: Size, fixture: Size) -> Bool {
+  claim result == any g in 0..@crews.size {
+    (any seat in @crews[g] { seat.holder() == official })
+      and (g == fixture
+        or not are_apart(@weekend, @weekend.fixtures[fixture], @weekend.fixtures[g]))
+  }
+
+  for other, crew in @crews {
+    if crew.any(seat => seat.holder() == official) and clash(@weekend, fixture, other) {
+      return true
+    }
+  }
+
+  false
+}
+
+// Pencils an official into a vacant slot. Returns false, and changes nothing, if a rule forbids it.
+pub fn Slate.place(edit self, slot: Slot, official: Size) -> Bool {
+  claim identical(self, Slate { ..old self, crews: @crews })
+  claim if result {
+    (old self).seat(slot) is :vacant and @seat(slot) == :offered(official)
+  }
+
+  claim if result { only_changes(old @crews, @crews, slot) } else { @crews == old @crews }
+
+  if @seat(slot) is not :vacant or @bar(official, slot) is not none { return false }
+  if @is_busy(official, slot.fixture) { return false }
+  @crews[slot.fixture][slot.role] = :offered(official)
+  true
+}
+
+spec fn only_changes(before: [List<Seat>], after: [List<Seat>], slot: Slot) -> Bool {
+  after.size == before.size and every f in 0..before.size {
+    after[f].size == before[f].size and every r in 0..before[f].size {
+      (f == slot.fixture and r == slot.role) or after[f][r] == before[f][r]
+    }
+  }
+}
+
+// Fixes a slot with the official who was offered it.
+pub fn Slate.accept(edit self, slot: Slot) {
+  claim only_changes(old @crews, @crews, slot)
+  claim @seat(slot) is :accepted(_) and @seat(slot).holder() == (old self).seat(slot).holder()
+
+  :offered(official) = @seat(slot) else panic("only a slot that's on offer can be accepted")
+  @crews[slot.fixture][slot.role] = :accepted(official)
+}
+
+// Reopens a slot that's on offer, and rules that official out of the match for good.
+pub fn Slate.decline(edit self, slot: Slot) {
+  claim only_changes(old @crews, @crews, slot)
+  claim @seat(slot) is :vacant
+  claim (old self).seat(slot) is :offered(official) and @declines.has((official, slot.fixture))
+
+  :offered(official) = @seat(slot) else panic("only a slot that's on offer can be declined")
+  @crews[slot.fixture][slot.role] = :vacant
+  @declines.add((official, slot.fixture))
+}
+
+// Adds an official, or brings one who had left back with new details. Returns false if someone of
+// that name is already taking part.
+pub fn Slate.sign_up(edit self, take official: Official) -> Bool {
+  claim @crews == old @crews
+
+  if @find_official(official.name) is some(at) {
+    if not @roster[at].has_left { return false }
+    @roster[at] = Member { official }
+  } else {
+    @roster.push(Member { official })
+  }
+
+  true
+}
+
+// Takes an official out of the weekend, which reopens all of their slots, even the accepted ones.
+pub fn Slate.remove_official(edit self, official: Size) {
+  claim @roster[official].has_left
+  claim every f in 0..@crews.size {
+    every r in 0..@crews[f].size {
+      @crews[f][r]
+        == if (old @crews)[f][r].holder() == official { :vacant } else { (old @crews)[f][r] }
+    }
+  }
+
+  @crews =
+    @crews.map(crew => crew.map(seat => if seat.holder() == official { Seat.vacant } else { seat }))
+  @roster[official].has_left = true
+}
