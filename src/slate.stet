@@ -248,3 +248,74 @@ pub fn Slate.remove_official(edit self, official: Size) {
     @crews.map(crew => crew.map(seat => if seat.holder() == official { Seat.vacant } else { seat }))
   @roster[official].has_left = true
 }
+
+// Gives a slot to an official, or leaves it vacant if there's none.
+pub data Move { slot: Slot, official: Size? }
+
+// A chain of reassignments that covers one more match. Its moves happen together.
+pub data AugmentingPath { moves: List<Move> }
+
+pub fn Slate.is_covered(self, fixture: Size) -> Bool { is_full(@crews[fixture]) }
+
+fn is_full(crew: [Seat]) -> Bool {
+  claim result == not crew.has(:vacant)
+
+  crew.all(seat => seat is not :vacant)
+}
+
+pub fn Slate.covered_count(self) -> Size { @crews.count(crew => is_full(crew)) }
+
+// Applies a path. Returns false, and changes nothing, if it would break a rule or it isn't an
+// augmenting path. So the search that proposes paths doesn't have to be trusted.
+pub fn Slate.augment(edit self, path: AugmentingPath) -> Bool {
+  claim identical(self, Slate { ..old self, crews: @crews })
+  claim if result {
+    @covered_count() == (old self).covered_count() + 1
+  } else {
+    @crews == old @crews
+  }
+
+  claim same_accepted(old @crews, @crews)
+
+  // No match loses its crew to make room.
+  claim every f in 0..@crews.size {
+    if (old self).is_covered(f) { @is_covered(f) }
+  }
+
+  before = copy @crews
+  covered_before = @covered_count()
+  is_augmenting = @make_moves(path.moves)
+    and @covered_count() == covered_before + 1
+    and keeps_covered(before, @crews)
+  if not is_augmenting { @crews = before }
+  is_augmenting
+}
+
+fn keeps_covered(before: [List<Seat>], after: [List<Seat>]) -> Bool {
+  every f in 0..before.size { is_full(after[f]) or not is_full(before[f]) }
+}
+
+// Returns false, with the moves partly made, if one of them isn't allowed.
+fn Slate.make_moves(edit self, moves: [Move]) -> Bool {
+  claim identical(self, Slate { ..old self, crews: @crews })
+  claim same_accepted(old @crews, @crews)
+
+  for move in moves {
+    if @seat(move.slot) is :accepted(_) { return false }
+    @crews[move.slot.fixture][move.slot.role] = :vacant
+  }
+
+  for move in moves {
+    if move.official is some(official) and not @place(move.slot, official) { return false }
+  }
+
+  true
+}
+
+spec fn same_accepted(before: [List<Seat>], after: [List<Seat>]) -> Bool {
+  after.size == before.size and every f in 0..before.size {
+    after[f].size == before[f].size and every r in 0..before[f].size {
+      if before[f][r] is :accepted(_) or after[f][r] is :accepted(_) { after[f][r] == before[f][r] }
+    }
+  }
+}

@@ -69,3 +69,41 @@ test "someone who leaves gives up an accepted slot, and may sign up again" {
   expect slate.sign_up(official("Ann", 5)) and slate.place(referee(0), 0)
   expect slate.roster.map(member => member.official.grade) == [5, 1]
 }
+
+// Ann holds the first of three matches at 9. Bo has a conflict with the second.
+fn three_at_nine() -> Slate {
+  fixtures = [fixture("A", hour(9)), fixture("B", hour(9), home: "Town"), fixture("C", hour(9))]
+  var slate = Slate.new(weekend_of(fixtures, [
+    official("Ann"),
+    official("Bo", conflict: "Town"),
+    official("Cy"),
+  ]))
+  expect slate.place(referee(0), 0)
+  slate
+}
+
+fn path_of(moves: [(Size, Size?)]) -> AugmentingPath {
+  AugmentingPath { moves: moves.map(((at, who)) => Move { slot: referee(at), official: who }) }
+}
+
+test "a path moves a tentative official to cover one more match" {
+  var slate = three_at_nine()
+  expect slate.augment(path_of([(1, 0), (0, 1)]))
+  expect slate.crews == [[:offered(1)], [:offered(0)], [:vacant]]
+}
+
+test "a path can't move an accepted slot" {
+  var slate = three_at_nine()
+  slate.accept(referee(0))
+  expect not slate.augment(path_of([(1, 0), (0, 1)]))
+}
+
+test "a path is refused unless it's legal, covers one more match and uncovers none" {
+  var slate = three_at_nine()
+  expect not slate.augment(path_of([]))
+  expect not slate.augment(path_of([(1, 1)]))
+  expect not slate.augment(path_of([(1, 0)]))
+  expect not slate.augment(path_of([(1, 2), (2, 1)]))
+  expect not slate.augment(path_of([(0, none), (1, 0), (2, 1)]))
+  expect slate.crews == three_at_nine().crews
+}
