@@ -59,3 +59,34 @@ pub fn weekend_of(fixtures: [Fixture], officials: [Official]) -> Weekend {
     officials: copy officials,
   }
 }
+
+// A generated weekend. It has few times, places and clubs, so that they often collide.
+pub type Few = Int where 0 <= it <= 2
+pub type HalfHours = Int where 0 <= it <= 12
+pub data FixtureSketch { start: HalfHours, at: Few, home: Few, assistants: Few, grade: Few }
+pub data OfficialSketch { grade: Few, conflict: Few?, is_morning_only: Bool, home: Few }
+pub data Sketch { fixtures: List<FixtureSketch>, officials: List<OfficialSketch> }
+
+pub fn OfficialSketch.named(self, number: Int) -> Official {
+  official(
+    "O{number}",
+    @grade,
+    // Every match has an Albion team, so a conflict with that club would leave nothing to test.
+    @conflict.map(at => ["Rovers", "Town U12", "Town"][at]),
+    to: if @is_morning_only { 12 } else { 24 },
+    home: @home,
+    region: if number % 2 == 0 { "north" } else { "south" },
+  )
+}
+
+pub fn Sketch.weekend(self) -> Weekend {
+  var fixtures = List<Fixture>(), officials = List<Official>()
+  for number, it in @fixtures {
+    var grades: List<Grade> = [it.grade]
+    grades.grow_by(it.assistants, 0)
+    fixtures.push(fixture("M{number}", hour(9, 30 * it.start), grades, it.at, clubs[it.home]))
+  }
+
+  for number, it in @officials { officials.push(it.named(number)) }
+  weekend_of(fixtures, officials)
+}

@@ -1,0 +1,205 @@
+// The search for augmenting paths. It only proposes them, and the slate decides.
+//
+// An official can work several matches, so this isn't plain bipartite matching, and the best slate
+// is NP-hard to find. The search follows chains in which each official gives up at most one slot
+// that has to be refilled, and takes the shortest, so that few offers are withdrawn.
+import ./slate { AugmentingPath, Move, Seat, Slate, Slot, clash }
+import ./travel
+import ./weekend { Weekend }
+
+pub type Matcher {
+  clashes: List<List<Bool>>,  // Whether one person can't work both of two matches.
+}
+
+pub fn Matcher.new(weekend: Weekend) -> Matcher {
+  count = weekend.fixtures.size
+  Matcher { clashes: List.filled_by(count, a => List.filled_by(count, b => clash(weekend, a, b))) }
+}
+
+// Applies augmenting paths until it finds none for any match that's still uncovered.
+pub fn Matcher.rematch(self, edit slate: Slate) {
+  var waiting = uncovered(slate), failures_in_a_row = 0
+  if waiting.is_empty() { return }
+  candidates = Candidates.new(slate)
+
+  // A path rearranges the slate, so a match that failed before it gets another try.
+  while failures_in_a_row < waiting.size and waiting.pop_front() is some(fixture) {
+    if @find_path(slate, candidates, fixture) is some(path) {
+      if not slate.augment(path) { panic("the search proposed a path that the slate refused") }
+      failures_in_a_row = 0
+    } else {
+      waiting.push_back(fixture)
+      failures_in_a_row += 1
+    }
+  }
+}
+
+// Matches that have part of a crew come first, before another match can take that crew.
+fn uncovered(slate: Slate) -> Deque<Size> {
+  var fixtures = List.filled_by(slate.crews.size, at => Size(at))
+  fixtures.retain(at => not slate.is_covered(at))
+  fixtures.sort_by(at => {
+    (slate.crews[at].all(seat => seat is :vacant), slate.weekend.fixtures[at].start.minute)
+  })
+
+  var queue = Deque<Size>()
+  for at in fixtures { queue.push_back(at) }
+  queue
+}
+
+// The officials who may work each slot that can still change, with the nearest homes first.
+type Candidates { by_slot: List<List<List<Size>>> }
+
+fn Candidates.new(slate: Slate) -> Candidates {
+  var by_venue = Map<Text, List<Size>>(), by_slot = List<List<List<Size>>>()
+  for fixture, details in slate.weekend.fixtures {
+    edit nearest = by_venue.get_or_insert_by(details.venue.name, () => {
+      nearest_first(slate, details.venue.location)
+    })
+
+    by_slot.push(List.filled_by(details.grades.size, role => {
+      slot = Slot { fixture, role }
+      if slate.seat(slot) is :accepted(_) { return List<Size>() }
+      nearest.filter(official => slate.bar(official, slot) is none)
+    }))
+  }
+
+  Candidates { by_slot }
+}
+
+fn nearest_first(slate: Slate, venue: travel.Location) -> List<Size> {
+  distances = slate.roster.map(member => travel.distance_km(member.official.home, venue))
+  List.filled_by(distances.size, at => Size(at)).sorted_by(at => distances[at])
+}
+
+// A crew takes one chain for each of its vacant slots, and the path is all of them together.
+fn Matcher.find_path(self, slate: Slate, candidates: Candidates, fixture: Size) -> AugmentingPath? {
+  var draft = Draft.new(slate, fixture)
+  for role, seat in slate.crews[fixture] {
+    if seat is :vacant {
+      draft.follow(self, try draft.find_chain(self, candidates, Slot { fixture, role }))
+    }
+  }
+
+  draft.path_from(slate)
+}
+
+// A working copy of the slate, on which one match's chains are tried.
+type Draft {
+  crews: List<List<Seat>>,
+  held: List<List<Slot>>,  // Each official's slots.
+  needs_crew: List<Bool>,  // True for the covered matches, and for the one that's being covered.
+}
+
+fn Draft.new(slate: Slate, target: Size) -> Draft {
+  var held = List.filled(slate.roster.size, List<Slot>())
+  for fixture, crew in slate.crews {
+    for role, seat in crew {
+      if seat.holder() is some(official) { held[official].push(Slot { fixture, role }) }
+    }
+  }
+
+  needs_crew = List.filled_by(slate.crews.size, at => at == target or slate.is_covered(at))
+  Draft { crews: slate.crews, held, needs_crew }
+}
+
+// One step of a chain: the official takes the slot.
+data Step { slot: Slot, official: Size }
+
+// A slot that the search has to fill. All but the first were opened by a step, which filled the
+// slot of an earlier Opening, at the position `parent`.
+data Opening { slot: Slot, opened_by: Opener? }
+data Opener { parent: Size, official: Size }
+
+// What it takes for an official to work a slot.
+type Price =
+  | nothing
+  | leaves_uncovered  // They only leave matches that are short of a crew anyway.
+  | refill(Slot)
+  | too_high
+
+// Searches breadth first for steps that fill a vacant slot, and every slot that they open.
+fn Draft.find_chain(self, matcher: Matcher, candidates: Candidates, vacant: Slot) -> List<Step>? {
+  var openings: List<Opening> = [Opening { slot: vacant, opened_by: none }]
+  var is_opened = @crews.map(crew => List.filled(crew.size, false))
+  var at = 0
+  while at < openings.size {
+    slot = openings[at].slot
+    chain = steps_to(openings, at)
+    var last_resort: Size? = none
+    for official in candidates.by_slot[slot.fixture][slot.role] {
+      match @price(matcher, chain, Step { slot, official }) {
+        :nothing => return chain + [Step { slot, official }]
+        :leaves_uncovered => if last_resort is none { last_resort = official }
+        :refill(opened) => if not replace(edit is_opened[opened.fixture][opened.role], true) {
+          openings.push(Opening { slot: opened, opened_by: Opener { parent: at, official } })
+        }
+        :too_high => {}
+      }
+    }
+
+    if last_resort is some(official) { return chain + [Step { slot, official }] }
+    at += 1
+  }
+
+  none
+}
+
+fn steps_to(openings: [Opening], last: Size) -> List<Step> {
+  var steps = List<Step>(), at = last
+  while openings[at].opened_by is some(opener) {
+    steps.push(Step { slot: openings[opener.parent].slot, official: opener.official })
+    at = opener.parent
+  }
+
+  steps
+}
+
+// Returns the price of a step, if it comes after the chain's.
+fn Draft.price(self, matcher: Matcher, chain: [Step], step: Step) -> Price {
+  clashes = matcher.clashes[step.slot.fixture]
+  if chain.any(earlier => earlier.official == step.official and clashes[earlier.slot.fixture]) {
+    return :too_high
+  }
+
+  var price = Price.nothing
+  for slot in @held[step.official] {
+    if not clashes[slot.fixture] or chain.any(earlier => earlier.slot == slot) { continue }
+    if @crews[slot.fixture][slot.role] is :accepted(_) { return :too_high }
+    if @needs_crew[slot.fixture] {
+      if price is :refill(_) { return :too_high }
+      price = :refill(slot)
+    } else if price is :nothing {
+      price = :leaves_uncovered
+    }
+  }
+
+  price
+}
+
+fn Draft.follow(edit self, matcher: Matcher, chain: [Step]) {
+  for step in chain { @vacate(step.slot) }
+  for step in chain {
+    clashes = matcher.clashes[step.slot.fixture]
+    for slot in @held[step.official].filter(it => clashes[it.fixture]) { @vacate(slot) }
+    @crews[step.slot.fixture][step.slot.role] = :offered(step.official)
+    @held[step.official].push(step.slot)
+  }
+}
+
+fn Draft.vacate(edit self, slot: Slot) {
+  seat = replace(edit @crews[slot.fixture][slot.role], :vacant)
+  if seat.holder() is some(official) { @held[official].retain(it => it != slot) }
+}
+
+fn Draft.path_from(self, slate: Slate) -> AugmentingPath {
+  var moves = List<Move>()
+  for fixture, crew in @crews {
+    for role, seat in crew {
+      slot = Slot { fixture, role }
+      if seat != slate.seat(slot) { moves.push(Move { slot, official: seat.holder() }) }
+    }
+  }
+
+  AugmentingPath { moves }
+}
