@@ -45,6 +45,15 @@ pub data Fixture {
   grades: List<Grade>,  // The lowest grade for each role: the referee, and then each assistant.
 }
 
+pub fn Fixture.description(self) -> Text {
+  when = "{@start.weekday()} {@start} to {@end.time_of_day()}"
+  "{@name}, {@home.name} v {@away.name}, {when}, {@venue.name}"
+}
+
+pub fn role_name(role: Size) -> Text {
+  if role == 0 { "referee" } else { "assistant {role}" }
+}
+
 pub data Weekend {
   rest_minutes: Size,
   travel_kmh: Speed,

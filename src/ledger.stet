@@ -1,0 +1,124 @@
+// The log of every offer, and the messages that are waiting to go out about them.
+import json { Json }
+import ./weekend { Fixture, Name, Official, Region, role_name }
+
+// An offer that's awaiting its answer. The only way to get rid of one is `Book.end`, so code that
+// could leave one dangling doesn't compile.
+pub unique type Offer { pub readonly number: Int } must finish
+
+pub table Withdrawal | reason: Str {
+  reassigned         | "the slate was rearranged"
+  official_left      | "the official withdrew"
+  no_reply           | "no reply came before the slate closed"
+}
+
+pub type Outcome = accepted | declined | withdrawn(Withdrawal)
+pub data Ending { outcome: Outcome, at: Moment }
+
+pub data Record {
+  number: Int,
+  official: Name,
+  region: Region,
+  fixture: Name,
+  role: Size,
+  offered_at: Moment,
+  ending: Ending? = none,
+  is_given_up: Bool = false,  // They accepted, and later withdrew from the weekend.
+}
+
+pub Record is Json { fixture as "match" }
+
+pub type MessageKind = offer | withdrawal
+
+// Ids only go up, so whoever reads the outbox can skip a message that was sent twice.
+pub data Message is Json {
+  id: Int,
+  region: Region,
+  to: Name,
+  kind: MessageKind,
+  offer: Int,
+  text: Text,
+}
+
+pub type RosterChange = signed_up(Official) | withdrew(Name)
+
+pub data History is Json {
+  offers: List<Record> = [],  // They're numbered from 1.
+  roster_changes: List<RosterChange> = [],
+  message_count: Size = 0,
+  unsent: List<Message> = [],
+}
+
+pub type Ledger { pub readonly history: History }
+  // No offer drops out of the log, and one that has ended never ends another way.
+  claim every method {
+    @history.offers.size >= (old @history.offers).size and every at, before in old @history.offers {
+      if before.ending is not none { @history.offers[at].ending == before.ending }
+    }
+  }
+
+pub shared port Book = Ledger { make_offer, end, note_sign_up, note_withdrawal, find, copy_history }
+
+pub fn Ledger.new(take history: History = History {}) -> Ledger { Ledger { history } }
+
+fn Ledger.copy_history(self) -> History { @history }
+
+fn Ledger.find(self, number: Int) -> Record? {
+  if 1 <= number <= @history.offers.size { @history.offers[number - 1] } else { none }
+}
+
+fn Ledger.make_offer(edit self, official: Official, fixture: Fixture, role: Size) -> Offer {
+  record = Record {
+    number: @history.offers.size + 1,
+    official: official.name,
+    region: official.region,
+    fixture: fixture.name,
+    role,
+    offered_at: Clock.now(),
+  }
+
+  @history.offers.push(record)
+  @queue(record, :offer, offer_text(record, fixture))
+  Offer { number: record.number }
+}
+
+fn Ledger.end(edit self, take offer: Offer, outcome: Outcome) {
+  claim @history.offers[(old offer.number) - 1].ending?.outcome == outcome
+
+  Offer { number } = take offer
+  if @history.offers[number - 1].ending is not none { panic("an offer ends only once") }
+  @history.offers[number - 1].ending = Ending { outcome, at: Clock.now() }
+  if outcome is :withdrawn(why) {
+    record = copy @history.offers[number - 1]
+    @queue(record, :withdrawal, "Offer {number}, for {record.fixture}, is withdrawn: {why.reason}.")
+  }
+}
+
+fn Ledger.note_sign_up(edit self, take official: Official) {
+  @history.roster_changes.push(:signed_up(official))
+}
+
+fn Ledger.note_withdrawal(edit self, name: Name) {
+  @history.roster_changes.push(:withdrew(name))
+  for edit record in @history.offers {
+    if record.official == name and record.ending?.outcome == :accepted { record.is_given_up = true }
+  }
+}
+
+fn Ledger.queue(edit self, record: Record, kind: MessageKind, take text: Text) {
+  @history.message_count += 1
+  @history.unsent.push(Message {
+    id: @history.message_count,
+    region: record.region,
+    to: record.official,
+    kind,
+    offer: record.number,
+    text,
+  })
+}
+
+fn offer_text(record: Record, fixture: Fixture) -> Text {
+  answer = "{record.number} {record.official}"
+  "Can you be {role_name(record.role)} for {fixture.description()}? "
+    + "Reply 'accept {answer}' or 'decline {answer}'."
+}
