@@ -15,6 +15,14 @@ pub table Withdrawal | reason: Str {
 pub type Outcome = accepted | declined | withdrawn(Withdrawal)
 pub data Ending { outcome: Outcome, at: Moment }
 
+pub fn Outcome.word(self) -> Str {
+  match self {
+    :accepted => "accepted"
+    :declined => "declined"
+    :withdrawn(_) => "withdrawn"
+  }
+}
+
 pub data Record {
   number: Int,
   official: Name,

@@ -1,0 +1,143 @@
+// The assignor's desk. It applies each event to the slate, and keeps one open offer for each slot
+// that's pencilled in.
+import ./event { Event, Reply }
+import ./ledger { Book, Offer, Outcome, Record }
+import ./matcher { Matcher }
+import ./slate { Slate, Slot }
+import ./weekend { Invalid, Official }
+
+// It holds offers, so it can't be dropped either. Every path has to end in `close`.
+pub type Desk { pub readonly slate: Slate, matcher: Matcher, pending: Map<Int, Pending> }
+
+type Pending { offer: Offer, slot: Slot, official: Size }
+
+// A reply that changes nothing, through no fault of its sender: it crossed with the offer's
+// withdrawal, or it repeats an answer.
+pub data Stale { message: Text }
+
+// Drafts the slate, and makes the first offers.
+pub fn Desk.open(take slate: Slate) -> Desk {
+  matcher = Matcher.new(slate.weekend)
+  var desk = Desk { slate, matcher, pending: Map() }
+  desk.rematch()
+  desk
+}
+
+// Withdraws every offer that's still open. Returns the slate as it stood, so that a report can say
+// who didn't reply.
+pub fn Desk.close(take self) -> Slate {
+  Desk { slate, pending, .. } = take self
+  for _, unanswered in take pending { Book.end(take unanswered.offer, :withdrawn(:no_reply)) }
+  slate
+}
+
+// Fails with Stale or Invalid, and changes nothing, if the event can't be applied.
+pub fn Desk.apply(edit self, event: Event) {
+  // Other tasks save the log and send its messages. They mustn't see a reply without the offers
+  // that it reopens, or an official's withdrawal while their offers still stand.
+  atomic Book {
+    match event {
+      :reply(reply) => @apply_reply(reply)
+      :sign_up(official) => @sign_up(official)
+      :withdraw(name) => @withdraw(name)
+    }
+  }
+}
+
+fn Desk.apply_reply(edit self, reply: Reply) {
+  check_reply(reply, Book.find(reply.offer))
+  match reply.answer {
+    // An acceptance frees nobody, so there's nothing to rematch.
+    :accept => @slate.accept(@end_offer(reply.offer, :accepted))
+    :decline => {
+      @slate.decline(@end_offer(reply.offer, :declined))
+      @rematch()
+    }
+  }
+}
+
+fn check_reply(reply: Reply, found: Record?) {
+  // Only the official who has an open offer can answer it.
+  claim succeeds == (found is some(it) and it.official == reply.official and it.ending is none)
+
+  record = found else fail Invalid { message: "there's no offer {reply.offer}" }
+  if record.official != reply.official {
+    fail Invalid { message: "offer {reply.offer} wasn't made to {reply.official}" }
+  }
+
+  ending = record.ending else return
+  message = "offer {reply.offer} was already {ending.outcome.word()}"
+  match (ending.outcome, reply.answer) {
+    (:withdrawn(_), _) | (:accepted, :accept) | (:declined, :decline) => fail Stale { message }
+    (:accepted, :decline) | (:declined, :accept) => fail Invalid { message }
+  }
+}
+
+fn Desk.sign_up(edit self, details: Official) {
+  official = @slate.weekend.admit(details)
+  if not @slate.sign_up(official) {
+    fail Invalid { message: "{official.name} has already signed up" }
+  }
+
+  Book.note_sign_up(official)
+  @rematch()
+}
+
+fn Desk.withdraw(edit self, name: Str) {
+  official = @slate.find_official(name)
+    else fail Invalid { message: "there's no official named {name}" }
+  if @slate.roster[official].has_left { fail Stale { message: "{name} has already withdrawn" } }
+
+  @slate.remove_official(official)
+  Book.note_withdrawal(name)
+  for number in @offers_where(pending => pending.official == official) {
+    _ = @end_offer(number, :withdrawn(:official_left))
+  }
+
+  @rematch()
+}
+
+// Offers follow only the outcome of all the paths, so nobody hears of a slot that one path gave
+// them and the next took away. Withdrawals go first, so nobody ever holds two offers that clash.
+fn Desk.rematch(edit self) {
+  @matcher.rematch(edit @slate)
+  for number in @offers_where(it => @slate.seat(it.slot) != :offered(it.official)) {
+    _ = @end_offer(number, :withdrawn(:reassigned))
+  }
+
+  var on_offer = Set<Slot>()
+  for _, pending in @pending { on_offer.add(pending.slot) }
+  for fixture in 0..@slate.crews.size {
+    for role in 0..@slate.crews[fixture].size {
+      slot = Slot { fixture, role }
+      if @slate.seat(slot) is :offered(official) and not on_offer.has(slot) {
+        @make_offer(slot, official)
+      }
+    }
+  }
+}
+
+fn Desk.offers_where(self, is_wanted: fn(Pending) -> Bool) -> List<Int> {
+  var numbers = List<Int>()
+  for number, pending in @pending {
+    if is_wanted(pending) { numbers.push(number) }
+  }
+
+  numbers.sorted()
+}
+
+fn Desk.make_offer(edit self, slot: Slot, official: Size) {
+  fixture = @slate.weekend.fixtures[slot.fixture]
+  offer = Book.make_offer(@slate.roster[official].official, fixture, slot.role)
+  number = offer.number
+  if take @pending.put(number, Pending { offer, slot, official }) is some(_twin) {
+    panic("two offers have the same number")
+  }
+}
+
+// Returns the slot that the offer was for.
+fn Desk.end_offer(edit self, number: Int, outcome: Outcome) -> Slot {
+  Pending { offer, slot, .. } = @pending.swap_remove(number) else panic("the offer is open")
+  Book.end(take offer, outcome)
+  slot
+}

@@ -1,0 +1,86 @@
+import json
+import ./event
+import ./ledger { Ledger }
+import ./samples { fixture, hour, official, weekend_of }
+
+with Book = Ledger.new()
+
+// Two matches at once. Ann is offered A, and Bo is offered B. Cy can't work B.
+fn open_desk() -> Desk {
+  fixtures = [fixture("A", hour(9)), fixture("B", hour(9), home: "Town")]
+  officials = [official("Ann"), official("Bo"), official("Cy", conflict: "Town")]
+  Desk.open(Slate.new(weekend_of(fixtures, officials)))
+}
+
+// Returns the complaint about the line, if there's one.
+fn Desk.hear(edit self, line: Str) -> Text {
+  @apply(event.parse(line)) catch e {
+    return match e {
+      Stale(it) => "stale: {it.message}"
+      Invalid(it) => "invalid: {it.message}"
+    }
+  }
+
+  ""
+}
+
+fn log() -> List<Text> {
+  Book.copy_history().offers.map(it => {
+    "{it.official} {it.fixture} {if it.ending is some(end) { "{end.outcome}" } else { "open" }}"
+  })
+}
+
+// Returns the log after these lines, each of which has to be applied, and before the desk closes.
+fn log_after(lines: [Str]) -> List<Text> {
+  var desk = open_desk()
+  for line in lines { expect desk.hear(line) == "" }
+  before_closing = log()
+  _ = desk.close()
+  before_closing
+}
+
+test "closing withdraws the offers that have no answer" {
+  expect log_after(["accept 1 Ann"]) == ["Ann A accepted", "Bo B open"]
+  expect log() == ["Ann A accepted", "Bo B withdrawn(no_reply)"]
+}
+
+test "a decline reopens the match, and may move a tentative offer" {
+  expect log_after(["decline 2 Bo"])
+    == ["Ann A withdrawn(reassigned)", "Bo B declined", "Bo A open", "Ann B open"]
+}
+
+test "a decline doesn't move an accepted slot" {
+  expect log_after(["accept 1 Ann", "decline 2 Bo"]) == ["Ann A accepted", "Bo B declined"]
+}
+
+test "an official who withdraws is replaced, whether or not they had accepted" {
+  expect log_after(["accept 1 Ann", "withdraw Ann", "withdraw Bo"])
+    == ["Ann A accepted", "Bo B withdrawn(official_left)", "Cy A open"]
+}
+
+test "a new official is offered a match that had nobody" {
+  di = json.encode(official("Di"))
+  expect log_after(["accept 1 Ann", "decline 2 Bo", "signup {di}"])
+    == ["Ann A accepted", "Bo B declined", "Di B open"]
+}
+
+test "an event that can't be applied changes nothing" {
+  var desk = open_desk()
+  for line in ["decline 2 Bo", "accept 3 Bo", "withdraw Cy"] { expect desk.hear(line) == "" }
+  before = Book.copy_history()
+
+  expect desk.hear("accept 1 Ann") == "stale: offer 1 was already withdrawn"
+  expect desk.hear("accept 3 Bo") == "stale: offer 3 was already accepted"
+  expect desk.hear("withdraw Cy") == "stale: Cy has already withdrawn"
+  expect desk.hear("decline 3 Bo") == "invalid: offer 3 was already accepted"
+  expect desk.hear("accept 2 Bo") == "invalid: offer 2 was already declined"
+  expect desk.hear("accept 4 Bo") == "invalid: offer 4 wasn't made to Bo"
+  expect desk.hear("accept 5 Bo") == "invalid: there's no offer 5"
+  expect desk.hear("withdraw Di") == "invalid: there's no official named Di"
+  expect desk.hear("signup {json.encode(official("Ann"))}") == "invalid: Ann has already signed up"
+  expect desk.hear("signup {json.encode(official("Di", conflict: "City"))}")
+    == "invalid: Di: there's no club or team named City"
+
+  expect Book.copy_history() == before
+  _ = desk.close()
+}
