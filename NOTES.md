@@ -19,3 +19,5 @@
 5. One augmenting path covers exactly one more match, and changes no accepted slot.
 6. Nobody is placed above their grade, outside their hours, in a match that they declined, or after
    they have withdrawn.
+7. No message goes out before the saved log has it, so a crash never leaves an offer that we don't
+   know of.

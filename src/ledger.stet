@@ -1,5 +1,6 @@
 // The log of every offer, and the messages that are waiting to go out about them.
 import json { Json }
+import tasks
 import ./weekend { Fixture, Name, Official, Region, role_name }
 
 // An offer that's awaiting its answer. The only way to get rid of one is `Book.end`, so code that
@@ -57,7 +58,18 @@ pub data History is Json {
   unsent: List<Message> = [],
 }
 
-pub type Ledger { pub readonly history: History }
+// A history, and which version of it that is.
+pub data Snapshot { history: History, revision: Int }
+
+// It's woken whenever the ledger changes.
+pub const changed = tasks.Notify.new()
+
+pub type Ledger {
+  pub readonly history: History,
+  revision: Int = 1,
+  saved_revision: Int = 0,
+  saved_message_count: Size = 0,
+}
   // No offer drops out of the log, and one that has ended never ends another way.
   claim every method {
     @history.offers.size >= (old @history.offers).size and every at, before in old @history.offers {
@@ -65,7 +77,20 @@ pub type Ledger { pub readonly history: History }
     }
   }
 
-pub shared port Book = Ledger { make_offer, end, note_sign_up, note_withdrawal, find, copy_history }
+pub shared port Book = Ledger {
+  make_offer,
+  end,
+  note_sign_up,
+  note_withdrawal,
+  find,
+  copy_history,
+  snapshot,
+  is_saved,
+  mark_saved,
+  ready_to_send,
+  mark_sent,
+  is_settled,
+}
 
 pub fn Ledger.new(take history: History = History {}) -> Ledger { Ledger { history } }
 
@@ -96,6 +121,7 @@ fn Ledger.end(edit self, take offer: Offer, outcome: Outcome) {
   Offer { number } = take offer
   if @history.offers[number - 1].ending is not none { panic("an offer ends only once") }
   @history.offers[number - 1].ending = Ending { outcome, at: Clock.now() }
+  @touch()
   if outcome is :withdrawn(why) {
     record = copy @history.offers[number - 1]
     @queue(record, :withdrawal, "Offer {number}, for {record.fixture}, is withdrawn: {why.reason}.")
@@ -104,6 +130,7 @@ fn Ledger.end(edit self, take offer: Offer, outcome: Outcome) {
 
 fn Ledger.note_sign_up(edit self, take official: Official) {
   @history.roster_changes.push(:signed_up(official))
+  @touch()
 }
 
 fn Ledger.note_withdrawal(edit self, name: Name) {
@@ -111,6 +138,8 @@ fn Ledger.note_withdrawal(edit self, name: Name) {
   for edit record in @history.offers {
     if record.official == name and record.ending?.outcome == :accepted { record.is_given_up = true }
   }
+
+  @touch()
 }
 
 fn Ledger.queue(edit self, record: Record, kind: MessageKind, take text: Text) {
@@ -123,7 +152,37 @@ fn Ledger.queue(edit self, record: Record, kind: MessageKind, take text: Text) {
     offer: record.number,
     text,
   })
+
+  @touch()
 }
+
+fn Ledger.touch(edit self) {
+  @revision += 1
+  changed.wake_all()
+}
+
+fn Ledger.snapshot(self) -> Snapshot { Snapshot { history: @history, revision: @revision } }
+
+fn Ledger.is_saved(self) -> Bool { @saved_revision == @revision }
+
+fn Ledger.mark_saved(edit self, snapshot: Snapshot) {
+  @saved_revision = snapshot.revision
+  @saved_message_count = snapshot.history.message_count
+  changed.wake_all()
+}
+
+// A message waits until it's in the saved log. So even after a crash, nobody holds an offer that
+// the log doesn't know of.
+fn Ledger.ready_to_send(self, region: Region) -> List<Message> {
+  @history.unsent.filter(it => it.id <= @saved_message_count and it.region == region)
+}
+
+fn Ledger.mark_sent(edit self, last: Message) {
+  @history.unsent.retain(it => it.id > last.id or it.region != last.region)
+  @touch()
+}
+
+fn Ledger.is_settled(self) -> Bool { @is_saved() and @history.unsent.is_empty() }
 
 fn offer_text(record: Record, fixture: Fixture) -> Text {
   answer = "{record.number} {record.official}"

@@ -1,0 +1,77 @@
+// Checks a log of offers against the spec's words. It shares no logic with the slate, and works out
+// a trip from where the samples put their venues.
+import ./ledger { History, Record }
+import ./weekend { Fixture, Official, Weekend }
+
+// Returns true if the official may be expecting to turn up.
+pub fn stands(record: Record) -> Bool {
+  record.ending is none or (record.ending?.outcome == :accepted and not record.is_given_up)
+}
+
+// Returns the first rule that the standing offers break.
+pub fn broken_rule(weekend: Weekend, history: History) -> Text? {
+  var roster = Map.of(weekend.officials, it => (Text(it.name), it))
+  for change in history.roster_changes {
+    match change {
+      :signed_up(official) => roster[official.name] = official
+      :withdrew(name) => _ = roster.swap_remove(name)
+    }
+  }
+
+  standing = history.offers.filter(stands)
+  for record in standing {
+    official = roster.get(record.official) else return "offer {record.number}: they withdrew"
+    if unfitness(official, fixture_of(weekend, record), record.role) is some(rule) {
+      return "offer {record.number}: {rule}"
+    }
+
+    if history.offers.any(it => is_decline_of(it, record)) {
+      return "offer {record.number}: they declined that match"
+    }
+
+    for other in standing {
+      if other.number < record.number and collision(weekend, record, other) is some(rule) {
+        return "offers {other.number} and {record.number}: {rule}"
+      }
+    }
+  }
+
+  none
+}
+
+fn is_decline_of(other: Record, record: Record) -> Bool {
+  other.official == record.official
+    and other.fixture == record.fixture
+    and other.ending?.outcome == :declined
+}
+
+fn fixture_of(weekend: Weekend, record: Record) -> Fixture {
+  weekend.fixtures.first_where(it => it.name == record.fixture) else panic("no such match")
+}
+
+fn unfitness(official: Official, fixture: Fixture, role: Size) -> Text? {
+  for team in [fixture.home, fixture.away] {
+    if official.conflicts.has(team.name) or official.conflicts.has(team.club) { return "conflict" }
+  }
+
+  for minute in fixture.start.minute..fixture.end.minute {
+    if not official.available.any(it => it.from.minute <= minute < it.to.minute) { return "hours" }
+  }
+
+  if official.grade < fixture.grades[role] { "grade" } else { none }
+}
+
+fn collision(weekend: Weekend, one: Record, other: Record) -> Text? {
+  if one.fixture == other.fixture and one.role == other.role { return "one slot, two officials" }
+  if one.official != other.official { return none }
+
+  a = fixture_of(weekend, one)
+  b = fixture_of(weekend, other)
+  gap = max(a.start.minute, b.start.minute) - min(a.end.minute, b.end.minute)
+  trip = 60 * (field_number(a) - field_number(b)).abs()
+  if gap < trip { "overlap" } else if gap - trip < weekend.rest_minutes { "rest" } else { none }
+}
+
+fn field_number(fixture: Fixture) -> Int {
+  fixture.venue.name.trim_prefix("Field ").to_int() else panic("not a sample venue")
+}

@@ -1,0 +1,89 @@
+// One sitting, from the first offer to the last withdrawal. The desk hears events in one task, a
+// second saves the log, and each region has a task that sends its messages.
+import io
+import tasks
+import ./desk { Desk }
+import ./ledger { Book, History, Message, changed }
+import ./slate { Slate }
+import ./weekend { Region }
+
+// The whole log is written each time, so a burst of events shares one save.
+const pause_between_saves = 50ms
+const pause_before_retry = 1s
+
+// How long a closing session keeps trying to save the log and empty the outbox.
+const closing_time = 30s
+
+pub port Archive {
+  save(history: History) keeps within forever -> saved | failed(Text)
+}
+
+pub port Outbox {
+  send(region: Region, messages: [Message]) keeps within 10s -> sent | failed(Text)
+}
+
+// Makes offers, and applies events for as long as `listen` runs. Then withdraws the offers that are
+// still open, and returns the slate as it stood. `Book.is_settled` says whether everything was
+// saved and sent.
+pub fn run(take slate: Slate, listen: fn(edit Desk)) -> Slate {
+  regions = copy slate.weekend.regions
+  tasks.cancel_when(
+    () => {
+      var desk = Desk.open(slate)
+      listen(edit desk)
+      final_slate = desk.close()
+      _ = changed.wait_until(closing_time, () => Book.is_settled())
+      final_slate
+    },
+    () => {
+      _ = tasks.all(
+        keep_saving,
+        () => tasks.each_index(regions.size, at => keep_sending(regions[at])),
+      )
+    },
+  )
+}
+
+fn keep_saving() {
+  var trouble = Trouble { job: "save the log" }
+  while changed.wait_until(forever, () => not Book.is_saved()) {
+    snapshot = Book.snapshot()
+    problem: Text? = match Archive.save(snapshot.history) {
+      :saved => none
+      :failed(reason) => reason
+      :timed_out | :canceled | :malformed => "no answer"
+    }
+
+    if problem is none { Book.mark_saved(snapshot) }
+    if not trouble.pause_after(problem, pause_between_saves) { return }
+  }
+}
+
+fn keep_sending(region: Region) {
+  var trouble = Trouble { job: "send to {region}" }
+  while changed.wait_until(forever, () => not Book.ready_to_send(region).is_empty()) {
+    messages = Book.ready_to_send(region)
+    problem: Text? = match Outbox.send(region, messages) {
+      :sent | :cut_short(:sent) => none
+      :failed(reason) | :cut_short(:failed(reason)) => reason
+      :timed_out | :canceled | :malformed => "no answer"
+    }
+
+    if problem is none { Book.mark_sent(messages[messages.size - 1]) }
+    if not trouble.pause_after(problem, 0s) { return }
+  }
+}
+
+// Tells the assignor once about each run of failures.
+type Trouble { job: Text, is_reported: Bool = false }
+
+// Waits before the next round. Returns false if the session is over.
+fn Trouble.pause_after(edit self, problem: Text?, usual_pause: Duration) -> Bool {
+  if tasks.is_canceled() { return false }
+  if problem is some(reason) and not @is_reported {
+    io.print_error("slate: can't {@job}, and will keep trying: {reason}")
+  }
+
+  @is_reported = problem is not none
+  tasks.sleep(if problem is none { usual_pause } else { pause_before_retry }) is :woke
+}
