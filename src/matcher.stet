@@ -92,15 +92,8 @@ type Draft {
 }
 
 fn Draft.new(slate: Slate, target: Size) -> Draft {
-  var held = List.filled(slate.roster.size, List<Slot>())
-  for fixture, crew in slate.crews {
-    for role, seat in crew {
-      if seat.holder() is some(official) { held[official].push(Slot { fixture, role }) }
-    }
-  }
-
   needs_crew = List.filled_by(slate.crews.size, at => at == target or slate.is_covered(at))
-  Draft { crews: slate.crews, held, needs_crew }
+  Draft { crews: slate.crews, held: slate.slots_by_official(), needs_crew }
 }
 
 // One step of a chain: the official takes the slot.

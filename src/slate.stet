@@ -18,7 +18,7 @@ pub fn Seat.holder(self) -> Size? {
 pub data Member { official: Official, has_left: Bool = false }
 
 // Why an official can't work a slot, whatever else they hold.
-pub type Bar = has_left | conflict | grade | hours | declined
+pub type Bar = grade | hours | conflict | declined | has_left
 
 pub type Slate {
   pub readonly weekend: Weekend,
@@ -107,18 +107,30 @@ pub fn Slate.has(self, slot: Slot) -> Bool {
 
 pub fn Slate.seat(self, slot: Slot) -> Seat { @crews[slot.fixture][slot.role] }
 
+pub fn Slate.slots_by_official(self) -> List<List<Slot>> {
+  var held = List.filled(@roster.size, List<Slot>())
+  for fixture, crew in @crews {
+    for role, seat in crew {
+      if seat.holder() is some(official) { held[official].push(Slot { fixture, role }) }
+    }
+  }
+
+  held
+}
+
 pub fn Slate.find_official(self, name: Str) -> Size? {
   @roster.find_where(member => member.official.name == name)
 }
 
+// Returns the first reason that applies.
 pub fn Slate.bar(self, official: Size, slot: Slot) -> Bar? {
   member = @roster[official]
   fixture = @weekend.fixtures[slot.fixture]
-  if member.has_left { return :has_left }
   if member.official.grade < fixture.grades[slot.role] { return :grade }
   if not has_hours_for(member.official, fixture) { return :hours }
   if has_conflict(member.official, fixture) { return :conflict }
   if @declines.has((official, slot.fixture)) { return :declined }
+  if member.has_left { return :has_left }
   none
 }
 
