@@ -3,6 +3,7 @@
 import ./event { Event, Reply }
 import ./ledger { Book, Offer, Outcome, Record }
 import ./matcher { Matcher }
+import ./resume
 import ./slate { Slate, Slot }
 import ./weekend { Invalid, Official }
 
@@ -15,10 +16,17 @@ type Pending { offer: Offer, slot: Slot, official: Size }
 // withdrawal, or it repeats an answer.
 pub data Stale { message: Text }
 
-// Drafts the slate, and makes the first offers.
+// Takes over any offers that are open in the log, and makes offers for what can still be covered.
+// The slate has to be the one that the log describes.
 pub fn Desk.open(take slate: Slate) -> Desk {
   matcher = Matcher.new(slate.weekend)
   var desk = Desk { slate, matcher, pending: Map() }
+  for offer in take Book.inherit_open_offers() {
+    record = Book.find(offer.number) else panic("an offer is in the log")
+    (slot, official) = resume.locate(desk.slate, record) else panic("the slate fits the log")
+    desk.hold(Pending { offer, slot, official })
+  }
+
   desk.rematch()
   desk
 }
@@ -129,10 +137,12 @@ fn Desk.offers_where(self, is_wanted: fn(Pending) -> Bool) -> List<Int> {
 fn Desk.make_offer(edit self, slot: Slot, official: Size) {
   fixture = @slate.weekend.fixtures[slot.fixture]
   offer = Book.make_offer(@slate.roster[official].official, fixture, slot.role)
-  number = offer.number
-  if take @pending.put(number, Pending { offer, slot, official }) is some(_twin) {
-    panic("two offers have the same number")
-  }
+  @hold(Pending { offer, slot, official })
+}
+
+fn Desk.hold(edit self, take pending: Pending) {
+  number = pending.offer.number
+  if take @pending.put(number, pending) is some(_twin) { panic("two offers have the same number") }
 }
 
 // Returns the slot that the offer was for.

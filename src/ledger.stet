@@ -66,6 +66,7 @@ pub const changed = tasks.Notify.new()
 
 pub type Ledger {
   pub readonly history: History,
+  // It starts out unsaved, since a log that was read back may not have reached the disk.
   revision: Int = 1,
   saved_revision: Int = 0,
   saved_message_count: Size = 0,
@@ -79,6 +80,7 @@ pub type Ledger {
 
 pub shared port Book = Ledger {
   make_offer,
+  inherit_open_offers,
   end,
   note_sign_up,
   note_withdrawal,
@@ -113,6 +115,16 @@ fn Ledger.make_offer(edit self, official: Official, fixture: Fixture, role: Size
   @history.offers.push(record)
   @queue(record, :offer, offer_text(record, fixture))
   Offer { number: record.number }
+}
+
+// Returns the offers that a run left open when it was killed. Call it once, before making any.
+fn Ledger.inherit_open_offers(self) -> List<Offer> {
+  var offers = List<Offer>()
+  for record in @history.offers {
+    if record.ending is none { offers.push(Offer { number: record.number }) }
+  }
+
+  offers
 }
 
 fn Ledger.end(edit self, take offer: Offer, outcome: Outcome) {

@@ -8,6 +8,7 @@ import ./event
 import ./folder { Folder }
 import ./ledger { Book, Ledger }
 import ./report
+import ./resume
 import ./session { Archive, Outbox }
 import ./slate { Slate }
 import ./weekend { Invalid }
@@ -18,7 +19,8 @@ const exit_unfinished = u8(3)
 
 // Staffs a weekend of matches. Sends offers to FOLDER/outbox, and reads these lines from standard
 // input until it ends, or until Ctrl-C: accept OFFER NAME, decline OFFER NAME, withdraw NAME and
-// signup JSON. Then withdraws the unanswered offers, and prints the slate.
+// signup JSON. Then withdraws the unanswered offers, and prints the slate. Run it again with the
+// same folder to carry on.
 data Options {
   weekend: cli.File,  // a JSON file of matches and officials
   folder: cli.File,   // where the outbox, the log of offers and the report go
@@ -41,13 +43,19 @@ fn main() -> u8 {
 fn complain(message: Str) { io.print_error("slate: {message}") }
 
 fn start(options: Options) -> u8 {
-  slate = Slate.new(weekend.parse(io.read(options.weekend.path())))
-  (files, _lock) = folder.open(options.folder.path())
+  source = io.read(options.weekend.path())
+  plan = weekend.parse(source)
+  (files, _lock) = folder.open(options.folder.path(), source)
   if io.is_same_file(options.weekend.path(), files.report_path()) {
     fail Invalid { message: "the report would replace the weekend file" }
   }
 
-  with Book = Ledger.new(), Archive, Outbox = copy files {
+  history = files.read_history()
+  slate = resume.restore(plan, history)
+
+  // If this run is killed, an earlier sitting's report mustn't pass for its own.
+  io.remove(files.report_path())
+  with Book = Ledger.new(history), Archive, Outbox = copy files {
     // A signal only ends the listening, so that open offers are still withdrawn.
     sockets.receive_signals([:int, :term, :hup], signals => staff(slate, files, signals))
   }
@@ -60,7 +68,10 @@ fn staff(slate: Slate, files: Folder, signals: sockets.SignalQueue) -> u8 {
   })
 
   is_delivered = Book.is_settled()
-  if not is_delivered { complain("the log or the outbox isn't up to date") }
+  if not is_delivered {
+    complain("the log or the outbox isn't up to date, so run this again to finish")
+  }
+
   is_reported = publish(report.write(final_slate, Book.copy_history().offers), files)
   if not (is_delivered and is_reported) { return exit_unfinished }
   if was_understood { 0 } else { exit_bad_input }

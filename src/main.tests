@@ -3,7 +3,7 @@ import json
 import server/scenarios {
   CommandResult, HostProcess, read_file, run_command, start_command, wait, write_file,
 }
-import ./ledger { Message }
+import ./ledger { History, Message }
 
 const example: [u8] = embed "../example/weekend.json"
 const example_replies: [u8] = embed "../example/replies.txt"
@@ -13,7 +13,9 @@ fn with_tool(scene: fn()) {
 }
 
 fn outbox(region: Str) -> List<Text> {
-  text = read_file("w/outbox/{region}.jsonl") else ""
+  // No test here sends as many as 40 messages.
+  text =
+    List.filled_by(40, id => read_file("w/outbox/{region}/{id.zero_pad(9)}.jsonl") else "").join("")
   text.lines().map(line => {
     message = json.decode<Message>(line)
     "{message.kind} {message.offer} {message.to}"
@@ -101,6 +103,69 @@ test "two runs can't share a folder" with scenarios {
     expect run_command("weekend.json w") == refusal("another run is using that folder")
     first.close_input()
     expect first.wait_for_exit(1m) == 0
+  })
+}
+
+test "a second sitting keeps acceptances, declines and sign-ups, and asks again for the rest"
+    with scenarios {
+  with_tool(() => {
+    first = example_replies.cut_bytes("accept 6").0
+    expect run_command("weekend.json w", input: first).stdout.starts_with("SLATE (2 of 4 matches)")
+    second = run_command("weekend.json w", input: "accept 7 Di\naccept 8 Ann\n")
+    expect second.stderr == "" and second.stdout.starts_with("SLATE (3 of 4 matches)")
+    expect outbox("south") == ["offer 1 Bo", "offer 3 Bo", "offer 4 Cy"]
+  })
+}
+
+test "offers that a killed run left open can still be answered, or are withdrawn" with scenarios {
+  with_tool(() => {
+    process = start_sitting()
+    process.signal(:kill)
+    _ = process.wait_for_exit(1m)
+    result = run_command("weekend.json w", input: "accept 2 Ann\n")
+    expect result.exit_code == 0 and result.stdout.starts_with("SLATE (1 of 4 matches)")
+    expect outbox("north") == ["offer 2 Ann", "offer 5 Ann", "withdrawal 5 Ann"]
+  })
+}
+
+data SavedOffers is json.Json { history: History }
+
+test "whatever fails, after one more run every offer has ended and its official knows"
+    with scenarios {
+  with_tool(() => {
+    _ = simulate(() => run_command("weekend.json w", input: "accept 1 Bo\nwithdraw Cy\n"))
+    expect run_command("weekend.json w").exit_code == 0
+
+    history = json.decode<SavedOffers>(read_file("w/offers.json") else "").history
+    var expected = Set<Text>()
+    for record in history.offers {
+      ending = record.ending else panic("offer {record.number} is dangling")
+      expected.add("offer {record.number} {record.official}")
+      if ending.outcome is :withdrawn(_) {
+        expected.add("withdrawal {record.number} {record.official}")
+      }
+    }
+
+    expect Set.of(outbox("north") + outbox("south")) == expected
+  })
+}
+
+test "a log that's damaged, or is for another weekend, is refused and left alone" with scenarios {
+  with_tool(() => {
+    _ = run_command("weekend.json w", input: example_replies)
+    write_file("moved.json", example.replace("09:30", "09:45"))
+    expect run_command("moved.json w")
+      == refusal("that folder's offers were made from a different weekend file")
+
+    log = read_file("w/offers.json") else ""
+    conflicted = log.replace(`"match":"Y1"`, `"match":"Y2"`)
+    write_file("w/offers.json", conflicted)
+    expect run_command("weekend.json w")
+      == refusal("the log of offers is damaged: offer 1 doesn't fit this weekend")
+    expect read_file("w/offers.json") == conflicted
+
+    write_file("w/offers.json", log.first_bytes(200))
+    expect run_command("weekend.json w").stderr.starts_with("slate: the log of offers is damaged")
   })
 }
 

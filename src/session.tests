@@ -2,6 +2,7 @@ import sim
 import ./audit
 import ./event { Answer, Event, Reply }
 import ./ledger { Ledger }
+import ./resume
 import ./samples { OfficialSketch, Sketch, fixture, hour, official, weekend_of }
 import ./weekend { Weekend }
 
@@ -53,6 +54,13 @@ fn keeps_the_rules(weekend: Weekend) -> Bool {
     and Outbox.delivered.all(it => it.id <= Archive.saved.message_count)
 }
 
+// Whenever the program is killed, the next run has to get the same slate back from the log.
+fn expect_it_restores(slate: Slate) {
+  restored = resume.restore(slate.weekend, Book.copy_history())
+  expect restored.crews == slate.crews
+  expect restored.roster == slate.roster and restored.declines == slate.declines
+}
+
 fn play(weekend: Weekend, actions: [Action]) -> Slate {
   run(
     Slate.new(weekend),
@@ -61,6 +69,8 @@ fn play(weekend: Weekend, actions: [Action]) -> Slate {
       if action.event() is some(event) {
         desk.apply(event) catch _ {}
       }
+
+      expect_it_restores(desk.slate)
     },
   )
 }

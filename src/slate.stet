@@ -231,6 +231,16 @@ pub fn Slate.decline(edit self, slot: Slot) {
   @declines.add((official, slot.fixture))
 }
 
+// Notes a decline from an earlier sitting. Returns false if the official is in that match's crew.
+pub fn Slate.recall_decline(edit self, official: Size, fixture: Size) -> Bool {
+  claim @crews == old @crews
+  claim if result { @declines.has((official, fixture)) }
+
+  if @crews[fixture].any(seat => seat.holder() == official) { return false }
+  @declines.add((official, fixture))
+  true
+}
+
 // Adds an official, or brings one who had left back with new details. Returns false if someone of
 // that name is already taking part.
 pub fn Slate.sign_up(edit self, take official: Official) -> Bool {

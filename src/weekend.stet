@@ -5,7 +5,7 @@ import ./wall_time { WallTime }
 
 pub type Name = Text where is_name(it), "must be one line, with no space at either end"
 
-// A region's name is also the name of its outbox file.
+// A region's name is also the name of its folder in the outbox.
 pub type Region = Text where is_region(it), "must be only letters, digits, - and _"
 
 // A higher grade is more senior.

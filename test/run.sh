@@ -17,7 +17,7 @@ mkfifo replies
 program=$!
 exec 3> replies
 
-wait_for_text w/outbox/south.jsonl 'accept 1 Bo'
+wait_for_text w/outbox/south/000000004.jsonl 'accept 1 Bo'
 echo 'accept 1 Bo' >&3
 wait_for_text w/offers.json '"accepted"'
 kill -TERM "$program"
@@ -25,4 +25,4 @@ wait "$program"
 
 cmp out w/report.txt
 grep -qF 'SLATE (1 of 4 matches)' out
-[ "$(cat w/outbox/*.jsonl | grep -c '"kind":"withdrawal"')" = 4 ]
+[ "$(cat w/outbox/*/*.jsonl | grep -c '"kind":"withdrawal"')" = 4 ]
