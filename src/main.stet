@@ -79,13 +79,11 @@ fn staff(slate: Slate, files: Folder, signals: sockets.SignalQueue) -> u8 {
 
 // Applies each line of standard input. Returns false if any was wrong, or couldn't be read.
 fn listen(edit desk: Desk) -> Bool {
-  var was_understood = true, line_number = 0
+  var was_understood = true, line_number = 0, pacer = session.Pacer.new()
   io.each_stdin_line(line => {
     line_number += 1
     if not hear(edit desk, line, line_number) { was_understood = false }
-
-    // Lines that are already buffered come with no wait, which would starve the other tasks.
-    if not tasks.yield_now() { fail NoAnswer {} }
+    if not pacer.give_way() { fail NoAnswer {} }
   }) catch e {
     if tasks.is_canceled() { return was_understood }
     complain("can't read the replies: {e}")

@@ -18,9 +18,9 @@ pub fn write(slate: Slate, offers: [Record]) -> Text {
     if is_staffed(crew) { staffed.push(entry) } else { unfilled.push(entry) }
   }
 
-  "SLATE ({staffed.size} of {slate.crews.size.with_noun("match", "matches")})\n{staffed.join("")}"
-    + "\nUNFILLED ({unfilled.size})\n{unfilled.join("")}"
-    + "\nOFFERS ({offers.size})\n{offer_table(offers)}"
+  "SLATE ({staffed.size.with_commas()} of {slate.crews.size.with_noun("match", "matches")})\n{staffed.join("")}"
+    + "\nUNFILLED ({unfilled.size.with_commas()})\n{unfilled.join("")}"
+    + "\nOFFERS ({offers.size.with_commas()})\n{offer_table(offers)}"
 }
 
 fn is_staffed(crew: [Seat]) -> Bool { crew.all(seat => seat is :accepted(_)) }

@@ -11,6 +11,9 @@ import ./weekend { Region }
 const pause_between_saves = 50ms
 const pause_before_retry = 1s
 
+// In a burst of events, the desk works this long, and then gives the other tasks up to as long.
+const turn_length = 1s
+
 // How long a closing session keeps trying to save the log and empty the outbox.
 const closing_time = 30s
 
@@ -42,6 +45,22 @@ pub fn run(take slate: Slate, listen: fn(edit Desk)) -> Slate {
       )
     },
   )
+}
+
+// Keeps a burst of events from starving the other tasks. Rematching never waits, and sending takes
+// many short waits, so a task switch after each event isn't enough on a large weekend.
+pub type Pacer { turn_started: MonotonicTime }
+
+pub fn Pacer.new() -> Pacer { Pacer { turn_started: Clock.monotonic() } }
+
+// Call this after each event. Returns false if the listening has been canceled.
+pub fn Pacer.give_way(edit self) -> Bool {
+  if Clock.monotonic() - @turn_started >= turn_length {
+    _ = changed.wait_until(turn_length, () => Book.is_settled())
+    @turn_started = Clock.monotonic()
+  }
+
+  tasks.yield_now()
 }
 
 fn keep_saving() {

@@ -156,3 +156,13 @@ test "if a region never comes back, the session ends and its messages stay in th
   expect Archive.saved.offers.all(it => it.ending is not none)
   expect Archive.saved.unsent.size + Outbox.delivered.size == Archive.saved.message_count
 }
+
+test "after a second of events, the desk lets the outbox catch up" {
+  _ = run(Slate.new(busy_weekend()), desk => {
+    var pacer = Pacer.new()
+    _ = tasks.sleep(turn_length)
+    desk.apply(:withdraw("O0")) catch _ {}
+    expect not Book.is_settled()
+    expect pacer.give_way() and Book.is_settled()
+  })
+}
