@@ -1,6 +1,7 @@
 // Checks a log of offers against the spec's words. It shares no logic with the slate, and works out
 // a trip from where the samples put their venues.
 import ./ledger { History, Record }
+import ./samples { fixture, hour, official, weekend_of }
 import ./weekend { Fixture, Official, Weekend }
 
 // Returns true if the official may be expecting to turn up.
@@ -74,4 +75,29 @@ fn collision(weekend: Weekend, one: Record, other: Record) -> Text? {
 
 fn field_number(fixture: Fixture) -> Int {
   fixture.venue.name.trim_prefix("Field ").to_int() else panic("not a sample venue")
+}
+
+// Returns the audit's verdict on a log in which Ann has an open offer for each match.
+fn verdict(ann: Official, fixtures: [Fixture]) -> Text? {
+  offers = List.filled_by(fixtures.size, at => Record {
+    number: at + 1,
+    official: ann.name,
+    region: ann.region,
+    fixture: fixtures[at].name,
+    role: 0,
+    offered_at: Moment.epoch(),
+  })
+
+  broken_rule(weekend_of(fixtures, [ann]), History { offers })
+}
+
+test "the audit itself notices a broken rule" {
+  ann = official("Ann")
+  first = fixture("A", hour(9))
+  expect verdict(official("Ann", conflict: "Albion"), [first]) == "offer 1: conflict"
+  expect verdict(official("Ann", from: 10), [first]) == "offer 1: hours"
+  expect verdict(official("Ann", 0), [first]) == "offer 1: grade"
+  expect verdict(ann, [first, fixture("B", hour(10, 59), at: 1)]) == "offers 1 and 2: overlap"
+  expect verdict(ann, [first, fixture("B", hour(11, 29), at: 1)]) == "offers 1 and 2: rest"
+  expect verdict(ann, [first, fixture("B", hour(11, 30), at: 1)]) is none
 }
