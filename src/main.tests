@@ -169,6 +169,19 @@ test "a log that's damaged, or is for another weekend, is refused and left alone
   })
 }
 
+test "messages that can't be sent give exit code 3, and the next run sends them" with scenarios {
+  with_tool(() => {
+    write_file("w/outbox/north", "a file where the folder should be")
+    blocked = run_command("weekend.json w", input: example_replies)
+    expect blocked.exit_code == 3 and blocked.stderr.starts_with("slate: can't send to north")
+    expect outbox("south") == ["offer 1 Bo", "offer 3 Bo", "offer 4 Cy"]
+
+    scenarios.remove_file("w/outbox/north")
+    expect run_command("weekend.json w").exit_code == 0
+    expect outbox("north") == ["offer 2 Ann", "offer 5 Ann", "offer 6 Di"]
+  })
+}
+
 test "the report is saved even if it can't be printed" with scenarios {
   with_tool(() => {
     process = start_sitting()

@@ -55,6 +55,10 @@ pub type Slate {
       }
     }
   }
+  // The rules above can't be met by changing the matches, or by forgetting a decline.
+  claim every method {
+    identical(@weekend, old @weekend) and @declines.has_all(old @declines)
+  }
 
 spec fn is_impartial(official: Official, fixture: Fixture) -> Bool {
   not official.conflicts.has(fixture.home.name)
