@@ -21,3 +21,25 @@
    they have withdrawn.
 7. No message goes out before the saved log has it, so a crash never leaves an offer that we don't
    know of.
+
+## Other rules
+- Matches that have part of a crew are tried first, and then the rest by kickoff. Youth and adult
+  matches differ only in their grades and crews, and neither has priority.
+- Of the officials who are free, the one who lives nearest the venue is asked. Work isn't spread evenly.
+- Rematching may withdraw an unanswered offer, to move that official or to use them in a match that can
+  be covered when their own no longer can.
+- A decline rules that official out of every role in that match, even if they withdraw and sign up again.
+- An acceptance can't be changed to a decline. The official has to withdraw, which releases all their
+  slots. Those offers stay in the log as accepted, marked as given up.
+- A reply to a withdrawn offer, or a repeated reply or withdrawal, is ignored with a note on standard
+  error. It doesn't count as a skipped line.
+- Offers don't expire while the command runs, and an acceptance gets no confirmation.
+- A match is on the final slate only if its whole crew has accepted. Otherwise it's listed as unfilled,
+  and those who did accept keep their slots.
+- A conflict with a club covers all its teams, but one with a team doesn't cover its club. Names are
+  compared exactly. Hours that touch or overlap count as one stretch.
+- Match times have no zone, so a gap that spans a change of the clocks is off by that hour. The log's
+  times are in UTC.
+- A folder belongs to one weekend file, byte for byte, and to one run at a time.
+- A failed save or send is retried each second, and for 30 seconds once the command is stopping.
+- A kill or a power cut can lose the lines that were heard since the last save. Those have to be given again.
