@@ -59,6 +59,16 @@ pub type Slate {
   claim every method {
     identical(@weekend, old @weekend) and @declines.has_all(old @declines)
   }
+  // Nor by changing anyone's details. Only a sign-up brings new ones.
+  claim every method except [sign_up] { same_details(old @roster, @roster) }
+
+// Returns true if these are the same people with the same details, and nobody has come back.
+pub spec fn same_details(before: [Member], after: [Member]) -> Bool {
+  after.size == before.size and every o in 0..before.size {
+    identical(after[o].official, before[o].official)
+      and (after[o].has_left or not before[o].has_left)
+  }
+}
 
 spec fn is_impartial(official: Official, fixture: Fixture) -> Bool {
   not official.conflicts.has(fixture.home.name)
@@ -100,6 +110,15 @@ pub proof fn nobody_is_rushed(slate: Slate, first: Slot, second: Slot) {
 }
 
 pub fn Slate.new(take weekend: Weekend) -> Slate {
+  claim identical(result.weekend, weekend) and result.declines.is_empty()
+  claim result.roster.size == weekend.officials.size and every o, member in result.roster {
+    identical(member.official, weekend.officials[o]) and not member.has_left
+  }
+
+  claim every crew in result.crews {
+    every seat in crew { seat is :vacant }
+  }
+
   roster = weekend.officials.map(official => Member { official })
   crews = weekend.fixtures.map(fixture => List.filled(fixture.grades.size, Seat.vacant))
   Slate { weekend, roster, declines: Set(), crews }
@@ -217,6 +236,7 @@ spec fn only_changes(before: [List<Seat>], after: [List<Seat>], slot: Slot) -> B
 
 // Fixes a slot with the official who was offered it.
 pub fn Slate.accept(edit self, slot: Slot) {
+  claim identical(self, Slate { ..old self, crews: @crews })
   claim only_changes(old @crews, @crews, slot)
   claim @seat(slot) is :accepted(_) and @seat(slot).holder() == (old self).seat(slot).holder()
 
@@ -226,9 +246,14 @@ pub fn Slate.accept(edit self, slot: Slot) {
 
 // Reopens a slot that's on offer, and rules that official out of the match for good.
 pub fn Slate.decline(edit self, slot: Slot) {
+  claim identical(@roster, old @roster)
   claim only_changes(old @crews, @crews, slot)
   claim @seat(slot) is :vacant
   claim (old self).seat(slot) is :offered(official) and @declines.has((official, slot.fixture))
+  claim every pair in @declines {
+    (old @declines).has(pair)
+      or ((old self).seat(slot).holder() == pair.0 and pair.1 == slot.fixture)
+  }
 
   :offered(official) = @seat(slot) else panic("only a slot that's on offer can be declined")
   @crews[slot.fixture][slot.role] = :vacant
@@ -237,7 +262,7 @@ pub fn Slate.decline(edit self, slot: Slot) {
 
 // Notes a decline from an earlier sitting. Returns false if the official is in that match's crew.
 pub fn Slate.recall_decline(edit self, official: Size, fixture: Size) -> Bool {
-  claim @crews == old @crews
+  claim @crews == old @crews and identical(@roster, old @roster)
   claim if result { @declines.has((official, fixture)) }
 
   if @crews[fixture].any(seat => seat.holder() == official) { return false }
@@ -248,7 +273,11 @@ pub fn Slate.recall_decline(edit self, official: Size, fixture: Size) -> Bool {
 // Adds an official, or brings one who had left back with new details. Returns false if someone of
 // that name is already taking part.
 pub fn Slate.sign_up(edit self, take official: Official) -> Bool {
-  claim @crews == old @crews
+  claim identical(self, Slate { ..old self, roster: @roster })
+  claim if result { is_enrolled(old @roster, @roster, official) } else { identical(self, old self) }
+  claim result or any member in @roster {
+    member.official.name == official.name and not member.has_left
+  }
 
   if @find_official(official.name) is some(at) {
     if not @roster[at].has_left { return false }
@@ -260,9 +289,20 @@ pub fn Slate.sign_up(edit self, take official: Official) -> Bool {
   true
 }
 
+// Returns true if the official is taking part with just these details, in a new place on the roster
+// or in the one that they had left, and nobody else's entry has changed.
+pub spec fn is_enrolled(before: [Member], after: [Member], official: Official) -> Bool {
+  at = before.find_where(member => member.official.name == official.name) else before.size
+  after.size == max(before.size, at + 1)
+    and (at == before.size or before[at].has_left)
+    and identical(after[at], Member { official })
+    and every o in 0..before.size { o == at or identical(after[o], before[o]) }
+}
+
 // Takes an official out of the weekend, which reopens all of their slots, even the accepted ones.
 pub fn Slate.remove_official(edit self, official: Size) {
-  claim @roster[official].has_left
+  claim @roster[official].has_left and identical(@declines, old @declines)
+  claim every o in 0..@roster.size { o == official or identical(@roster[o], (old @roster)[o]) }
   claim every f in 0..@crews.size {
     every r in 0..@crews[f].size {
       @crews[f][r]

@@ -144,6 +144,11 @@ fn MatchEntry.resolve(self, venues: [Venue], teams: Map<Text, Team>) -> Fixture 
 // Checks an official's details against the weekend, and returns them ready for use. A conflict has
 // to name a known club or team, since one that's misspelled would protect nobody.
 pub fn Weekend.admit(self, official: Official) -> Official {
+  claim succeeds
+    == (@regions.has(official.region)
+      and official.conflicts.all(name => @clubs_and_teams.has(name)))
+  claim if succeeds { is_as_given(official, result) }
+
   if not @regions.has(official.region) { fail unknown(official.name, "region", official.region) }
   for name in official.conflicts {
     if not @clubs_and_teams.has(name) { fail unknown(official.name, "club or team", name) }
@@ -152,10 +157,33 @@ pub fn Weekend.admit(self, official: Official) -> Official {
   Official { ..official, available: joined(official.available) }
 }
 
+// Returns true if these are the details that the official gave. Their hours may be split up
+// differently, but come to the same minutes.
+pub spec fn is_as_given(given: Official, kept: Official) -> Bool {
+  identical(kept, Official { ..given, available: kept.available }) and every minute: Int {
+    has_minute(kept.available, minute) == has_minute(given.available, minute)
+  }
+}
+
+spec fn has_minute(available: [Hours], minute: Int) -> Bool {
+  any hours in available { hours.from.minute <= minute < hours.to.minute }
+}
+
 // Joins hours that touch or overlap, so that a match may run from one into the next.
 fn joined(available: [Hours]) -> List<Hours> {
+  claim every minute: Int { has_minute(result, minute) == has_minute(available, minute) }
+
   var spans = List<Hours>()
-  for hours in available.sorted_by(it => it.from.minute) {
+  in_order = available.sorted_by(it => it.from.minute)
+  for at, hours in in_order {
+    invariant every minute: Int {
+      has_minute(spans, minute) == has_minute(in_order[..at], minute)
+    }
+
+    invariant every span in spans {
+      every later in in_order[at..] { span.from.minute <= later.from.minute }
+    }
+
     if edit spans.last() is some(last) and hours.from.minute <= last.to.minute {
       if hours.to.minute > last.to.minute { last = Hours { from: last.from, to: hours.to } }
     } else {
