@@ -91,6 +91,10 @@ data MatchEntry is Json {
 pub data Invalid { message: Text }
 
 pub fn parse(source: [u8]) -> Weekend {
+  claim if succeeds {
+    json.decode_strict<WeekendFile>(source) returns file and is_as_filed(file, result)
+  }
+
   file = json.decode_strict<WeekendFile>(source) catch e { fail Invalid { message: "{e}" } }
   check_distinct("regions", file.regions.map(region => Text(region)))
   check_distinct("venues", file.venues.map(venue => Text(venue.name)))
@@ -99,13 +103,10 @@ pub fn parse(source: [u8]) -> Weekend {
   check_distinct("matches", file.matches.map(entry => Text(entry.name)))
   check_distinct("officials", file.officials.map(official => Text(official.name)))
 
-  var teams = Map<Text, Team>(), clubs_and_teams = Set<Text>()
+  var clubs_and_teams = Set<Text>()
   for club in file.clubs {
     clubs_and_teams.add(club.name)
-    for name in club.teams {
-      clubs_and_teams.add(name)
-      teams[name] = Team { name, club: club.name }
-    }
+    for name in club.teams { clubs_and_teams.add(name) }
   }
 
   var weekend = Weekend {
@@ -113,12 +114,39 @@ pub fn parse(source: [u8]) -> Weekend {
     travel_kmh: file.travel_kmh,
     regions: file.regions,
     clubs_and_teams,
-    fixtures: file.matches.map(entry => entry.resolve(file.venues, teams)),
+    fixtures: file.fixtures(),
     officials: [],
   }
 
   weekend.officials = file.officials.map(official => weekend.admit(official))
   weekend
+}
+
+// Returns true if all that the slate's rules depend on is as the file says.
+spec fn is_as_filed(file: WeekendFile, weekend: Weekend) -> Bool {
+  weekend.rest_minutes == file.rest_minutes
+    and weekend.travel_kmh == file.travel_kmh
+    and weekend.officials.size == file.officials.size
+    and (every o, given in file.officials { is_as_given(given, weekend.officials[o]) })
+    and weekend.fixtures.size == file.matches.size
+    and every f, entry in file.matches { is_as_entered(file, entry, weekend.fixtures[f]) }
+}
+
+spec fn is_as_entered(file: WeekendFile, entry: MatchEntry, fixture: Fixture) -> Bool {
+  fixture.name == entry.name
+    and fixture.start == entry.start
+    and fixture.end == entry.end
+    and fixture.grades == [entry.referee_grade] + entry.assistant_grades
+    and fixture.venue.name == entry.venue
+    and (any venue in file.venues { identical(venue, fixture.venue) })
+    and fixture.home.name == entry.home
+    and fixture.away.name == entry.away
+    and is_listed(file.clubs, fixture.home)
+    and is_listed(file.clubs, fixture.away)
+}
+
+spec fn is_listed(clubs: [Club], team: Team) -> Bool {
+  any club in clubs { club.name == team.club and club.teams.has(team.name) }
 }
 
 fn check_distinct(what: Str, names: [Text]) {
@@ -130,6 +158,35 @@ fn check_distinct(what: Str, names: [Text]) {
 
 fn unknown(owner: Str, what: Str, name: Str) -> Invalid {
   Invalid { message: "{owner}: there's no {what} named {name}" }
+}
+
+fn WeekendFile.fixtures(self) -> List<Fixture> {
+  claim if succeeds {
+    result.size == @matches.size
+      and every f, entry in @matches { is_as_entered(self, entry, result[f]) }
+  }
+
+  teams = teams_by_name(@clubs)
+  var fixtures = List<Fixture>()
+  for at, entry in @matches {
+    invariant fixtures.size == at
+      and every f in 0..at { is_as_entered(self, @matches[f], fixtures[f]) }
+
+    fixtures.push(entry.resolve(@venues, teams))
+  }
+
+  fixtures
+}
+
+fn teams_by_name(clubs: [Club]) -> Map<Text, Team> {
+  claim every name, team in result { team.name == name and is_listed(clubs, team) }
+
+  var teams = Map<Text, Team>()
+  for club in clubs {
+    for name in club.teams { teams[name] = Team { name, club: club.name } }
+  }
+
+  teams
 }
 
 fn MatchEntry.resolve(self, venues: [Venue], teams: Map<Text, Team>) -> Fixture {
