@@ -1,14 +1,19 @@
 // The assignor's desk. It applies each event to the slate, and keeps one open offer for each slot
 // that's pencilled in.
-import ./event { Event, Reply }
+import ./event { Answer, Event, Reply }
 import ./ledger { Book, Offer, Outcome, Record }
 import ./matcher { Matcher }
 import ./resume
-import ./slate { Slate, Slot }
-import ./weekend { Invalid, Official }
+import ./slate {
+  Slate, Slot, is_enrolled, keeps_acceptances, only_changes, same_accepted, same_details,
+}
+import ./weekend { Invalid, Official, is_as_given }
 
 // It holds offers, so it can't be dropped either. Every path has to end in `close`.
 pub type Desk { pub readonly slate: Slate, matcher: Matcher, pending: Map<Int, Pending> }
+  claim every method {
+    identical(@slate.weekend, old @slate.weekend) and keeps_acceptances(old @slate, @slate)
+  }
 
 type Pending { offer: Offer, slot: Slot, official: Size }
 
@@ -19,6 +24,8 @@ pub data Stale { message: Text }
 // Takes over any offers that are open in the log, and makes offers for what can still be covered.
 // The slate has to be the one that the log describes.
 pub fn Desk.open(take slate: Slate) -> Desk {
+  claim only_rematched(slate, result.slate)
+
   matcher = Matcher.new(slate.weekend)
   var desk = Desk { slate, matcher, pending: Map() }
   for offer in take Book.inherit_open_offers() {
@@ -31,9 +38,19 @@ pub fn Desk.open(take slate: Slate) -> Desk {
   desk
 }
 
+// Returns true if nothing differs but who is on offer for the slots that aren't accepted.
+spec fn only_rematched(before: Slate, after: Slate) -> Bool {
+  identical(after.weekend, before.weekend)
+    and identical(after.roster, before.roster)
+    and identical(after.declines, before.declines)
+    and same_accepted(before.crews, after.crews)
+}
+
 // Withdraws every offer that's still open. Returns the slate as it stood, so that a report can say
 // who didn't reply.
 pub fn Desk.close(take self) -> Slate {
+  claim identical(result, old @slate)
+
   Desk { slate, pending, .. } = take self
   for _, unanswered in take pending { Book.end(take unanswered.offer, :withdrawn(:no_reply)) }
   slate
@@ -41,6 +58,28 @@ pub fn Desk.close(take self) -> Slate {
 
 // Fails with Stale or Invalid, and changes nothing, if the event can't be applied.
 pub fn Desk.apply(edit self, event: Event) {
+  claim if fails { identical(@slate, old @slate) }
+
+  // An accepted slot changes only if this event is its own official's withdrawal.
+  claim every f, crew in old @slate.crews {
+    every r, seat in crew {
+      if seat is :accepted(o) {
+        @slate.crews[f][r] == seat
+          or (event is :withdraw(name) and name == (old @slate.roster)[o].official.name)
+      }
+    }
+  }
+
+  claim if succeeds {
+    match event {
+      :reply(reply) => identical(@slate.roster, old @slate.roster)
+        and (old @pending).get(reply.offer) is some(pending)
+        and is_answered(old @slate, @slate, pending.slot, reply.answer)
+      :sign_up(given) => has_signed_up(old @slate, @slate, given)
+      :withdraw(name) => has_withdrawn(old @slate, @slate, name)
+    }
+  }
+
   // Other tasks save the log and send its messages. They mustn't see a reply without the offers
   // that it reopens, or an official's withdrawal while their offers still stand.
   atomic Book {
@@ -50,6 +89,31 @@ pub fn Desk.apply(edit self, event: Event) {
       :withdraw(name) => @withdraw(name)
     }
   }
+}
+
+// An acceptance fixes the slot with whoever was offered it. A decline rules them out of the match.
+spec fn is_answered(before: Slate, after: Slate, slot: Slot, answer: Answer) -> Bool {
+  before.has(slot) and before.seat(slot) is :offered(official) and match answer {
+    :accept =>
+      only_changes(before.crews, after.crews, slot) and after.seat(slot) == :accepted(official)
+    :decline =>
+      same_accepted(before.crews, after.crews) and after.declines.has((official, slot.fixture))
+  }
+}
+
+spec fn has_signed_up(before: Slate, after: Slate, given: Official) -> Bool {
+  same_accepted(before.crews, after.crews) and any member in after.roster {
+    is_as_given(given, member.official)
+      and is_enrolled(before.roster, after.roster, member.official)
+  }
+}
+
+spec fn has_withdrawn(before: Slate, after: Slate, name: Str) -> Bool {
+  same_details(before.roster, after.roster)
+    and before.find_official(name) is some(at)
+    and every o, member in after.roster {
+      member.has_left == (o == at or before.roster[o].has_left)
+    }
 }
 
 fn Desk.apply_reply(edit self, reply: Reply) {
@@ -108,6 +172,8 @@ fn Desk.withdraw(edit self, name: Str) {
 // Offers follow only the outcome of all the paths, so nobody hears of a slot that one path gave
 // them and the next took away. Withdrawals go first, so nobody ever holds two offers that clash.
 fn Desk.rematch(edit self) {
+  claim only_rematched(old @slate, @slate)
+
   @matcher.rematch(edit @slate)
   for number in @offers_where(it => @slate.seat(it.slot) != :offered(it.official)) {
     _ = @end_offer(number, :withdrawn(:reassigned))

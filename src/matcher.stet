@@ -3,7 +3,7 @@
 // An official can work several matches, so this isn't plain bipartite matching, and the best slate
 // is NP-hard to find. The search follows chains in which each official gives up at most one slot
 // that has to be refilled, and takes the shortest, so that few offers are withdrawn.
-import ./slate { AugmentingPath, Move, Seat, Slate, Slot, clash }
+import ./slate { AugmentingPath, Move, Seat, Slate, Slot, clash, same_accepted }
 import ./travel
 import ./weekend { Weekend }
 
@@ -18,6 +18,13 @@ pub fn Matcher.new(weekend: Weekend) -> Matcher {
 
 // Applies augmenting paths until it finds none for any match that's still uncovered.
 pub fn Matcher.rematch(self, edit slate: Slate) {
+  claim identical(slate.weekend, old slate.weekend)
+  claim identical(slate.roster, old slate.roster) and identical(slate.declines, old slate.declines)
+  claim same_accepted(old slate.crews, slate.crews)
+
+  // No match loses its crew, however many paths there are.
+  claim every f, crew in old slate.crews { crew.has(:vacant) or not slate.crews[f].has(:vacant) }
+
   var waiting = uncovered(slate), failures_in_a_row = 0
   if waiting.is_empty() { return }
   candidates = Candidates.new(slate)

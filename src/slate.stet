@@ -61,6 +61,18 @@ pub type Slate {
   }
   // Nor by changing anyone's details. Only a sign-up brings new ones.
   claim every method except [sign_up] { same_details(old @roster, @roster) }
+  // An accepted slot stays fixed for as long as its official is taking part.
+  claim every method { keeps_acceptances(old self, self) }
+
+pub spec fn keeps_acceptances(before: Slate, after: Slate) -> Bool {
+  after.crews.size == before.crews.size and every f in 0..before.crews.size {
+    after.crews[f].size == before.crews[f].size and every r in 0..before.crews[f].size {
+      if before.crews[f][r] is :accepted(o) {
+        after.crews[f][r] == :accepted(o) or (o < after.roster.size and after.roster[o].has_left)
+      }
+    }
+  }
+}
 
 // Returns true if these are the same people with the same details, and nobody has come back.
 pub spec fn same_details(before: [Member], after: [Member]) -> Bool {
@@ -226,7 +238,7 @@ pub fn Slate.place(edit self, slot: Slot, official: Size) -> Bool {
   true
 }
 
-spec fn only_changes(before: [List<Seat>], after: [List<Seat>], slot: Slot) -> Bool {
+pub spec fn only_changes(before: [List<Seat>], after: [List<Seat>], slot: Slot) -> Bool {
   after.size == before.size and every f in 0..before.size {
     after[f].size == before[f].size and every r in 0..before[f].size {
       (f == slot.fixture and r == slot.role) or after[f][r] == before[f][r]
@@ -378,7 +390,7 @@ fn Slate.make_moves(edit self, moves: [Move]) -> Bool {
   true
 }
 
-spec fn same_accepted(before: [List<Seat>], after: [List<Seat>]) -> Bool {
+pub spec fn same_accepted(before: [List<Seat>], after: [List<Seat>]) -> Bool {
   after.size == before.size and every f in 0..before.size {
     after[f].size == before[f].size and every r in 0..before[f].size {
       if before[f][r] is :accepted(_) or after[f][r] is :accepted(_) { after[f][r] == before[f][r] }
