@@ -11,6 +11,7 @@ import ./weekend { Invalid, Official, is_as_given }
 
 // It holds offers, so it can't be dropped either. Every path has to end in `close`.
 pub type Desk { pub readonly slate: Slate, matcher: Matcher, pending: Map<Int, Pending> }
+  claim every number, pending in @pending { pending.offer.number == number }
   claim every method {
     identical(@slate.weekend, old @slate.weekend) and keeps_acceptances(old @slate, @slate)
   }
@@ -67,6 +68,38 @@ pub fn Desk.apply(edit self, event: Event) {
         @slate.crews[f][r] == seat
           or (event is :withdraw(name) and name == (old @slate.roster)[o].official.name)
       }
+    }
+  }
+
+  // The log says that someone answered, signed up or withdrew only if this event says so.
+  claim before Book.end(offer, outcome) {
+    match outcome {
+      :accepted =>
+        event is :reply(reply) and reply.answer is :accept and reply.offer == offer.number
+      :declined =>
+        event is :reply(reply) and reply.answer is :decline and reply.offer == offer.number
+      :withdrawn(_) => true
+    }
+  }
+
+  claim before Book.note_sign_up(official) {
+    event is :sign_up(given) and is_as_given(given, official)
+  }
+
+  claim before Book.note_withdrawal(name) { event is :withdraw(given) and given == name }
+
+  claim if succeeds {
+    match event {
+      :reply(_) => Book.end(outcome: :accepted) called or Book.end(outcome: :declined) called
+      :sign_up(_) => Book.note_sign_up called
+      :withdraw(_) => Book.note_withdrawal called
+    }
+  }
+
+  // A reply counts only if the log has that offer as open, and as made to its sender.
+  claim if succeeds and event is :reply(reply) {
+    any Book.find(number) returned some(record) {
+      number == reply.offer and record.official == reply.official and record.ending is none
     }
   }
 
@@ -201,6 +234,14 @@ fn Desk.offers_where(self, is_wanted: fn(Pending) -> Bool) -> List<Int> {
 }
 
 fn Desk.make_offer(edit self, slot: Slot, official: Size) {
+  proved require @slate.has(slot) and @slate.seat(slot) == :offered(official)
+
+  claim before Book.make_offer(person, fixture, role) {
+    identical(person, (old @slate.roster)[official].official)
+      and identical(fixture, (old @slate.weekend.fixtures)[slot.fixture])
+      and role == slot.role
+  }
+
   fixture = @slate.weekend.fixtures[slot.fixture]
   offer = Book.make_offer(@slate.roster[official].official, fixture, slot.role)
   @hold(Pending { offer, slot, official })

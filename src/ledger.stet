@@ -77,6 +77,25 @@ pub type Ledger {
       if before.ending is not none { @history.offers[at].ending == before.ending }
     }
   }
+  // It's always the same offer: the same official, match, role and time.
+  claim every method {
+    every at, before in old @history.offers {
+      now = @history.offers[at]
+      now == Record { ..before, ending: now.ending, is_given_up: now.is_given_up }
+    }
+  }
+  claim every method except [make_offer] { @history.offers.size == (old @history.offers).size }
+  claim every method except [end] {
+    every at, before in old @history.offers { @history.offers[at].ending == before.ending }
+  }
+  claim every method except [note_withdrawal] {
+    every at, before in old @history.offers {
+      @history.offers[at].is_given_up == before.is_given_up
+    }
+  }
+  claim every method except [note_sign_up, note_withdrawal] {
+    identical(@history.roster_changes, old @history.roster_changes)
+  }
 
 pub shared port Book = Ledger {
   make_offer,
@@ -94,15 +113,32 @@ pub shared port Book = Ledger {
   is_settled,
 }
 
-pub fn Ledger.new(take history: History = History {}) -> Ledger { Ledger { history } }
+pub fn Ledger.new(take history: History = History {}) -> Ledger {
+  claim identical(result.history, history)
+
+  Ledger { history }
+}
 
 fn Ledger.copy_history(self) -> History { @history }
 
 fn Ledger.find(self, number: Int) -> Record? {
+  claim every at, record in @history.offers { number != at + 1 or result == record }
+  claim result is none or 1 <= number <= @history.offers.size
+
   if 1 <= number <= @history.offers.size { @history.offers[number - 1] } else { none }
 }
 
 fn Ledger.make_offer(edit self, official: Official, fixture: Fixture, role: Size) -> Offer {
+  claim result.number == @history.offers.size == (old @history.offers).size + 1
+  claim @history.offers.last() is some(made)
+    and made.number == result.number
+    and made.official == official.name
+    and made.region == official.region
+    and made.fixture == fixture.name
+    and made.role == role
+    and made.ending is none
+    and not made.is_given_up
+
   record = Record {
     number: @history.offers.size + 1,
     official: official.name,
@@ -119,6 +155,10 @@ fn Ledger.make_offer(edit self, official: Official, fixture: Fixture, role: Size
 
 // Returns the offers that a run left open when it was killed. Call it once, before making any.
 fn Ledger.inherit_open_offers(self) -> List<Offer> {
+  claim every record in @history.offers {
+    record.ending is not none or any offer in result { offer.number == record.number }
+  }
+
   var offers = List<Offer>()
   for record in @history.offers {
     if record.ending is none { offers.push(Offer { number: record.number }) }
@@ -129,6 +169,9 @@ fn Ledger.inherit_open_offers(self) -> List<Offer> {
 
 fn Ledger.end(edit self, take offer: Offer, outcome: Outcome) {
   claim @history.offers[(old offer.number) - 1].ending?.outcome == outcome
+  claim every at, before in old @history.offers {
+    at == (old offer.number) - 1 or @history.offers[at] == before
+  }
 
   Offer { number } = take offer
   if @history.offers[number - 1].ending is not none { panic("an offer ends only once") }
@@ -141,11 +184,21 @@ fn Ledger.end(edit self, take offer: Offer, outcome: Outcome) {
 }
 
 fn Ledger.note_sign_up(edit self, take official: Official) {
+  claim identical(@history.roster_changes, old @history.roster_changes + [:signed_up(official)])
+
   @history.roster_changes.push(:signed_up(official))
   @touch()
 }
 
 fn Ledger.note_withdrawal(edit self, name: Name) {
+  claim identical(@history.roster_changes, old @history.roster_changes + [:withdrew(name)])
+
+  // They give up all that they had accepted, and nobody else gives up anything.
+  claim every at, before in old @history.offers {
+    @history.offers[at].is_given_up
+      == (before.is_given_up or (before.official == name and before.ending?.outcome == :accepted))
+  }
+
   @history.roster_changes.push(:withdrew(name))
   for edit record in @history.offers {
     if record.official == name and record.ending?.outcome == :accepted { record.is_given_up = true }

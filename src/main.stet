@@ -17,6 +17,22 @@ const exit_bad_input = u8(1)
 const exit_not_started = u8(2)
 const exit_unfinished = u8(3)
 
+// Whatever the slate says, nobody is ever asked to work a match that they mustn't or can't.
+claim before Ledger.make_offer(_, official, fixture, role) {
+  role < fixture.grades.size
+    and official.grade >= fixture.grades[role]
+    and (every team in [fixture.home, fixture.away] {
+      not official.conflicts.has(team.name) and not official.conflicts.has(team.club)
+    })
+    and any hours in official.available {
+      hours.from.minute <= fixture.start.minute and fixture.end.minute <= hours.to.minute
+    }
+}
+
+// Only `Desk.apply`, whose claims say when, may log a change to the roster.
+claim never uses Book.note_sign_up except [Desk.apply]
+claim never uses Book.note_withdrawal except [Desk.apply]
+
 // Staffs a weekend of matches. Sends offers to FOLDER/outbox, and reads these lines from standard
 // input until it ends, or until Ctrl-C: accept OFFER NAME, decline OFFER NAME, withdraw NAME and
 // signup JSON. Then withdraws the unanswered offers, and prints the slate. Run it again with the
