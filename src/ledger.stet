@@ -96,6 +96,10 @@ pub type Ledger {
   claim every method except [note_sign_up, note_withdrawal] {
     identical(@history.roster_changes, old @history.roster_changes)
   }
+  // A message waits in its place until it's marked as sent, and ids are never used again.
+  claim every method except [mark_sent] { (old @history.unsent).is_prefix_of(@history.unsent) }
+  claim every method { @history.message_count >= old @history.message_count }
+  claim every method except [mark_saved] { @saved_message_count == old @saved_message_count }
 
 pub shared port Book = Ledger {
   make_offer,
@@ -114,7 +118,7 @@ pub shared port Book = Ledger {
 }
 
 pub fn Ledger.new(take history: History = History {}) -> Ledger {
-  claim identical(result.history, history)
+  claim identical(result.history, history) and result.saved_message_count == 0
 
   Ledger { history }
 }
@@ -138,6 +142,7 @@ fn Ledger.make_offer(edit self, official: Official, fixture: Fixture, role: Size
     and made.role == role
     and made.ending is none
     and not made.is_given_up
+    and has_queued(old @history, @history, made, :offer)
 
   record = Record {
     number: @history.offers.size + 1,
@@ -171,6 +176,12 @@ fn Ledger.end(edit self, take offer: Offer, outcome: Outcome) {
   claim @history.offers[(old offer.number) - 1].ending?.outcome == outcome
   claim every at, before in old @history.offers {
     at == (old offer.number) - 1 or @history.offers[at] == before
+  }
+
+  claim if outcome is :withdrawn(_) {
+    has_queued(old @history, @history, @history.offers[(old offer.number) - 1], :withdrawal)
+  } else {
+    @history.unsent == old @history.unsent
   }
 
   Offer { number } = take offer
@@ -207,6 +218,17 @@ fn Ledger.note_withdrawal(edit self, name: Name) {
   @touch()
 }
 
+// Returns true if there's just one new message, which tells the offer's own official about it.
+spec fn has_queued(before: History, after: History, record: Record, kind: MessageKind) -> Bool {
+  after.unsent.size == before.unsent.size + 1
+    and after.unsent.last() is some(message)
+    and message.id == after.message_count == before.message_count + 1
+    and message.to == record.official
+    and message.region == record.region
+    and message.offer == record.number
+    and message.kind == kind
+}
+
 fn Ledger.queue(edit self, record: Record, kind: MessageKind, take text: Text) {
   @history.message_count += 1
   @history.unsent.push(Message {
@@ -226,11 +248,17 @@ fn Ledger.touch(edit self) {
   changed.wake_all()
 }
 
-fn Ledger.snapshot(self) -> Snapshot { Snapshot { history: @history, revision: @revision } }
+fn Ledger.snapshot(self) -> Snapshot {
+  claim identical(result.history, @history)
+
+  Snapshot { history: @history, revision: @revision }
+}
 
 fn Ledger.is_saved(self) -> Bool { @saved_revision == @revision }
 
 fn Ledger.mark_saved(edit self, snapshot: Snapshot) {
+  claim @saved_message_count == snapshot.history.message_count
+
   @saved_revision = snapshot.revision
   @saved_message_count = snapshot.history.message_count
   changed.wake_all()
@@ -239,10 +267,18 @@ fn Ledger.mark_saved(edit self, snapshot: Snapshot) {
 // A message waits until it's in the saved log. So even after a crash, nobody holds an offer that
 // the log doesn't know of.
 fn Ledger.ready_to_send(self, region: Region) -> List<Message> {
+  claim every message in result {
+    message.id <= @saved_message_count and message.region == region
+  }
+
   @history.unsent.filter(it => it.id <= @saved_message_count and it.region == region)
 }
 
 fn Ledger.mark_sent(edit self, last: Message) {
+  claim every message in old @history.unsent {
+    @history.unsent.has(message) or (message.region == last.region and message.id <= last.id)
+  }
+
   @history.unsent.retain(it => it.id > last.id or it.region != last.region)
   @touch()
 }

@@ -33,6 +33,12 @@ claim before Ledger.make_offer(_, official, fixture, role) {
 claim never uses Book.note_sign_up except [Desk.apply]
 claim never uses Book.note_withdrawal except [Desk.apply]
 
+// And only these two may save the log or send a message, and say that they have.
+claim never uses Archive.save except [session.keep_saving]
+claim never uses Book.mark_saved except [session.keep_saving]
+claim never uses Outbox.send except [session.keep_sending]
+claim never uses Book.mark_sent except [session.keep_sending]
+
 // Staffs a weekend of matches. Sends offers to FOLDER/outbox, and reads these lines from standard
 // input until it ends, or until Ctrl-C: accept OFFER NAME, decline OFFER NAME, withdraw NAME and
 // signup JSON. Then withdraws the unanswered offers, and prints the slate. Run it again with the

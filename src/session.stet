@@ -64,6 +64,13 @@ pub fn Pacer.give_way(edit self) -> Bool {
 }
 
 fn keep_saving() {
+  // A version of the log counts as saved only once that very version has been.
+  claim before Book.mark_saved(marked) {
+    (last Book.snapshot returned taken and identical(taken, marked))
+      and last Archive.save(history) returned :saved
+      and identical(history, marked.history)
+  }
+
   var trouble = Trouble { job: "save the log" }
   while changed.wait_until(forever, () => not Book.is_saved()) {
     snapshot = Book.snapshot()
@@ -79,6 +86,17 @@ fn keep_saving() {
 }
 
 fn keep_sending(region: Region) {
+  // It sends only what the ledger has released, and drops a message only once that has gone out.
+  claim before Outbox.send(to, batch) {
+    to == region and last Book.ready_to_send(region) returned ready and ready == batch
+  }
+
+  claim before Book.mark_sent(marked) {
+    last Outbox.send(_, batch) returned answer
+      and answer is :sent | :cut_short(:sent)
+      and batch.last() == marked
+  }
+
   var trouble = Trouble { job: "send to {region}" }
   while changed.wait_until(forever, () => not Book.ready_to_send(region).is_empty()) {
     messages = Book.ready_to_send(region)
