@@ -1,4 +1,5 @@
 // Small weekends for tests. Times are hours into one day, and places lie along the equator.
+import random { Rng }
 import ./travel { Location }
 import ./wall_time { WallTime }
 import ./weekend { Fixture, Grade, Hours, Official, Team, Venue, Weekend }
@@ -8,7 +9,6 @@ pub fn spot(steps: Int) -> Location { Location { lat: 0.0, lon: F64(steps) * 0.5
 
 pub fn hour(hours: Int, minutes: Int = 0) -> WallTime { WallTime { minute: hours * 60 + minutes } }
 
-// Returns a match of one hour.
 pub fn fixture(
   name: Str,
   start: WallTime,
@@ -16,11 +16,12 @@ pub fn fixture(
   at: Int = 0,
   home: Str = "Rovers",
   away: Str = "Albion",
+  minutes: Int = 60,
 ) -> Fixture {
   Fixture {
     name,
     start,
-    end: WallTime { minute: start.minute + 60 },
+    end: WallTime { minute: start.minute + minutes },
     venue: Venue { name: "Field {at}", location: spot(at) },
     home: Team { name: "{home} U12", club: home },
     away: Team { name: "{away} U12", club: away },
@@ -63,30 +64,107 @@ pub fn weekend_of(fixtures: [Fixture], officials: [Official]) -> Weekend {
 // A generated weekend. It has few times, places and clubs, so that they often collide.
 pub type Few = Int where 0 <= it <= 2
 pub type HalfHours = Int where 0 <= it <= 12
-pub data FixtureSketch { start: HalfHours, at: Few, home: Few, assistants: Few, grade: Few }
-pub data OfficialSketch { grade: Few, conflict: Few?, is_morning_only: Bool, home: Few }
-pub data Sketch { fixtures: List<FixtureSketch>, officials: List<OfficialSketch> }
+
+pub table Length | minutes: Int {
+  youth          | 60
+  mini           | 25
+  adult          | 105
+  tournament     | 180
+}
+
+pub data FixtureSketch {
+  start: HalfHours,
+  length: Length,
+  at: Few,
+  home: Few,
+  away: Few,
+  assistants: Few,
+  grade: Few,
+  assistant_grade: Few,
+}
+
+pub data ConflictSketch { club: Few, is_one_team: Bool }
+pub data HoursSketch { start: HalfHours, extra: HalfHours }
+pub type ConflictSketches = List<ConflictSketch> where it.size <= 2
+
+pub data OfficialSketch {
+  grade: Few,
+  conflicts: ConflictSketches = [],
+  hours: List<HoursSketch>? = none,  // They may touch, overlap or be out of order. None is all day.
+  home: Few = 0,
+  is_southern: Bool = false,
+}
+
+pub data Sketch { fixtures: List<FixtureSketch>, officials: List<OfficialSketch>, rest: Few = 0 }
 
 pub fn OfficialSketch.named(self, number: Int) -> Official {
-  official(
-    "O{number}",
-    @grade,
-    // Every match has an Albion team, so a conflict with that club would leave nothing to test.
-    @conflict.map(at => ["Rovers", "Town U12", "Town"][at]),
-    to: if @is_morning_only { 12 } else { 24 },
-    home: @home,
-    region: if number % 2 == 0 { "north" } else { "south" },
-  )
+  var details =
+    official("O{number}", @grade, home: @home, region: if @is_southern { "south" } else { "north" })
+  for it in @conflicts {
+    details.conflicts.push(if it.is_one_team { "{clubs[it.club]} U12" } else { "{clubs[it.club]}" })
+  }
+
+  if @hours is some(stretches) {
+    details.available = stretches.map(it => Hours {
+      from: hour(9, 30 * it.start),
+      to: hour(9, 30 * (it.start + it.extra + 1)),
+    })
+  }
+
+  details
+}
+
+fn FixtureSketch.named(self, number: Int) -> Fixture {
+  var grades: List<Grade> = [@grade]
+  grades.grow_by(@assistants, @assistant_grade)
+  start = hour(9, 30 * @start)
+  fixture("M{number}", start, grades, @at, clubs[@home], clubs[@away], @length.minutes)
 }
 
 pub fn Sketch.weekend(self) -> Weekend {
-  var fixtures = List<Fixture>(), officials = List<Official>()
-  for number, it in @fixtures {
-    var grades: List<Grade> = [it.grade]
-    grades.grow_by(it.assistants, 0)
-    fixtures.push(fixture("M{number}", hour(9, 30 * it.start), grades, it.at, clubs[it.home]))
+  var weekend = weekend_of(List.filled_by(@fixtures.size, at => @fixtures[at].named(at)), [])
+  weekend.rest_minutes = [30, 0, 65][@rest]
+  for number, it in @officials {
+    admitted = weekend.admit(it.named(number)) catch _ { panic("a sketch names only what exists") }
+    weekend.officials.push(admitted)
   }
 
-  for number, it in @officials { officials.push(it.named(number)) }
-  weekend_of(fixtures, officials)
+  weekend
+}
+
+// Generated lists are mostly short, and their officials can seldom work a match. This returns a
+// weekend in which most can, so that they compete for slots.
+pub fn crowded(edit rng: Rng, fixture_count: Size, official_count: Size) -> Sketch {
+  Sketch {
+    fixtures: List.filled_by(fixture_count, _ => FixtureSketch {
+      start: rng.below(10),
+      length: Length.all[rng.below(4)],
+      at: rng.below(2),
+      home: rng.below(3),
+      away: rng.below(3),
+      assistants: [0, 0, 0, 1, 2][rng.below(5)],
+      grade: rng.below(3),
+      assistant_grade: rng.below(2),
+    }),
+    officials: List.filled_by(official_count, _ => useful_official(edit rng)),
+    rest: rng.below(3),
+  }
+}
+
+pub fn useful_official(edit rng: Rng) -> OfficialSketch {
+  var sketch = OfficialSketch {
+    grade: [0, 1, 2, 2][rng.below(4)],
+    home: rng.below(3),
+    is_southern: rng.below(2) == 0,
+  }
+
+  sketch.conflicts = List.filled_by([0, 0, 0, 1, 1, 2][rng.below(6)], _ => {
+    ConflictSketch { club: rng.below(3), is_one_team: rng.below(2) == 0 }
+  })
+
+  if rng.below(2) == 0 {
+    sketch.hours = List.filled_by(3, _ => HoursSketch { start: rng.below(11), extra: rng.below(6) })
+  }
+
+  sketch
 }

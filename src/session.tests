@@ -1,9 +1,12 @@
+import random { Rng }
 import sim
 import ./audit
 import ./event { Answer, Event, Reply }
 import ./ledger { Ledger }
 import ./resume
-import ./samples { OfficialSketch, Sketch, fixture, hour, official, weekend_of }
+import ./samples {
+  OfficialSketch, Sketch, crowded, fixture, hour, official, useful_official, weekend_of,
+}
 import ./weekend { Weekend }
 
 // The disk and the mail. Each may fail in a simulation.
@@ -97,12 +100,32 @@ fn expect_a_clean_close(slate: Slate) {
   }
 }
 
-test "the rules hold at each step of any sitting" (sketch: Sketch, actions: List<Action>) {
-  weekend = sketch.weekend()
+fn expect_a_sound_sitting(weekend: Weekend, actions: [Action]) {
   slate = always(() => keeps_the_rules(weekend), () => play(weekend, actions))
   expect Book.is_settled()
   expect_a_clean_close(slate)
   expect Outbox.delivered.size == Archive.saved.message_count
+}
+
+test "the rules hold at each step of any sitting" (sketch: Sketch, actions: List<Action>) {
+  expect_a_sound_sitting(sketch.weekend(), actions)
+}
+
+// Most are replies to recent offers, which are likely to be open.
+fn likely_action(edit rng: Rng) -> Action {
+  pick = u8(rng.below(8))
+  match rng.below(10) {
+    0..=1 => :reply(:accept, pick / 2)
+    2..=5 => :reply(:decline, pick / 2)
+    6..=7 => :withdraw(pick)
+    else => :sign_up(pick, useful_official(edit rng))
+  }
+}
+
+test "the rules hold at each step of a crowded sitting" (seed: u64) {
+  var rng = random.new(seed)
+  weekend = crowded(edit rng, 7, 6).weekend()
+  expect_a_sound_sitting(weekend, List.filled_by(20, _ => likely_action(edit rng)))
 }
 
 fn busy_weekend() -> Weekend {
@@ -123,7 +146,7 @@ fn busy_weekend() -> Weekend {
 
 test "the rules hold at each step when saves and sends fail, or come in another order" {
   weekend = busy_weekend()
-  newcomer = OfficialSketch { grade: 2, conflict: none, is_morning_only: false, home: 0 }
+  newcomer = OfficialSketch { grade: 2 }
   actions: List<Action> = [
     :reply(:accept, 0),
     :reply(:decline, 1),

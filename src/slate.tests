@@ -1,4 +1,5 @@
 import ./samples { fixture, hour, official, weekend_of }
+import ./weekend { Hours }
 
 fn referee(fixture: Size) -> Slot { Slot { fixture, role: 0 } }
 
@@ -21,6 +22,16 @@ test "an official needs the grade, and hours that cover the whole match" {
   expect bar_for(official("Ann", 3, to: 9)) == :hours
 }
 
+test "a match has to fit in one stretch of hours, and can't span a break" {
+  early = Hours { from: hour(7), to: hour(9, 30) }
+  ann = official("Ann", 2)
+  expect bar_for(Official { ..ann, available: [early, Hours { from: hour(9, 31), to: hour(12) }] })
+    == :hours
+  expect bar_for(Official { ..ann, available: [early, Hours { from: hour(9), to: hour(10) }] })
+    is none
+  expect bar_for(Official { ..ann, available: [] }) == :hours
+}
+
 // Returns whether one official can work a match from 9 to 10 and this one too.
 fn can_add(other: Fixture) -> Bool {
   var slate = Slate.new(weekend_of([fixture("M", hour(9)), other], [official("Ann")]))
@@ -36,6 +47,13 @@ test "the gap between matches has to hold the rest and the trip, to the minute" 
   expect can_add(fixture("Far", hour(11, 30), at: 1))
   expect not can_add(fixture("Far", hour(6, 31), at: 1))
   expect can_add(fixture("Far", hour(6, 30), at: 1))
+}
+
+test "a long match counts until its own end, and rules out one that it surrounds" {
+  expect not can_add(fixture("Around", hour(7), minutes: 300))
+  expect not can_add(fixture("Within", hour(9, 15), minutes: 20))
+  expect not can_add(fixture("Long", hour(6), minutes: 151))
+  expect can_add(fixture("Long", hour(6), minutes: 150))
 }
 
 fn crew_of_two() -> Slate {
