@@ -50,7 +50,7 @@ fn fixture_of(weekend: Weekend, record: Record) -> Fixture {
   weekend.fixtures.first_where(it => it.name == record.fixture) else panic("no such match")
 }
 
-fn unfitness(official: Official, fixture: Fixture, role: Size) -> Text? {
+pub fn unfitness(official: Official, fixture: Fixture, role: Size) -> Text? {
   for team in [fixture.home, fixture.away] {
     if official.conflicts.has(team.name) or official.conflicts.has(team.club) { return "conflict" }
   }
@@ -65,9 +65,11 @@ fn unfitness(official: Official, fixture: Fixture, role: Size) -> Text? {
 fn collision(weekend: Weekend, one: Record, other: Record) -> Text? {
   if one.fixture == other.fixture and one.role == other.role { return "one slot, two officials" }
   if one.official != other.official { return none }
+  tightness(weekend, fixture_of(weekend, one), fixture_of(weekend, other))
+}
 
-  a = fixture_of(weekend, one)
-  b = fixture_of(weekend, other)
+// Returns the rule that someone would break by working both matches.
+pub fn tightness(weekend: Weekend, a: Fixture, b: Fixture) -> Text? {
   gap = max(a.start.minute, b.start.minute) - min(a.end.minute, b.end.minute)
   trip = 60 * (field_number(a) - field_number(b)).abs()
   if gap < trip { "overlap" } else if gap - trip < weekend.rest_minutes { "rest" } else { none }

@@ -2,17 +2,19 @@ import random { Rng }
 import sim
 import ./audit
 import ./event { Answer, Event, Reply }
+import ./inbox { Happening }
 import ./ledger { Ledger }
 import ./resume
 import ./samples {
   OfficialSketch, Sketch, crowded, fixture, hour, official, useful_official, weekend_of,
 }
-import ./weekend { Weekend }
+import ./weekend { Weekend, role_name }
 
 // The disk and the mail. Each may fail in a simulation.
 shared type World {
   saved: History = History {},
   delivered: List<Message> = [],
+  timeline: List<Happening> = [],
   blocked_region: Text? = none,
 }
 
@@ -28,6 +30,7 @@ World is Outbox {
   fn send(edit self, region: Region, messages: [Message]) -> Outbox.send {
     if @blocked_region == Text(region) or sim.should_fail("send") { return :failed("it's down") }
     @delivered.extend(messages)
+    for message in messages { @timeline.push(:delivered(message)) }
     :sent
   }
 }
@@ -36,6 +39,9 @@ with Book = Ledger.new(), Archive, Outbox = World {}
 
 // Something that an official does. Each picks from those who could, counting round.
 type Action = reply(Answer, pick: u8) | withdraw(pick: u8) | sign_up(pick: u8, OfficialSketch)
+
+// The mail can be slow too. This blocks one region, or none, from then on.
+type Turn = act(Action) | block_north | block_south | unblock
 
 // Replies are to offers that have been delivered, so some of them cross with a withdrawal.
 fn Action.event(self) -> Event? {
@@ -64,18 +70,67 @@ fn expect_it_restores(slate: Slate) {
   expect restored.roster == slate.roster and restored.declines == slate.declines
 }
 
-fn play(weekend: Weekend, actions: [Action]) -> Slate {
-  run(
-    Slate.new(weekend),
-    desk => for action in actions {
+// Returns true if NOTES.md says that the event counts.
+fn should_apply(weekend: Weekend, event: Event) -> Bool {
+  var names = Set.of(weekend.officials.map(it => Text(it.name)))
+  for happening in Outbox.timeline {
+    if happening is :applied(:sign_up(details), _) { names.add(details.name) }
+    if happening is :applied(:withdraw(name), _) { _ = names.swap_remove(name) }
+  }
+
+  match event {
+    :reply(reply) => Book.find(reply.offer) is some(record) and record.ending is none
+    :sign_up(details) => not names.has(details.name)
+    :withdraw(name) => names.has(name)
+  }
+}
+
+fn Desk.hear(edit self, event: Event) {
+  last_id = Book.copy_history().message_count
+  is_valid = should_apply(@slate.weekend, event)
+  @apply(event) catch _ {
+    expect not is_valid
+    return
+  }
+
+  expect is_valid
+  Outbox.timeline.push(:applied(event, last_id))
+}
+
+fn play(weekend: Weekend, turns: [Turn]) -> Slate {
+  run(Slate.new(weekend), desk => {
+    for turn in turns {
       _ = tasks.sleep(40ms)
-      if action.event() is some(event) {
-        desk.apply(event) catch _ {}
+      match turn {
+        :act(action) => if action.event() is some(event) { desk.hear(event) }
+        :block_north => Outbox.blocked_region = "north"
+        :block_south => Outbox.blocked_region = "south"
+        :unblock => {
+          Outbox.blocked_region = none
+          _ = tasks.sleep(pause_before_retry)
+        }
       }
 
       expect_it_restores(desk.slate)
-    },
-  )
+    }
+
+    Outbox.blocked_region = none
+  })
+}
+
+// Returns the accepted slots, in the words of `inbox.expectations`.
+fn accepted_slots(slate: Slate) -> List<Text> {
+  var slots = List<Text>()
+  for at, crew in slate.crews {
+    for role, seat in crew {
+      if seat is :accepted(who) {
+        name = slate.roster[who].official.name
+        slots.push("{name} {slate.weekend.fixtures[at].name} {role_name(role)} accepted")
+      }
+    }
+  }
+
+  slots
 }
 
 fn expect_a_clean_close(slate: Slate) {
@@ -91,7 +146,10 @@ fn expect_a_clean_close(slate: Slate) {
       and slate.roster[who].official.name == record.official
   }
 
+  // No message broke a rule as it came. Once they all have, people expect just what the slate says.
+  expected = inbox.expectations(slate.weekend, Outbox.timeline)
   if not Book.is_settled() { return }
+  expect expected.sorted() == accepted_slots(slate).sorted()
   expect Archive.saved == Book.copy_history()
   for record in offers {
     kinds = Outbox.delivered.filter(it => it.offer == record.number).map(it => it.kind)
@@ -100,32 +158,34 @@ fn expect_a_clean_close(slate: Slate) {
   }
 }
 
-fn expect_a_sound_sitting(weekend: Weekend, actions: [Action]) {
-  slate = always(() => keeps_the_rules(weekend), () => play(weekend, actions))
+fn expect_a_sound_sitting(weekend: Weekend, turns: [Turn]) {
+  slate = always(() => keeps_the_rules(weekend), () => play(weekend, turns))
   expect Book.is_settled()
   expect_a_clean_close(slate)
   expect Outbox.delivered.size == Archive.saved.message_count
 }
 
 test "the rules hold at each step of any sitting" (sketch: Sketch, actions: List<Action>) {
-  expect_a_sound_sitting(sketch.weekend(), actions)
+  expect_a_sound_sitting(sketch.weekend(), actions.map(it => Turn.act(it)))
 }
 
 // Most are replies to recent offers, which are likely to be open.
-fn likely_action(edit rng: Rng) -> Action {
+fn likely_turn(edit rng: Rng) -> Turn {
   pick = u8(rng.below(8))
-  match rng.below(10) {
-    0..=1 => :reply(:accept, pick / 2)
-    2..=5 => :reply(:decline, pick / 2)
-    6..=7 => :withdraw(pick)
-    else => :sign_up(pick, useful_official(edit rng))
+  match rng.below(12) {
+    0..=1 => :act(:reply(:accept, pick / 2))
+    2..=5 => :act(:reply(:decline, pick / 2))
+    6..=7 => :act(:withdraw(pick))
+    8..=9 => :act(:sign_up(pick, useful_official(edit rng)))
+    10 => if pick < 4 { :block_north } else { :block_south }
+    else => :unblock
   }
 }
 
 test "the rules hold at each step of a crowded sitting" (seed: u64) {
   var rng = random.new(seed)
   weekend = crowded(edit rng, 7, 6).weekend()
-  expect_a_sound_sitting(weekend, List.filled_by(20, _ => likely_action(edit rng)))
+  expect_a_sound_sitting(weekend, List.filled_by(24, _ => likely_turn(edit rng)))
 }
 
 fn busy_weekend() -> Weekend {
@@ -155,8 +215,31 @@ test "the rules hold at each step when saves and sends fail, or come in another 
     :withdraw(1),
     :reply(:decline, 0),
   ]
-  slate = always(() => keeps_the_rules(weekend), () => simulate(() => play(weekend, actions)))
+  turns = actions.map(it => Turn.act(it))
+  slate = always(() => keeps_the_rules(weekend), () => simulate(() => play(weekend, turns)))
   expect_a_clean_close(slate)
+}
+
+test "an offer is withdrawn before its official gets one that clashes with it, whatever fails" {
+  fixtures = [fixture("A", hour(9)), fixture("B", hour(9), away: "Town")]
+  officials = [official("O0"), official("O1", region: "south"), official("O2", conflict: "Town")]
+  turns: List<Turn> = [:act(:withdraw(1))]
+  expect_a_clean_close(simulate(() => play(weekend_of(fixtures, officials), turns)))
+  expect Book.find(1)?.ending?.outcome == :withdrawn(:reassigned)
+}
+
+test "mail to a region that someone has left may come last, but can't book them twice" {
+  weekend = weekend_of([fixture("A", hour(9))], [official("O0")])
+  Outbox.blocked_region = "north"
+  expect_a_sound_sitting(weekend, [
+    :act(:withdraw(0)),
+    :act(:sign_up(0, OfficialSketch { grade: 1, is_southern: true })),
+    :unblock,
+    :act(:reply(:accept, 0)),
+  ])
+
+  expect Outbox.delivered.map(it => "{it.region} {it.kind} {it.offer}")
+    == ["south offer 2", "north offer 1", "north withdrawal 1", "south withdrawal 2"]
 }
 
 test "a region that's down holds up no other, and gets its messages in order once it's back" {
