@@ -1,4 +1,6 @@
-import ./samples { Sketch, fixture, hour, official, weekend_of }
+import random { Rng }
+import ./audit
+import ./samples { Sketch, crowded, fixture, hour, official, weekend_of }
 import ./weekend { Fixture, Official }
 
 fn drafted(weekend: Weekend) -> Slate {
@@ -101,4 +103,123 @@ test "no match is left uncovered while a whole crew is free for it" (sketch: Ske
     busy = List.filled_by(slate.roster.size, it => Size(it)).filter(it => slate.is_busy(it, at))
     expect not can_staff(slate, slots_of(slate, at), busy)
   }
+}
+
+// A slow model of the search, for matches at any times. It tries every chain, and takes its rules
+// from the audit and not from the slate.
+type Model { slate: read Slate, target: Size, crews: List<List<Seat>>, moved: List<Size> = [] }
+
+// Returns true if these slots can be filled by moving at most `limit` officials, each of them once.
+fn Model.can_fill(self, open: [Slot], limit: Int) -> Bool {
+  slot = open.last() else return true
+  if @moved.size == limit { return false }
+  for official in 0..@slate.roster.size {
+    if @moved.has(official) or not @may_work(official, slot) { continue }
+    left = @clashing_slots(official, slot)
+    reopened = left.filter(it => it.fixture == @target or not @slate.crews[it.fixture].has(:vacant))
+    if reopened.size > 1 or left.any(it => @crews[it.fixture][it.role] is :accepted(_)) { continue }
+
+    var next = Model { ..self, moved: @moved + [official] }
+    for it in left { next.crews[it.fixture][it.role] = :vacant }
+    next.crews[slot.fixture][slot.role] = :offered(official)
+    if next.can_fill(open[..open.size - 1] + reopened, limit) { return true }
+  }
+
+  false
+}
+
+fn Model.may_work(self, official: Size, slot: Slot) -> Bool {
+  member = @slate.roster[official]
+  not member.has_left
+    and not @slate.declines.has((official, slot.fixture))
+    and audit.unfitness(member.official, @slate.weekend.fixtures[slot.fixture], slot.role) is none
+}
+
+fn Model.clashing_slots(self, official: Size, slot: Slot) -> List<Slot> {
+  fixtures = @slate.weekend.fixtures
+  var slots = List<Slot>()
+  for at, crew in @crews {
+    for role, seat in crew {
+      if seat.holder() == official
+          and audit.tightness(@slate.weekend, fixtures[at], fixtures[slot.fixture]) is not none {
+        slots.push(Slot { fixture: at, role })
+      }
+    }
+  }
+
+  slots
+}
+
+fn can_cover(slate: Slate, target: Size, limit: Int) -> Bool {
+  vacant = slots_of(slate, target).filter(it => slate.seat(it) is :vacant)
+  Model { slate, target, crews: slate.crews }.can_fill(vacant, limit)
+}
+
+// Drafts a slate, and rematches it after each of some replies. It's checked each time.
+fn play(sketch: Sketch, edit rng: Rng, check: fn(Slate)) {
+  var slate = drafted(sketch.weekend())
+  matcher = Matcher.new(slate.weekend)
+  for _ in 0..12 {
+    check(slate)
+    slots = slate.slots_by_official().flat_map(held => copy held)
+    slot = rng.choice(slots.filter(it => slate.seat(it) is :offered(_))) else return
+    if rng.below(6) == 0 { slate.accept(slot) } else { slate.decline(slot) }
+    matcher.rematch(edit slate)
+  }
+}
+
+fn expect_no_short_chain(slate: Slate) {
+  for at in uncovered(slate) {
+    if slate.crews[at].count(seat => seat is :vacant) == 1 { expect not can_cover(slate, at, 3) }
+  }
+}
+
+test "at any times, no match is left one short if moving three officials would cover it" (
+  sketch: Sketch,
+  seed: u64,
+) {
+  var rng = random.new(seed)
+  play(sketch, edit rng, expect_no_short_chain)
+  play(crowded(edit rng, 10, 7), edit rng, expect_no_short_chain)
+}
+
+test "the search finds chains of any length, for whole crews, on all but one of 300 weekends" {
+  var missed = Set<Int>()
+  for seed in 0..300 {
+    var rng = random.new(seed)
+    play(crowded(edit rng, 10, 7), edit rng, slate => {
+      if uncovered(slate).any(at => can_cover(slate, at, slate.roster.size)) { missed.add(seed) }
+    })
+  }
+
+  // A crew's slots are filled one at a time. Here the referee's chain gives someone a second match,
+  // and the assistant's would have to take them off both (NOTES.md).
+  expect missed.keys() == [219]
+}
+
+// This shows the other limit that NOTES.md describes, and that the model can see more than the
+// search. Cy and Bo could work A, if Ann took B as well as C. But the shortest way to free Cy puts
+// Ann in A.
+test "the search can miss a chain if a shorter way to one of its slots uses the same official" {
+  fixtures = [
+    fixture("A", hour(9), [2, 1], minutes: 180),
+    fixture("B", hour(9), [2]),
+    fixture("C", hour(11), home: "Town"),
+  ]
+  officials = [official("Ann", 2), official("Bo"), official("Cy", 2, "Town")]
+  var slate = Slate.new(weekend_of(fixtures, officials))
+  expect slate.place(Slot { fixture: 1, role: 0 }, 2)
+    and slate.place(Slot { fixture: 2, role: 0 }, 0)
+  Matcher.new(slate.weekend).rematch(edit slate)
+  expect can_cover(slate, 0, 3) and names(slate) == ["- -", "Cy", "Ann"]
+}
+
+test "a long chain is found when each match overlaps only its neighbors" {
+  // Each official can work two matches in a row, and starts out with the earlier one.
+  fixtures = List.filled_by(12, at => fixture("M{at}", hour(at)))
+  officials = List.filled_by(12, at => official("O{at}", from: max(at - 1, 0), to: at + 1))
+  var slate = Slate.new(weekend_of(fixtures, officials))
+  for at in 0..11 { expect slate.place(Slot { fixture: at, role: 0 }, at + 1) }
+  Matcher.new(slate.weekend).rematch(edit slate)
+  expect names(slate) == officials.map(it => Text(it.name))
 }
