@@ -5,6 +5,11 @@ import ./slate { Slate, Slot }
 import ./weekend { Invalid, Weekend }
 
 pub fn restore(take weekend: Weekend, history: History) -> Slate {
+  claim if succeeds { identical(result.weekend, weekend) }
+  claim if succeeds {
+    every record in history.offers { is_restored(result, record) }
+  }
+
   var slate = Slate.new(weekend)
   for change in history.roster_changes {
     match change {
@@ -17,6 +22,8 @@ pub fn restore(take weekend: Weekend, history: History) -> Slate {
   }
 
   for at, record in history.offers {
+    invariant every earlier in history.offers[..at] { is_restored(slate, earlier) }
+
     if record.number != at + 1 or not replay(edit slate, record) {
       fail damaged("offer {at + 1} doesn't fit this weekend")
     }
@@ -25,11 +32,30 @@ pub fn restore(take weekend: Weekend, history: History) -> Slate {
   slate
 }
 
+// Returns true if the slate shows this offer as the log does: open, accepted or declined.
+spec fn is_restored(slate: Slate, record: Record) -> Bool {
+  slate.weekend.fixtures.find_where(it => it.name == record.fixture) is some(f)
+    and slate.roster.find_where(it => it.official.name == record.official) is some(o)
+    and record.role < slate.crews[f].size
+    and match record.ending?.outcome {
+      none => slate.crews[f][record.role] == :offered(o)
+      some(:accepted) => record.is_given_up or slate.crews[f][record.role] == :accepted(o)
+      some(:declined) => slate.declines.has((o, f))
+      some(:withdrawn(_)) => true
+    }
+}
+
 fn damaged(problem: Str) -> Invalid {
   Invalid { message: "the log of offers is damaged: {problem}" }
 }
 
 fn replay(edit slate: Slate, record: Record) -> Bool {
+  claim identical(slate.weekend, old slate.weekend)
+  claim if result { is_restored(slate, record) }
+  claim every other: Record {
+    if is_restored(old slate, other) { is_restored(slate, other) }
+  }
+
   (slot, official) = locate(slate, record) else return false
   ending = record.ending else return slate.place(slot, official)
   match ending.outcome {
