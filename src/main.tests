@@ -12,14 +12,24 @@ fn with_tool(scene: fn()) {
   scenarios.run(main, autostart: false, files: [("weekend.json", example)], scene)
 }
 
-fn outbox(region: Str) -> List<Text> {
+fn mail(region: Str) -> List<Message> {
   // No test here sends as many as 40 messages.
   text =
     List.filled_by(40, id => read_file("w/outbox/{region}/{id.zero_pad(9)}.jsonl") else "").join("")
-  text.lines().map(line => {
-    message = json.decode<Message>(line)
-    "{message.kind} {message.offer} {message.to}"
-  })
+  text.lines().map(line => json.decode<Message>(line))
+}
+
+fn outbox(region: Str) -> List<Text> { mail(region).map(it => "{it.kind} {it.offer} {it.to}") }
+
+// Reads the files and deletes them, as a mailer does.
+fn collect_mail(region: Str) -> List<Message> {
+  messages = mail(region)
+  for message in messages {
+    path = "w/outbox/{region}/{message.id.zero_pad(9)}.jsonl"
+    if read_file(path) is not none { scenarios.remove_file(path) }
+  }
+
+  messages
 }
 
 // Starts the command, and waits for its first offers to go out.
@@ -147,6 +157,65 @@ test "whatever fails, after one more run every offer has ended and its official 
     }
 
     expect Set.of(outbox("north") + outbox("south")) == expected
+  })
+}
+
+// Ann is offered A, and then moved to B, at the same time, when Bo declines that.
+fn two_at_once() -> Text {
+  place = `{"lat": 0, "lon": 0}`
+  times = `"start": "2027-01-09 09:00", "end": "2027-01-09 10:00", "venue": "Park"`
+  hours = `[{"from": "2027-01-09 09:00", "to": "2027-01-09 10:00"}]`
+  details = "\"region\": \"north\", \"home\": {place}, \"available\": {hours}, \"conflicts\": []"
+  """
+    \{
+      "rest_minutes": 0, "travel_kmh": 40, "regions": ["north"],
+      "venues": [\{"name": "Park", "location": {place}}],
+      "clubs": [\{"name": "Town", "teams": ["Red", "Blue"]}],
+      "matches": [
+        \{"name": "A", {times}, "home": "Red", "away": "Blue", "referee_grade": 1},
+        \{"name": "B", {times}, "home": "Blue", "away": "Red", "referee_grade": 1}
+      ],
+      "officials": [\{"name": "Ann", "grade": 1, {details}}, \{"name": "Bo", "grade": 1, {details}}]
+    }
+    """
+}
+
+test "whatever fails, a mailer that skips repeats never gives anyone two offers that clash"
+    with scenarios {
+  with_tool(() => {
+    write_file("two.json", two_at_once())
+    simulate(() => {
+      process = start_command("two.json w")
+      wait(5s)
+      process.type_text("decline 2 Bo\n")
+      wait(5s)
+      process.close_input()
+      _ = process.wait_for_exit(2m)
+    })
+
+    early = collect_mail("north")
+    expect run_command("two.json w").exit_code == 0
+
+    var sent = List<Message>(), held = Map<Text, Int>()
+    for message in early + collect_mail("north") {
+      if message.id <= sent.size {
+        expect message == sent[message.id - 1]
+        continue
+      }
+
+      expect message.id == sent.size + 1
+      sent.push(message)
+      match message.kind {
+        :offer => {
+          // A decline ends Bo's first offer, and needs no message.
+          expect not held.has(message.to) or held.get(message.to) == 2
+          held[message.to] = message.offer
+        }
+        :withdrawal => expect held.swap_remove(message.to) == message.offer
+      }
+    }
+
+    expect sent.size >= 4 and held.is_empty()
   })
 }
 

@@ -4,6 +4,7 @@ import ./audit
 import ./event { Answer, Event, Reply }
 import ./inbox { Happening }
 import ./ledger { Ledger }
+import ./report
 import ./resume
 import ./samples {
   OfficialSketch, Sketch, crowded, fixture, hour, official, useful_official, weekend_of,
@@ -133,6 +134,21 @@ fn accepted_slots(slate: Slate) -> List<Text> {
   slots
 }
 
+// Returns the slots that a report says are filled, in the same words.
+fn reported_slots(text: Str) -> List<Text> {
+  var slots = List<Text>(), fixture_name = ""
+  for line in text.cut_text("\nOFFERS (").0.lines() {
+    if not line.starts_with("  ") {
+      fixture_name = line.cut(',').0
+    } else if line.trim().cut_text(": ") is (role, some(name))
+        and not name.starts_with("open, as ") {
+      slots.push("{name} {fixture_name} {role} accepted")
+    }
+  }
+
+  slots
+}
+
 fn expect_a_clean_close(slate: Slate) {
   offers = Book.copy_history().offers
   expect offers.all(it => it.ending is not none)
@@ -145,6 +161,10 @@ fn expect_a_clean_close(slate: Slate) {
     expect slate.crews[at][record.role] is :accepted(who)
       and slate.roster[who].official.name == record.official
   }
+
+  text = report.write(slate, offers)
+  expect reported_slots(text).sorted() == accepted_slots(slate).sorted()
+  expect not text.cut_text("\nUNFILLED (").0.contains("open, as ")
 
   // No message broke a rule as it came. Once they all have, people expect just what the slate says.
   expected = inbox.expectations(slate.weekend, Outbox.timeline)
