@@ -28,6 +28,11 @@
 - Of the officials who are free, the one who lives nearest the venue is asked. Work isn't spread evenly.
 - Rematching may withdraw an unanswered offer, to move that official or to use them in a match that can
   be covered when their own no longer can.
+- The search never takes someone off two covered matches to cover one. Rarely, it misses another
+  rearrangement: it fills a crew's slots one at a time, and tries only the shortest way to reopen a slot.
+- A region's messages come in order, so an offer is withdrawn before one that clashes with it is made.
+  Regions don't wait for each other. So someone who withdraws and signs up in another region may get an
+  old offer after a new one. Its withdrawal follows, and a reply to it is ignored.
 - A decline rules that official out of every role in that match, even if they withdraw and sign up again.
 - An acceptance can't be changed to a decline. The official has to withdraw, which releases all their
   slots. Those offers stay in the log as accepted, marked as given up.

@@ -40,12 +40,26 @@ and 3 if the log, a message or the report couldn't be written.
 
 ## What's certain
 **Proved**
+- The matches, their teams and clubs, and each official's grade, conflicts and hours are as the weekend
+  file or the sign-up gave them. Nothing changes an official's details, except that they withdraw and
+  sign up again. This starts from the decoded JSON. Reading dates and lines of input, refusing a name
+  that's used twice, and rebuilding the roster for a later sitting are only tested.
 - The slate never has anyone in a match with a team or club that they conflict with, above their grade,
-  outside their hours, or that they declined, or anywhere while they're withdrawn.
+  outside their hours, or that they declined, or anywhere while they're withdrawn. Nor is an offer ever
+  made that breaks the conflict, grade or hours rule.
 - Any two of an official's matches on the slate leave time for the trip and the rest. Working out a
-  trip's length, and reading teams, clubs and hours from the file, are only tested.
-- Applying a path changes no accepted slot.
-- An offer that has ended never ends another way, and the log never loses an entry while it runs.
+  trip's length is only tested.
+- No path, rematch or event changes an accepted slot, except that official's own withdrawal. A rematch
+  leaves no covered match uncovered, and an event that's refused leaves the slate as it was.
+- A reply counts only if the log has that offer as open, and as made to its sender. That the slot which
+  it then fixes or reopens is the one in the log is only tested.
+- While it runs, the log never loses an offer, or changes its official, match or role, or how it ended.
+  An acceptance is marked as given up when its own official withdraws, and at no other time.
+- Each offer, and each withdrawal of one, queues one message to that official. A message goes out only
+  once the log has been saved up to its id, and stays queued until its region has been sent up to its id.
+  Its wording, and the files that a save or a send writes, are only tested.
+- A later sitting starts with all the log's open offers, declines and standing acceptances, or refuses
+  the log. That it doesn't refuse a good log, or add to it, is only tested.
 
 **Checked by the compiler:** every offer is accepted, declined or withdrawn before the command returns.
 Only a kill, a power cut or a panic skips that, and the next run then takes those offers over.
@@ -54,11 +68,14 @@ Only a kill, a power cut or a panic skips that, and the next run then takes thos
 which doesn't is never applied.
 
 **Only tested**
-- That the offers which go out are the slate's. The rules are checked on the log at each step of
-  generated sittings, and of one in which saves and sends fail.
-- That a message goes out only once it's in the saved log, and that a run after a crash finishes the job.
-- That only an offer's own official can answer it, the reasons in the report, and the command line.
-- That the search finds paths. It doesn't promise the most matches possible, which is NP-hard when
-  officials work several: it never takes someone off two covered matches to cover one.
+- That the open offers are just the slate's, so that nobody holds two that clash. In generated sittings,
+  and in some where saves and sends fail, the rules are checked on the log at each step, and on the
+  messages in the order that they arrive. At the end, what officials were told has to match the slate
+  and the report.
+- That a valid reply, sign-up or withdrawal is applied, and that a run after a crash finishes the job.
+- The reasons in the report, and the command line.
+- That the search finds paths. Against a model that tries every chain, it finds one whenever a match is
+  one official short and moving up to three would cover it. It doesn't promise the most matches
+  possible, which is NP-hard when officials work several. NOTES.md says what it can miss.
 
 A rematch takes about 30 ms with 600 matches and too few officials, and about 0.1 s with 1,000.
