@@ -271,6 +271,11 @@ fn Ledger.ready_to_send(self, region: Region) -> List<Message> {
     message.id <= @saved_message_count and message.region == region
   }
 
+  // It leaves none out, since `mark_sent` drops all of the region's messages up to the last one.
+  claim every message in @history.unsent {
+    result.has(message) or message.region != region or message.id > @saved_message_count
+  }
+
   @history.unsent.filter(it => it.id <= @saved_message_count and it.region == region)
 }
 
