@@ -80,6 +80,22 @@ test "offers go out while it waits, and a signal withdraws the open ones" with s
   })
 }
 
+test "lines that came just before a signal still count" with scenarios {
+  with_tool(() => {
+    process = start_sitting()
+    process.type_text("accept 1 Bo\naccept 2 Ann\nwithdraw Bo\n")
+    wait(1ms)
+    process.signal(:term)
+    expect process.wait_for_exit(1m) == 0
+    expect process.stdout().cut_text("\nUNFILLED").0 == """
+      SLATE (1 of 4 matches)
+      Y2, Rovers U12 v Albion U12, Sat 2027-01-09 09:30 to 10:30, Canal Road
+        referee: Ann
+
+      """
+  })
+}
+
 test "a bad line is reported and skipped, and a stale one isn't an error" with scenarios {
   with_tool(() => {
     bad = run_command("weekend.json a", input: "accept one Bo\n\naccept 1 Bo\n")
