@@ -96,6 +96,55 @@ test "lines that came just before a signal still count" with scenarios {
   })
 }
 
+// Lines of every kind for the example weekend. Whether one counts depends on those before it.
+table Line     | words: Str {
+  bo_accepts   | "accept 1 Bo"
+  ann_accepts  | "accept 2 Ann"
+  ann_declines | "decline 5 Ann"
+  cy_declines  | "decline 4 Cy"
+  di_accepts   | "accept 6 Di"
+  bo_withdraws | "withdraw Bo"
+  di_signs_up  | `signup {"name": "Di", "region": "north", "grade": 2, "home": {"lat": 53.8, "lon": -1.5}, "available": [{"from": "2027-01-09 08:00", "to": "2027-01-09 17:00"}], "conflicts": []}`
+  nonsense     | "hello"
+  blank        | ""
+}
+
+// The next thing may come at once, during a save, or when all is quiet.
+table Pause | length: Duration {
+  no_time   | 0s
+  instant   | 1ms
+  moment    | 60ms
+  long      | 2s
+}
+
+type Script = List<(Line, Pause)> where it.size <= 8
+
+fn type_out(process: HostProcess, script: Script) {
+  for (line, pause) in script {
+    process.type_text("{line.words}\n")
+    if pause is not :no_time { wait(pause.length) }
+  }
+}
+
+fn input_of(lines: [(Line, Pause)]) -> Text { lines.map(it => "{it.0.words}\n").join("") }
+
+// The log of offers is left out, since it has times.
+fn slate_in(text: Str) -> Text { text.cut_text("\nOFFERS (").0 }
+
+test "however the lines are timed, a signal after them does what the end of the input would" (
+  script: Script,
+) with scenarios {
+  with_tool(() => {
+    expected = run_command("weekend.json other", input: input_of(script))
+    process = start_sitting()
+    type_out(process, script)
+    process.signal(:term)
+    expect process.wait_for_exit(1m) == Int(expected.exit_code)
+    expect process.stderr() == expected.stderr
+    expect slate_in(process.stdout()) == slate_in(expected.stdout)
+  })
+}
+
 test "a bad line is reported and skipped, and a stale one isn't an error" with scenarios {
   with_tool(() => {
     bad = run_command("weekend.json a", input: "accept one Bo\n\naccept 1 Bo\n")
