@@ -46,5 +46,7 @@
 - Match times have no zone, so a gap that spans a change of the clocks is off by that hour. The log's
   times are in UTC.
 - A folder belongs to one weekend file, byte for byte, and to one run at a time.
+- After a signal, the lines that are already waiting are applied, for up to 5 seconds. Any that are left
+  then, and a last line with no line ending, are reported as skipped.
 - A failed save or send is retried each second, and for 30 seconds once the command is stopping.
 - A kill or a power cut can lose the lines that were heard since the last save. Those have to be given again.

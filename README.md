@@ -11,7 +11,8 @@ match with its reason, and the log of offers.
     tmp/main example/weekend.json tmp/weekend < example/replies.txt
 
 The arguments are a weekend file and a folder for that weekend. It listens on standard input until
-that ends, or until Ctrl-C, SIGTERM or SIGHUP. Each line is one of these:
+that ends, or until Ctrl-C, SIGTERM or SIGHUP. Lines that came before the signal still count. Each line
+is one of these:
 
     accept OFFER NAME
     decline OFFER NAME

@@ -2,11 +2,10 @@
 import cli
 import io
 import sockets
-import tasks
-import ./desk { Desk, Stale }
-import ./event
+import ./desk { Desk }
 import ./folder { Folder }
 import ./ledger { Book, Ledger }
+import ./listener { Listener }
 import ./report
 import ./resume
 import ./session { Archive, Outbox }
@@ -84,10 +83,8 @@ fn start(options: Options) -> u8 {
 }
 
 fn staff(slate: Slate, files: Folder, signals: sockets.SignalQueue) -> u8 {
-  var was_understood = true
-  final_slate = session.run(slate, desk => {
-    was_understood = tasks.cancel_when(() => listen(edit desk), () => _ = signals.next())
-  })
+  var listener = Listener.new()
+  final_slate = session.run(slate, desk => listener.listen(edit desk, signals))
 
   is_delivered = Book.is_settled()
   if not is_delivered {
@@ -96,38 +93,7 @@ fn staff(slate: Slate, files: Folder, signals: sockets.SignalQueue) -> u8 {
 
   is_reported = publish(report.write(final_slate, Book.copy_history().offers), files)
   if not (is_delivered and is_reported) { return exit_unfinished }
-  if was_understood { 0 } else { exit_bad_input }
-}
-
-// Applies each line of standard input. Returns false if any was wrong, or couldn't be read.
-fn listen(edit desk: Desk) -> Bool {
-  var was_understood = true, line_number = 0, pacer = session.Pacer.new()
-  io.each_stdin_line(line => {
-    line_number += 1
-    if not hear(edit desk, line, line_number) { was_understood = false }
-    if not pacer.give_way() { fail NoAnswer {} }
-  }) catch e {
-    if tasks.is_canceled() { return was_understood }
-    complain("can't read the replies: {e}")
-    return false
-  }
-
-  was_understood
-}
-
-fn hear(edit desk: Desk, line: [u8], line_number: Int) -> Bool {
-  if line.trim().is_empty() { return true }
-  desk.apply(event.parse(line)) catch e {
-    match e {
-      Stale(stale) => complain("line {line_number}: ignored, as {stale.message}")
-      Invalid(problem) => {
-        complain("line {line_number}: {problem.message}")
-        return false
-      }
-    }
-  }
-
-  true
+  if listener.has_skipped { exit_bad_input } else { 0 }
 }
 
 // Saves the report and prints it, and tries each even if the other fails.

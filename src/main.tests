@@ -145,6 +145,17 @@ test "however the lines are timed, a signal after them does what the end of the 
   })
 }
 
+test "a line that a signal cuts short is reported and not applied" with scenarios {
+  with_tool(() => {
+    process = start_sitting()
+    process.type_text("accept 1 Bo\nwithdraw Bo")
+    process.signal(:int)
+    expect process.wait_for_exit(1m) == 1
+    expect process.stderr() == "slate: line 2: skipped, as it was cut short\n"
+    expect process.stdout().starts_with("SLATE (1 of 4 matches)")
+  })
+}
+
 test "a bad line is reported and skipped, and a stale one isn't an error" with scenarios {
   with_tool(() => {
     bad = run_command("weekend.json a", input: "accept one Bo\n\naccept 1 Bo\n")

@@ -26,3 +26,15 @@ wait "$program"
 cmp out w/report.txt
 grep -qF 'SLATE (1 of 4 matches)' out
 [ "$(cat w/outbox/*/*.jsonl | grep -c '"kind":"withdrawal"')" = 4 ]
+
+# A flood of lines can't keep it running after a signal, and it says where it stopped.
+yes '' | "$PROGRAM" "$example/weekend.json" flooded > out 2> err &
+program=$!
+wait_for_text flooded/offers.json '"offers"'
+kill -TERM "$program"
+status=0
+wait "$program" || status=$?
+
+[ "$status" = 1 ]
+grep -qx 'slate: line [0-9]* and any after it: skipped, as there was no time left' err
+cmp out flooded/report.txt

@@ -1,0 +1,91 @@
+// Passes each line of standard input to the desk, and tells the assignor of any that don't count.
+import io
+import sockets
+import tasks
+import ./desk { Desk, Stale }
+import ./event
+import ./session { Pacer }
+import ./weekend { Invalid }
+
+// After a signal, the lines that are waiting get this long, so that a flood can't keep it running.
+const catch_up_time = 5s
+
+// After a signal, a read that takes this long means that nothing more is waiting.
+const quiet_time = 20ms
+
+pub type Listener {
+  input: io.Reader,
+  is_terminal: Bool,
+  line_count: Int = 0,
+  pub readonly has_skipped: Bool = false,  // A line was wrong, or couldn't be read.
+}
+
+pub fn Listener.new() -> Listener {
+  Listener { input: io.stdin(), is_terminal: Terminal.is_terminal(:input) }
+}
+
+// Applies lines until the input ends, or until a signal has come and none are left waiting.
+pub fn Listener.listen(edit self, edit desk: Desk, signals: sockets.SignalQueue) {
+  {
+    has_ended = tasks.cancel_when(() => @follow(edit desk), () => _ = signals.next())
+    if not has_ended { @catch_up(edit desk) }
+  } catch e {
+    // That's how a terminal's input ends when it hangs up, just before or after the signal.
+    if not @is_terminal { @skip("can't read the replies: {e}") }
+  }
+}
+
+// Returns true at the end of the input, or false if it's canceled first.
+fn Listener.follow(edit self, edit desk: Desk) -> Bool {
+  var pacer = Pacer.new()
+  loop {
+    next = @input.read_line() catch io.Error { reason: :canceled, .. } { return false }
+    @hear(edit desk, next else return true)
+    if not pacer.give_way() { return false }
+  }
+}
+
+fn Listener.catch_up(edit self, edit desk: Desk) {
+  started = Clock.monotonic()
+  loop {
+    has_line = @input.buffered().has('\n')
+    if not has_line and not @read_more() { break }
+    if Clock.monotonic() - started >= catch_up_time {
+      @skip("line {@line_count + 1} and any after it: skipped, as there was no time left")
+      return
+    }
+
+    if has_line {
+      @hear(edit desk, @input.read_line() else panic("a line is in the buffer"))
+    }
+  }
+
+  // The signal may have stopped the writer too, and part of a name can be someone else's.
+  if not @input.buffered().trim().is_empty() {
+    @skip("line {@line_count + 1}: skipped, as it was cut short")
+  }
+}
+
+// Returns false if no more input is waiting.
+fn Listener.read_more(edit self) -> Bool {
+  had = @input.buffered().size
+  tasks.limit_waits(quiet_time, () => @input.fill(had + 1) > had) catch e {
+    if e.reason is :busy | :canceled { false } else { fail e }
+  }
+}
+
+fn Listener.hear(edit self, edit desk: Desk, line: [u8]) {
+  @line_count += 1
+  if line.trim().is_empty() { return }
+  desk.apply(event.parse(line)) catch e {
+    match e {
+      Stale(stale) => io.print_error("slate: line {@line_count}: ignored, as {stale.message}")
+      Invalid(problem) => @skip("line {@line_count}: {problem.message}")
+    }
+  }
+}
+
+fn Listener.skip(edit self, message: Str) {
+  io.print_error("slate: {message}")
+  @has_skipped = true
+}
