@@ -327,6 +327,25 @@ test "messages that can't be sent give exit code 3, and the next run sends them"
   })
 }
 
+test "if the log can't be saved, it says which lines have to be given again" with scenarios {
+  with_tool(() => {
+    process = start_sitting()
+    process.type_text("accept 1 Bo\n")
+    wait(5s)
+    scenarios.main_host().edit_disk(disk => disk.denied = ["w/offers.json"])
+    process.type_text("\naccept 2 Ann\n")
+    process.close_input()
+    expect process.wait_for_exit(2m) == 3
+    expect process.stderr().ends_with(
+      "slate: the saved log may lack line 3 and any after it, so give those to the next run\n"
+    )
+
+    scenarios.main_host().edit_disk(disk => disk.denied = [])
+    again = run_command("weekend.json w", input: "accept 2 Ann\n")
+    expect again.exit_code == 0 and again.stdout.starts_with("SLATE (2 of 4 matches)")
+  })
+}
+
 test "the report is saved even if it can't be printed" with scenarios {
   with_tool(() => {
     process = start_sitting()
