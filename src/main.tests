@@ -3,7 +3,7 @@ import json
 import server/scenarios {
   CommandResult, HostProcess, read_file, run_command, start_command, wait, write_file,
 }
-import ./ledger { History, Message }
+import ./ledger { History, Message, RosterChange }
 
 const example: [u8] = embed "../example/weekend.json"
 const example_replies: [u8] = embed "../example/replies.txt"
@@ -343,6 +343,43 @@ test "if the log can't be saved, it says which lines have to be given again" wit
     scenarios.main_host().edit_disk(disk => disk.denied = [])
     again = run_command("weekend.json w", input: "accept 2 Ann\n")
     expect again.exit_code == 0 and again.stdout.starts_with("SLATE (2 of 4 matches)")
+  })
+}
+
+// Returns all that the saved log remembers of what officials have said.
+fn remembered(path: Str) -> (List<Text>, List<RosterChange>) {
+  history = json.decode<SavedOffers>(read_file("{path}/offers.json") else "").history
+  answered = history.offers.filter(it => it.ending?.outcome is some(:accepted | :declined))
+  answers = answered.map(it => "{it.number} {it.official} {it.ending?.outcome == :accepted}")
+  (answers, history.roster_changes)
+}
+
+test "whenever the disk fills, doing what the command asks loses nothing that anyone said" (
+  before: Script,
+  after: Script,
+) with scenarios {
+  with_tool(() => {
+    lines = before + after
+    _ = run_command("weekend.json other", input: input_of(lines))
+
+    process = start_sitting()
+    type_out(process, before)
+    scenarios.main_host().set_disk_fault(:full)
+    type_out(process, after)
+    process.close_input()
+    expect process.wait_for_exit(2m) == 3
+
+    // It's given the lines that it asks for, and no others.
+    asked = process.stderr().cut_text("may lack line ").1?.cut(' ')
+    first = if asked is some((number, _)) {
+      number.to_int() else panic("no number")
+    } else {
+      lines.size + 1
+    }
+
+    scenarios.main_host().set_disk_fault(:ok)
+    _ = run_command("weekend.json w", input: input_of(lines[first - 1..]))
+    expect remembered("w") == remembered("other")
   })
 }
 
