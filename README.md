@@ -23,7 +23,8 @@ Run it again with the same file and folder to carry on, even after a crash. Acce
 the roster are kept, and the slots that are still empty are offered again.
 
 It exits with 0 even if some matches are unfilled, 1 if it had to skip a line, 2 if it couldn't start,
-and 3 if the log, a message or the report couldn't be written.
+and 3 if the log, a message or the report couldn't be written. If the saved log may lack some lines, it
+says which. Give those to the next run, or it will withdraw their offers as unanswered.
 
 ### The weekend file
 [example/weekend.json](example/weekend.json) has every field.

@@ -110,6 +110,8 @@ pub shared port Book = Ledger {
   find,
   copy_history,
   snapshot,
+  latest_revision,
+  has_saved,
   is_saved,
   mark_saved,
   ready_to_send,
@@ -254,6 +256,8 @@ fn Ledger.snapshot(self) -> Snapshot {
   Snapshot { history: @history, revision: @revision }
 }
 
+fn Ledger.latest_revision(self) -> Int { @revision }
+fn Ledger.has_saved(self, revision: Int) -> Bool { revision <= @saved_revision }
 fn Ledger.is_saved(self) -> Bool { @saved_revision == @revision }
 
 fn Ledger.mark_saved(edit self, snapshot: Snapshot) {

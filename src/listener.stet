@@ -4,6 +4,7 @@ import sockets
 import tasks
 import ./desk { Desk, Stale }
 import ./event
+import ./ledger { Book }
 import ./session { Pacer }
 import ./weekend { Invalid }
 
@@ -17,8 +18,12 @@ pub type Listener {
   input: io.Reader,
   is_terminal: Bool,
   line_count: Int = 0,
+  applied: List<Applied> = [],
   pub readonly has_skipped: Bool = false,  // A line was wrong, or couldn't be read.
 }
+
+// A line that counted, and the first revision of the log that has it.
+data Applied { line_number: Int, revision: Int }
 
 pub fn Listener.new() -> Listener {
   Listener { input: io.stdin(), is_terminal: Terminal.is_terminal(:input) }
@@ -82,7 +87,15 @@ fn Listener.hear(edit self, edit desk: Desk, line: [u8]) {
       Stale(stale) => io.print_error("slate: line {@line_count}: ignored, as {stale.message}")
       Invalid(problem) => @skip("line {@line_count}: {problem.message}")
     }
+
+    return
   }
+
+  @applied.push(Applied { line_number: @line_count, revision: Book.latest_revision() })
+}
+
+pub fn Listener.first_unsaved_line(self) -> Int? {
+  @applied.first_where(it => not Book.has_saved(it.revision))?.line_number
 }
 
 fn Listener.skip(edit self, message: Str) {

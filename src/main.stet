@@ -91,6 +91,10 @@ fn staff(slate: Slate, files: Folder, signals: sockets.SignalQueue) -> u8 {
     complain("the log or the outbox isn't up to date, so run this again to finish")
   }
 
+  if listener.first_unsaved_line() is some(number) {
+    complain("the saved log may lack line {number} and any after it, so give those to the next run")
+  }
+
   is_reported = publish(report.write(final_slate, Book.copy_history().offers), files)
   if not (is_delivered and is_reported) { return exit_unfinished }
   if listener.has_skipped { exit_bad_input } else { 0 }
