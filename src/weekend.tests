@@ -61,3 +61,9 @@ test "joining hours keeps each minute, and leaves no seam" (spans: List<(Minute,
 
   for at in 1..result.size { expect result[at - 1].to.minute < result[at].from.minute }
 }
+
+test "a match that ends on another day says so" {
+  fixture = parse(example.replace("2027-01-09 10:00", "2027-01-10 10:00")).fixtures[0]
+  expect fixture.description()
+    == "Y1, Town U12 v Celtic U12, Sat 2027-01-09 09:00 to Sun 2027-01-10 10:00, Mill Park"
+}
