@@ -67,3 +67,21 @@ test "a match that ends on another day says so" {
   expect fixture.description()
     == "Y1, Town U12 v Celtic U12, Sat 2027-01-09 09:00 to Sun 2027-01-10 10:00, Mill Park"
 }
+
+type Length = Int where 1 <= it <= 10 * 24 * 60
+
+test "whoever reads about a match learns when it starts and ends" (delay: Length, length: Length) {
+  sample = parse(example).fixtures[0]
+  kickoff = WallTime { minute: sample.start.minute + delay }
+  fixture = Fixture { ..sample, start: kickoff, end: WallTime { minute: kickoff.minute + length } }
+
+  // A reader takes a time with no date to be on the day of the kickoff.
+  when = fixture.description().split(',').get(2) else ""
+  (start, end) = match when.words().list() {
+    [_, day, from, "to", to] => ("{day} {from}", "{day} {to}")
+    [_, day, from, "to", _, last_day, to] => ("{day} {from}", "{last_day} {to}")
+    else => panic("it can't be understood")
+  }
+
+  expect WallTime.read(start) == fixture.start and WallTime.read(end) == fixture.end
+}
