@@ -30,6 +30,8 @@ fn WallTime.date(self) -> time.Date {
   time.Date.from_day_number(@minute.floor_div(minutes_per_day))
 }
 
+pub fn WallTime.is_same_day(self, other: WallTime) -> Bool { @date() == other.date() }
+
 pub fn WallTime.weekday(self) -> Text { weekday_names[@date().weekday() - 1] }
 
 pub fn WallTime.time_of_day(self) -> Text {

@@ -46,7 +46,8 @@ pub data Fixture {
 }
 
 pub fn Fixture.description(self) -> Text {
-  when = "{@start.weekday()} {@start} to {@end.time_of_day()}"
+  until = if @end.is_same_day(@start) { @end.time_of_day() } else { "{@end.weekday()} {@end}" }
+  when = "{@start.weekday()} {@start} to {until}"
   "{@name}, {@home.name} v {@away.name}, {when}, {@venue.name}"
 }
 
