@@ -314,6 +314,16 @@ test "a log that's damaged, or is for another weekend, is refused and left alone
   })
 }
 
+test "a log whose count of messages is too low is refused, so no id is used twice" with scenarios {
+  with_tool(() => {
+    _ = run_command("weekend.json w", input: "accept 1 Bo\n")
+    log = read_file("w/offers.json") else ""
+    write_file("w/offers.json", log.replace(`"message_count":9`, `"message_count":1`))
+    expect run_command("weekend.json w")
+      == refusal("the log of offers is damaged: its messages don't fit its offers")
+  })
+}
+
 test "messages that can't be sent give exit code 3, and the next run sends them" with scenarios {
   with_tool(() => {
     write_file("w/outbox/north", "a file where the folder should be")
