@@ -418,3 +418,63 @@ test "a damaged weekend file is refused or staffed" (position: u16, new_byte: u8
     expect report.write(final_slate, Book.copy_history().offers).starts_with("SLATE (0 of")
   }
 }
+
+// Returns a log as a kill leaves it, with offers in every state, and messages that haven't gone
+// out.
+fn interrupted_log() -> Text {
+  write_file("w/outbox/north", "a file where the folder should be")
+  process = start_sitting()
+  for line in [Line.bo_accepts, :cy_declines, :di_signs_up, :bo_withdraws] {
+    process.type_text("{line.words}\n")
+  }
+
+  wait(10s)
+  process.signal(:kill)
+  _ = process.wait_for_exit(1m)
+  scenarios.remove_file("w/outbox/north")
+  _ = collect_mail("south")
+  read_file("w/offers.json") else ""
+}
+
+// Some damage can't be seen, such as to a time. But a run that starts has to be able to finish, and
+// only the messages that were waiting may have old ids.
+fn expect_refused_or_finished(original: History, log: [u8]) {
+  write_file("w/offers.json", log)
+  result = run_command("weekend.json w")
+  if result.exit_code == 2 {
+    expect scenarios.read_file_bytes("w/offers.json") == copy log
+    return
+  }
+
+  expect result.exit_code == 0
+  ids = (collect_mail("north") + collect_mail("south")).map(it => it.id)
+  expect Set.of(ids).size == ids.size
+  expect ids.count(id => id <= original.message_count) == original.unsent.size
+}
+
+test "a log with any byte damaged is refused or finished" (position: u16, new_byte: u8?)
+    with scenarios {
+  with_tool(() => {
+    log = interrupted_log()
+    expect_refused_or_finished(
+      json.decode<SavedOffers>(log).history,
+      damaged(log, position, new_byte),
+    )
+  })
+}
+
+// Random damage mostly breaks the JSON, and this doesn't.
+test "a log with any number or region changed is refused or finished" with scenarios {
+  with_tool(() => {
+    log = interrupted_log()
+    original = json.decode<SavedOffers>(log).history
+    for at, byte in log.bytes {
+      is_number = byte.is_digit() and at > 0 and log[at - 1] == ':'
+      is_region = log.bytes[..at].ends_with(`"region":"`)
+      if not (is_number or is_region) { continue }
+      for new_byte in [byte - 1, byte + 1] {
+        expect_refused_or_finished(original, damaged(log, u16(at), new_byte))
+      }
+    }
+  })
+}
