@@ -29,7 +29,21 @@ pub fn restore(take weekend: Weekend, history: History) -> Slate {
     }
   }
 
+  if not messages_fit(slate.weekend, history) { fail damaged("its messages don't fit its offers") }
   slate
+}
+
+// Returns true if the next message will get a new id, and every message has somewhere to go.
+fn messages_fit(weekend: Weekend, history: History) -> Bool {
+  var last_id = 0
+  for message in history.unsent {
+    if message.id <= last_id or not weekend.regions.has(message.region) { return false }
+    last_id = message.id
+  }
+
+  withdrawals = history.offers.count(it => it.ending?.outcome is some(:withdrawn(_)))
+  last_id <= history.message_count == history.offers.size + withdrawals
+    and history.offers.all(it => weekend.regions.has(it.region))
 }
 
 // Returns true if the slate shows this offer as the log does: open, accepted or declined.

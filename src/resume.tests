@@ -18,7 +18,8 @@ fn complaint(offers: [Record], changes: [RosterChange] = []) -> Text {
   weekend =
     weekend_of([fixture("A", hour(9)), fixture("B", hour(9))], [official("Ann"), official("Bo")])
   numbered = List.filled_by(offers.size, at => Record { ..offers[at], number: at + 1 })
-  _ = restore(weekend, History { offers: numbered, roster_changes: copy changes }) catch e {
+  history = History { offers: numbered, roster_changes: copy changes, message_count: offers.size }
+  _ = restore(weekend, history) catch e {
     return e.message.trim_prefix("the log of offers is damaged: ")
   }
 
