@@ -54,17 +54,21 @@ says which. Give those to the next run, or it will withdraw their offers as unan
 - No path, rematch or event changes an accepted slot, except that official's own withdrawal. A rematch
   leaves no covered match uncovered, and an event that's refused leaves the slate as it was.
 - A reply counts only if the log has that offer as open, and as made to its sender. That the slot which
-  it then fixes or reopens is the one in the log is only tested.
+  it then fixes or reopens is the one in the log is only tested. Nothing but a reply logs an answer.
 - While it runs, the log never loses an offer, or changes its official, match or role, or how it ended.
   An acceptance is marked as given up when its own official withdraws, and at no other time.
 - Each offer, and each withdrawal of one, queues one message to that official. A message goes out only
   once the log has been saved up to its id, and stays queued until its region has been sent up to its id.
   Its wording, and the files that a save or a send writes, are only tested.
-- A later sitting starts with all the log's open offers, declines and standing acceptances, or refuses
-  the log. That it doesn't refuse a good log, or add to it, is only tested.
+- A sitting ends with code 3 unless the log's latest version has been saved and no message is queued.
+  Which lines it then asks for again is only tested.
+- The slate that's rebuilt for a later sitting has all the log's open offers, declines and standing
+  acceptances, or the log is refused. Reading the log's file, and that a good log isn't refused or added
+  to, are only tested.
 
 **Checked by the compiler:** every offer is accepted, declined or withdrawn before the command returns.
-Only a kill, a power cut or a panic skips that, and the next run then takes those offers over.
+A kill, a power cut or a panic skips that, and after exit code 3 the saved log or the officials may not
+know of it. The next run then takes those offers over.
 
 **Checked on every path:** it covers exactly one more match and uncovers none. It's proved that a path
 which doesn't is never applied.

@@ -26,6 +26,7 @@ pub data Stale { message: Text }
 // The slate has to be the one that the log describes.
 pub fn Desk.open(take slate: Slate) -> Desk {
   claim only_rematched(slate, result.slate)
+  claim before Book.end(_, outcome) { outcome is :withdrawn(_) }
 
   matcher = Matcher.new(slate.weekend)
   var desk = Desk { slate, matcher, pending: Map() }
@@ -51,6 +52,7 @@ spec fn only_rematched(before: Slate, after: Slate) -> Bool {
 // who didn't reply.
 pub fn Desk.close(take self) -> Slate {
   claim identical(result, old @slate)
+  claim before Book.end(_, outcome) { outcome is :withdrawn(_) }
 
   Desk { slate, pending, .. } = take self
   for _, unanswered in take pending { Book.end(take unanswered.offer, :withdrawn(:no_reply)) }

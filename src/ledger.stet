@@ -99,7 +99,13 @@ pub type Ledger {
   // A message waits in its place until it's marked as sent, and ids are never used again.
   claim every method except [mark_sent] { (old @history.unsent).is_prefix_of(@history.unsent) }
   claim every method { @history.message_count >= old @history.message_count }
-  claim every method except [mark_saved] { @saved_message_count == old @saved_message_count }
+  claim every method except [mark_saved] {
+    @saved_message_count == old @saved_message_count and @saved_revision == old @saved_revision
+  }
+  // Any change makes a new revision, so an earlier save can't pass for one that has it.
+  claim every method {
+    @revision > old @revision or (@revision == old @revision and identical(@history, old @history))
+  }
 
 pub shared port Book = Ledger {
   make_offer,
@@ -251,7 +257,7 @@ fn Ledger.touch(edit self) {
 }
 
 fn Ledger.snapshot(self) -> Snapshot {
-  claim identical(result.history, @history)
+  claim identical(result.history, @history) and result.revision == @revision
 
   Snapshot { history: @history, revision: @revision }
 }
@@ -262,6 +268,7 @@ fn Ledger.is_saved(self) -> Bool { @saved_revision == @revision }
 
 fn Ledger.mark_saved(edit self, snapshot: Snapshot) {
   claim @saved_message_count == snapshot.history.message_count
+  claim @saved_revision == snapshot.revision
 
   @saved_revision = snapshot.revision
   @saved_message_count = snapshot.history.message_count
@@ -292,7 +299,11 @@ fn Ledger.mark_sent(edit self, last: Message) {
   @touch()
 }
 
-fn Ledger.is_settled(self) -> Bool { @is_saved() and @history.unsent.is_empty() }
+fn Ledger.is_settled(self) -> Bool {
+  claim result == (@saved_revision == @revision and @history.unsent.is_empty())
+
+  @is_saved() and @history.unsent.is_empty()
+}
 
 fn offer_text(record: Record, fixture: Fixture) -> Text {
   answer = "{record.number} {record.official}"

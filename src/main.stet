@@ -32,6 +32,9 @@ claim before Ledger.make_offer(_, official, fixture, role) {
 claim never uses Book.note_sign_up except [Desk.apply]
 claim never uses Book.note_withdrawal except [Desk.apply]
 
+// Opening and closing the desk only withdraw offers, so an answer in the log is always someone's.
+claim never uses Book.end except [Desk.open, Desk.apply, Desk.close]
+
 // And only these two may save the log or send a message, and say that they have.
 claim never uses Archive.save except [session.keep_saving]
 claim never uses Book.mark_saved except [session.keep_saving]
@@ -83,6 +86,8 @@ fn start(options: Options) -> u8 {
 }
 
 fn staff(slate: Slate, files: Folder, signals: sockets.SignalQueue) -> u8 {
+  claim result == exit_unfinished or last Book.is_settled returned true
+
   var listener = Listener.new()
   final_slate = session.run(slate, desk => listener.listen(edit desk, signals))
 
