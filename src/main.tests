@@ -419,6 +419,18 @@ test "a damaged weekend file is refused or staffed" (position: u16, new_byte: u8
   }
 }
 
+test "a damaged line is skipped or applied, and the next run can read the log" (
+  position: u16,
+  new_byte: u8?,
+) with scenarios {
+  with_tool(() => {
+    result = run_command("weekend.json w", input: damaged(example_replies, position, new_byte))
+    complaints = result.stderr.lines().filter(it => not it.contains(": ignored, as "))
+    expect result.exit_code == if complaints.is_empty() { 0 } else { 1 }
+    expect run_command("weekend.json w").exit_code == 0
+  })
+}
+
 // Returns a log as a kill leaves it, with offers in every state, and messages that haven't gone
 // out.
 fn interrupted_log() -> Text {

@@ -214,6 +214,26 @@ test "the search can miss a chain if a shorter way to one of its slots uses the 
   expect can_cover(slate, 0, 3) and names(slate) == ["- -", "Cy", "Ann"]
 }
 
+// Ann could work A, if Bo took both of her matches. The model has this limit too (NOTES.md).
+test "the search doesn't take someone off two covered matches to cover one" {
+  fixtures = [
+    fixture("A", hour(9), [2], minutes: 180),
+    fixture("B", hour(9)),
+    fixture("C", hour(11)),
+  ]
+  var slate = Slate.new(weekend_of(fixtures, [official("Ann", 2), official("Bo")]))
+  for at in [1, 2] { expect slate.place(Slot { fixture: at, role: 0 }, 0) }
+  Matcher.new(slate.weekend).rematch(edit slate)
+  expect names(slate) == ["-", "Ann", "Ann"]
+
+  moves = [(0, 0), (1, 1), (2, 1)].map(((at, who)) => Move {
+    slot: Slot { fixture: at, role: 0 },
+    official: who,
+  })
+
+  expect slate.augment(AugmentingPath { moves })
+}
+
 test "a long chain is found when each match overlaps only its neighbors" {
   // Each official can work two matches in a row, and starts out with the earlier one.
   fixtures = List.filled_by(12, at => fixture("M{at}", hour(at)))
