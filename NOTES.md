@@ -1,6 +1,25 @@
 # Notes
 
 ## Open questions about the spec
+- **May a chain fork?** We say no: the search never takes someone off two covered matches to cover one.
+  So if Ann holds offers for two youth matches and is the only one with the grade for an adult match,
+  that stays unfilled, though Bo is free to take both of hers. With the search's other limits (below),
+  about 1 in 13 small, crowded weekends has, at some point, a match that a rearrangement could cover.
+  Trying forks makes that about 1 in 35. But on 600 matches it staffed no more, and took 2 to 5 times
+  as long.
+- **Are "Bo" and "bo" the same person?** We say no: an official is their exact name, and gives their own
+  conflicts. So someone who signs up under a second spelling can be booked twice at once, or with a club
+  that they had named. We could refuse a name that differs only in case or in how an accent is typed.
+- **What if a match moves after offers have gone out?** A folder belongs to one weekend file, byte for
+  byte, so the assignor has to start a new folder. Acceptances are lost, nobody is told so, and offer
+  numbers and message ids start again at 1. Carrying on would need a rule for whose acceptance stands.
+- **Should those who accepted be told that their match is unfilled?** They aren't, and keep their slots.
+  Only the assignor's report shows it.
+- **Can the clocks change between two matches?** We assume not. Match times have no zone, so such a gap
+  is off by that hour, which in spring can cut the rest short. The weekend file could name a zone.
+- **Must an official's messages come in order across regions?** We say no, so that a region that's down
+  holds up no other. Someone who withdraws and signs up in another region may get an old offer after a
+  new one. Its withdrawal follows, and a reply to it is ignored.
 - **Is driving rest?** We say no. The gap between two matches has to hold the travel time *plus* the
   minimum rest, which satisfies both readings, but may leave a match unfilled that the other would staff.
 - **Does an official who withdraws keep their accepted slots?** "Accepted slots stay fixed" could say so.
@@ -28,11 +47,9 @@
 - Of the officials who are free, the one who lives nearest the venue is asked. Work isn't spread evenly.
 - Rematching may withdraw an unanswered offer, to move that official or to use them in a match that can
   be covered when their own no longer can.
-- The search never takes someone off two covered matches to cover one. Rarely, it misses another
-  rearrangement: it fills a crew's slots one at a time, and tries only the shortest way to reopen a slot.
+- The search can miss a chain, as it fills a crew's slots one at a time, and tries only the shortest way
+  to reopen a slot.
 - A region's messages come in order, so an offer is withdrawn before one that clashes with it is made.
-  Regions don't wait for each other. So someone who withdraws and signs up in another region may get an
-  old offer after a new one. Its withdrawal follows, and a reply to it is ignored.
 - A decline rules that official out of every role in that match, even if they withdraw and sign up again.
 - An acceptance can't be changed to a decline. The official has to withdraw, which releases all their
   slots. Those offers stay in the log as accepted, marked as given up.
@@ -43,9 +60,8 @@
   and those who did accept keep their slots.
 - A conflict with a club covers all its teams, but one with a team doesn't cover its club. Names are
   compared exactly. Hours that touch or overlap count as one stretch.
-- Match times have no zone, so a gap that spans a change of the clocks is off by that hour. The log's
-  times are in UTC.
-- A folder belongs to one weekend file, byte for byte, and to one run at a time.
+- The log's times are in UTC.
+- A folder belongs to one run at a time.
 - After a signal, the lines that are already waiting are applied, for up to 5 seconds. Any that are left
   then, and a last line with no line ending, are reported as skipped.
 - A failed save or send is retried each second, and for 30 seconds once the command is stopping.

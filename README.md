@@ -78,10 +78,13 @@ which doesn't is never applied.
   and in some where saves and sends fail, the rules are checked on the log at each step, and on the
   messages in the order that they arrive. At the end, what officials were told has to match the slate
   and the report.
-- That a valid reply, sign-up or withdrawal is applied, and that a run after a crash finishes the job.
+- That a valid reply, sign-up or withdrawal is applied, even just before a signal, and that a run after
+  a crash finishes the job.
 - The reasons in the report, and the command line.
 - That the search finds paths. Against a model that tries every chain, it finds one whenever a match is
-  one official short and moving up to three would cover it. It doesn't promise the most matches
-  possible, which is NP-hard when officials work several. NOTES.md says what it can miss.
+  one official short and moving up to three, each out of at most one covered match, would cover it. It
+  doesn't promise the most matches possible, which is NP-hard when officials work several. NOTES.md says
+  what it can miss.
 
-A rematch takes about 30 ms with 600 matches and too few officials, and about 0.1 s with 1,000.
+A rematch takes about 30 ms with 600 matches and too few officials, and about 0.1 s with 1,000. It
+grows fastest when many share a kickoff: with just three kickoffs, 0.4 s with 1,200 and 3 s with 2,400.
