@@ -1,8 +1,10 @@
 // These tests run the real main on a simulated machine.
+import codec
 import json
 import server/scenarios {
   CommandResult, HostProcess, read_file, run_command, start_command, wait, write_file,
 }
+import sha256
 import ./ledger { History, Message, RosterChange }
 
 const example: [u8] = embed "../example/weekend.json"
@@ -488,5 +490,158 @@ test "a log with any number or region changed is refused or finished" with scena
         expect_refused_or_finished(original, damaged(log, u16(at), new_byte))
       }
     }
+  })
+}
+
+// Returns the details of someone who is free all Saturday.
+fn person(name: Str, grade: Int = 1, conflicts: Str = "[]") -> Text {
+  home = `{"lat": 53.8, "lon": -1.5}`
+  hours = `[{"from": "2027-01-09 08:00", "to": "2027-01-09 18:00"}]`
+  "\{\"name\": \"{name}\", \"region\": \"north\", \"home\": {home}, \"grade\": {grade}, "
+    + "\"available\": {hours}, \"conflicts\": {conflicts}}"
+}
+
+fn sign_up(name: Str, grade: Int = 1, conflicts: Str = "[]") -> Text {
+  "signup {person(name, grade, conflicts)}\n"
+}
+
+// Returns a weekend with one match, for which these officials don't have the grade.
+fn one_match(names: [Str]) -> Text {
+  """
+    \{
+      "rest_minutes": 20, "travel_kmh": 40, "regions": ["north"],
+      "venues": [\{"name": "Mill Park", "location": \{"lat": 53.85, "lon": -1.55}}],
+      "clubs": [\{"name": "Rovers", "teams": ["Rovers A", "Rovers B"]}],
+      "matches": [
+        \{"name": "Y1", "start": "2027-01-09 09:00", "end": "2027-01-09 10:00",
+         "venue": "Mill Park", "home": "Rovers A", "away": "Rovers B", "referee_grade": 3}
+      ],
+      "officials": [{names.map(name => person(name)).join(", ")}]
+    }
+    """
+}
+
+// Returns the result of a sitting in which that match is offered to nobody, for these reasons.
+fn unfilled(reasons: Str, skipped: Str? = none) -> CommandResult {
+  CommandResult {
+    exit_code: if skipped is none { 0 } else { 1 },
+    stderr: if skipped is some(message) { "slate: {message}\n" } else { "" },
+    stdout: """
+      SLATE (0 of 1 match)
+
+      UNFILLED (1)
+      Y1, Rovers A v Rovers B, Sat 2027-01-09 09:00 to 10:00, Mill Park
+        referee: open, as nobody is free ({reasons})
+
+      OFFERS (0)
+      #  official  match  role  offered  ended  outcome
+
+      """,
+  }
+}
+
+// The example, with Bo as its only official. He has a conflict with Rovers, who play in Y2.
+fn only_bo() -> List<u8> {
+  bo = person("Bo", 4, `["Rovers"]`)
+  concat([example.cut_bytes(`"officials"`).0, "\"officials\": [{bo}]}"])
+}
+
+test "a second spelling can't book someone twice at once, or hide their conflict" with scenarios {
+  with_tool(() => {
+    write_file("bo.json", only_bo())
+    result = run_command("bo.json w", input: "accept 1 Bo\n{sign_up("bo")}accept 2 bo\n")
+    expect result.stdout.starts_with("SLATE (1 of 4 matches)")
+    expect result.exit_code == 1 and outbox("north") == ["offer 1 Bo"]
+    expect result.stderr == """
+      slate: line 2: bo is another spelling of Bo
+      slate: line 3: there's no offer 2
+
+      """
+  })
+}
+
+// The file has to be refused in a new folder, and in one that's in use, and change neither.
+fn expect_refused(source: [u8], message: Str) {
+  write_file("slip.json", source)
+  expect run_command("slip.json new") == refusal(message)
+  expect read_file("new/offers.json") is none
+
+  expect run_command("weekend.json w", input: example_replies).exit_code == 0
+  before = (read_file("w/offers.json"), read_file("w/report.txt"), mail("north"), mail("south"))
+  expect run_command("slip.json w") == refusal(message)
+  expect (read_file("w/offers.json"), read_file("w/report.txt"), mail("north"), mail("south"))
+    == before
+}
+
+test "a weekend file with two spellings of a name is refused" with scenarios {
+  with_tool(() => {
+    expect_refused(
+      one_match(["Ann Lee", "Bo", "ann lee"]),
+      "ann lee is another spelling of Ann Lee",
+    )
+  })
+}
+
+test "a sign-up under a second spelling is skipped, even after a withdrawal" with scenarios {
+  with_tool(() => {
+    write_file("one.json", one_match(["Bo"]))
+    expect run_command("one.json a", input: sign_up("bo", 3))
+      == unfilled("1 below the grade", "line 1: bo is another spelling of Bo")
+
+    lines = "withdraw Bo\n" + sign_up("BO", 3) + sign_up("Bo", 3, `["Rovers"]`)
+    expect run_command("one.json b", input: lines)
+      == unfilled("1 with a conflict", "line 2: BO is another spelling of Bo")
+  })
+}
+
+test "an accent counts, but not how it's typed, even in a later sitting" with scenarios {
+  with_tool(() => {
+    write_file("one.json", one_match(["Bo"]))
+    expect run_command("one.json w", input: sign_up("Zo\u{eb}") + sign_up("Zoe"))
+      == unfilled("3 below the grade")
+    expect run_command("one.json w", input: sign_up("Zoe\u{308}", 3))
+      == unfilled("3 below the grade", "line 1: Zoe\u{308} is another spelling of Zo\u{eb}")
+  })
+}
+
+test "replies and withdrawals need the exact name" with scenarios {
+  with_tool(() => {
+    expect run_command("weekend.json w", input: "accept 1 bo\nwithdraw BO\n").stderr == """
+      slate: line 1: offer 1 wasn't made to bo
+      slate: line 2: there's no official named BO
+
+      """
+  })
+}
+
+test "a log that already has a second spelling still opens" with scenarios {
+  with_tool(() => {
+    source = one_match(["Bo"])
+    write_file("one.json", source)
+    write_file(
+      "w/offers.json",
+      """
+        \{"weekend_sha256": "{codec.hex(sha256.sha256(source))}", "history": \{
+          "offers": [], "roster_changes": [\{"signed_up": {person("bo", 3, `["Rovers"]`)}}],
+          "message_count": 0, "unsent": []
+        }}
+        """,
+    )
+    expect run_command("one.json w") == unfilled("1 with a conflict, 1 below the grade")
+  })
+}
+
+test "two spellings in a log keep their offers, and each may withdraw and come back"
+    with scenarios {
+  with_tool(() => {
+    write_file("bo.json", only_bo())
+    first = run_command("bo.json w", input: "accept 1 Bo\n{sign_up("Xy")}accept 2 Xy\n")
+    expect first.stdout.starts_with("SLATE (2 of 4 matches)")
+    write_file("w/offers.json", (read_file("w/offers.json") else "").replace("Xy", "bo"))
+    expect run_command("bo.json w")
+      == CommandResult { exit_code: 0, stdout: first.stdout.replace("Xy", "bo") }
+
+    name = each("Bo", "bo")
+    expect run_command("bo.json w", input: "withdraw {name}\n{sign_up(name)}").exit_code == 0
   })
 }
