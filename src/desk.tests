@@ -1,7 +1,7 @@
 import json
 import ./event
 import ./ledger { Ledger }
-import ./samples { fixture, hour, official, weekend_of }
+import ./samples { Spelling, fixture, hour, official, weekend_of }
 
 with Book = Ledger.new()
 
@@ -82,5 +82,43 @@ test "an event that can't be applied changes nothing" {
     == "invalid: Di: there's no club or team named City"
 
   expect Book.copy_history() == before
+  _ = desk.close()
+}
+
+type Step = sign_up(Spelling) | withdraw(Spelling) | next_sitting
+
+test "nobody gets on the roster twice, and a refused sign-up changes nothing" (steps: List<Step>) {
+  // Each newcomer has a match to be offered.
+  fixtures = List.filled_by(4, at => fixture("M{at}", hour(9)))
+  weekend = weekend_of(fixtures, [official(Spelling.bo.typed)])
+  var desk = Desk.open(Slate.new(weekend))
+  var known = Map.of_pairs([(Spelling.bo.person, Spelling.bo)]), present = Set.of([Spelling.bo])
+  for step in steps {
+    match step {
+      :sign_up(spelling) => {
+        (slate, history) = (copy desk.slate, Book.copy_history())
+        complaint = desk.hear("signup {json.encode(official(spelling.typed))}")
+        first = known.get(spelling.person) else spelling
+        known[spelling.person] = first
+        if spelling == first and present.add(spelling) {
+          expect complaint == ""
+        } else {
+          expect complaint.starts_with("invalid: ") and complaint.contains(first.typed)
+          expect Book.copy_history() == history
+          expect desk.slate.roster == slate.roster and desk.slate.crews == slate.crews
+        }
+      }
+      :withdraw(spelling) =>
+        expect (desk.hear("withdraw {spelling.typed}") == "") == present.swap_remove(spelling)
+      :next_sitting => {
+        _ = desk.close()
+        desk = Desk.open(resume.restore(weekend, Book.copy_history()))
+      }
+    }
+
+    expect desk.slate.roster.map(it => Text(it.official.name))
+      == known.values().map(it => Text(it.typed))
+  }
+
   _ = desk.close()
 }

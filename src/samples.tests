@@ -48,6 +48,26 @@ pub fn official(
   }
 }
 
+// Names as they might be typed. Those with the same number are one person's.
+pub table Spelling  | typed: Str         | person: Int {
+  bo                | "Bo"               | 1
+  bo_lower          | "bo"               | 1
+  bo_upper          | "BO"               | 1
+  robert            | "Robert"           | 2
+  bo_and_hard_space | "Bo\u{a0}"         | 3
+  zoe               | "Zoe"              | 4
+  zoe_accent        | "Zo\u{eb}"         | 5
+  zoe_accent_apart  | "Zoe\u{308}"       | 5
+  zoe_accent_upper  | "ZO\u{cb}"         | 5
+  zoe_other_accent  | "Zo\u{e9}"         | 6
+  le                | "L\u{1ec7}"        | 7
+  le_accents_apart  | "le\u{302}\u{323}" | 7
+  strauss           | "Strau\u{df}"      | 8
+  strauss_upper     | "STRAUSS"          | 8
+  nikos             | "Νίκος"            | 9
+  nikos_upper       | "ΝΊΚΟΣ"            | 9
+}
+
 pub const clubs = ["Rovers", "Albion", "Town"]
 
 pub fn weekend_of(fixtures: [Fixture], officials: [Official]) -> Weekend {

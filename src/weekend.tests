@@ -1,3 +1,5 @@
+import ./samples { Spelling }
+
 const example: [u8] = embed "../example/weekend.json"
 
 // Returns the complaint about the example file, after one change to its text.
@@ -32,6 +34,22 @@ test "a name can't be used twice" {
   expect complaint(`"name": "Canal Road"`, `"name": "Mill Park"`)
     == "two venues are named Mill Park"
   expect complaint(`"south"]`, `"north"]`) == "two regions are named north"
+}
+
+test "two officials are refused just if their names are one person's" {
+  (first, second) = (each(Spelling.all), each(Spelling.all))
+  source = example
+    .replace(`"Bo"`, `"Di"`)
+    .replace(`"Ann"`, "\"{first.typed}\"")
+    .replace(`"Cy"`, "\"{second.typed}\"")
+
+  if first.person == second.person {
+    expect parse(source) fails Invalid { message }
+      and message.contains(first.typed)
+      and message.contains(second.typed)
+  } else {
+    expect parse(source).officials.map(it => Text(it.name)) == [first.typed, "Di", second.typed]
+  }
 }
 
 test "a value that's out of range or misspelled is refused" {
