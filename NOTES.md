@@ -7,9 +7,6 @@
   about 1 in 13 small, crowded weekends has, at some point, a match that a rearrangement could cover.
   Trying forks makes that about 1 in 35. But on 600 matches it staffed no more, and took 2 to 5 times
   as long.
-- **Are "Bo" and "bo" the same person?** We say no: an official is their exact name, and gives their own
-  conflicts. So someone who signs up under a second spelling can be booked twice at once, or with a club
-  that they had named. We could refuse a name that differs only in case or in how an accent is typed.
 - **What if a match moves after offers have gone out?** A folder belongs to one weekend file, byte for
   byte, so the assignor has to start a new folder. Acceptances are lost, nobody is told so, and offer
   numbers and message ids start again at 1. Carrying on would need a rule for whose acceptance stands.
@@ -40,6 +37,8 @@
    they have withdrawn.
 7. No message goes out before the saved log has it, so a crash never leaves an offer that we don't
    know of.
+8. No weekend file or new sign-up adds an official whose name is like another's.
+9. A sign-up that's refused leaves the roster, the slate, the log and the outbox as they were.
 
 ## Other rules
 - Matches that have part of a crew are tried first, and then the rest by kickoff. Youth and adult
@@ -58,8 +57,12 @@
 - Offers don't expire while the command runs, and an acceptance gets no confirmation.
 - A match is on the final slate only if its whole crew has accepted. Otherwise it's listed as unfilled,
   and those who did accept keep their slots.
-- A conflict with a club covers all its teams, but one with a team doesn't cover its club. Names are
-  compared exactly. Hours that touch or overlap count as one stretch.
+- A conflict with a club covers all its teams, but one with a team doesn't cover its club. Their names
+  are compared exactly. Hours that touch or overlap count as one stretch.
+- Case in officials' names follows Unicode's default rules. So `Strauß` is like `STRAUSS` and `Strauss`,
+  but the Turkish `Işık` isn't like `IŞIK`. Any difference in spaces makes another name.
+- If a folder's log already has two names that are alike, they stay two officials. Both still get offers,
+  and each may withdraw and sign up again.
 - The log's times are in UTC.
 - A folder belongs to one run at a time.
 - After a signal, the lines that are already waiting are applied, for up to 5 seconds. Any that are left

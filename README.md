@@ -34,6 +34,15 @@ says which. Give those to the next run, or it will withdraw their offers as unan
 - A trip is the straight line between two venues at `travel_kmh`, so pick a speed that allows for the
   roads. The gap between two matches has to hold that trip plus `rest_minutes`.
 
+### Officials' names
+Two names are alike if they differ only in case, or in whether an accented letter is typed as one
+character or two. Accents count, so `Zoë` and `Zoe` are two people.
+- A weekend file with two officials whose names are alike is refused.
+- A sign-up under a new name that's like a known one is skipped, even if that official has withdrawn, or
+  signed up in an earlier sitting. Replies, withdrawals and signing up again need the exact name.
+- It can't tell that `Bo` and `Robert` are one person. Someone who signs up as both can be booked twice
+  at once, or with a club that they named only once.
+
 ### The folder
 - `outbox/REGION/*.jsonl` has the offers and withdrawals for that region's officials, one on each
   line. Have your mailer send the files in order of name, and delete them. After a failure a message

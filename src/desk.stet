@@ -7,7 +7,7 @@ import ./resume
 import ./slate {
   Slate, Slot, is_enrolled, keeps_acceptances, only_changes, same_accepted, same_details,
 }
-import ./weekend { Invalid, Official, is_as_given }
+import ./weekend { Invalid, Official, is_as_given, second_spelling }
 
 // It holds offers, so it can't be dropped either. Every path has to end in `close`.
 pub type Desk { pub readonly slate: Slate, matcher: Matcher, pending: Map<Int, Pending> }
@@ -181,6 +181,11 @@ fn check_reply(reply: Reply, found: Record?) {
 }
 
 fn Desk.sign_up(edit self, details: Official) {
+  // This isn't the slate's rule, since an older log may have two spellings, and has to open.
+  if @slate.find_official(details.name) is none and @slate.find_alike(details.name) is some(known) {
+    fail second_spelling(details.name, @slate.roster[known].official.name)
+  }
+
   official = @slate.weekend.admit(details)
   if not @slate.sign_up(official) {
     fail Invalid { message: "{official.name} has already signed up" }

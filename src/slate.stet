@@ -1,6 +1,6 @@
 // Who holds each slot. Every change goes through this module, whose claims are the slate's rules.
 import ./travel
-import ./weekend { Fixture, Official, Weekend }
+import ./weekend { Fixture, Official, Weekend, name_key }
 
 // A place in a crew. Both are positions: in the weekend's matches, and in that match's grades.
 pub data Slot { fixture: Size, role: Size }
@@ -15,7 +15,13 @@ pub fn Seat.holder(self) -> Size? {
   }
 }
 
-pub data Member { official: Official, has_left: Bool = false }
+// The key of their name is kept, since each sign-up is compared with everyone's.
+pub data Member { official: Official, key: Text, has_left: Bool = false }
+
+fn Member.new(take official: Official) -> Member {
+  key = name_key(official.name)
+  Member { official, key }
+}
 
 // Why an official can't work a slot, whatever else they hold.
 pub type Bar = grade | hours | conflict | declined | has_left
@@ -131,7 +137,7 @@ pub fn Slate.new(take weekend: Weekend) -> Slate {
     every seat in crew { seat is :vacant }
   }
 
-  roster = weekend.officials.map(official => Member { official })
+  roster = weekend.officials.map(official => Member.new(official))
   crews = weekend.fixtures.map(fixture => List.filled(fixture.grades.size, Seat.vacant))
   Slate { weekend, roster, declines: Set(), crews }
 }
@@ -155,6 +161,12 @@ pub fn Slate.slots_by_official(self) -> List<List<Slot>> {
 
 pub fn Slate.find_official(self, name: Str) -> Size? {
   @roster.find_where(member => member.official.name == name)
+}
+
+// Returns someone whose name is this one, or is like it, even if they have left.
+pub fn Slate.find_alike(self, name: Str) -> Size? {
+  key = name_key(name)
+  @roster.find_where(member => member.key == key)
 }
 
 // Returns the first reason that applies.
@@ -293,9 +305,9 @@ pub fn Slate.sign_up(edit self, take official: Official) -> Bool {
 
   if @find_official(official.name) is some(at) {
     if not @roster[at].has_left { return false }
-    @roster[at] = Member { official }
+    @roster[at] = Member.new(official)
   } else {
-    @roster.push(Member { official })
+    @roster.push(Member.new(official))
   }
 
   true
@@ -307,7 +319,7 @@ pub spec fn is_enrolled(before: [Member], after: [Member], official: Official) -
   at = before.find_where(member => member.official.name == official.name) else before.size
   after.size == max(before.size, at + 1)
     and (at == before.size or before[at].has_left)
-    and identical(after[at], Member { official })
+    and identical(after[at], Member.new(official))
     and every o in 0..before.size { o == at or identical(after[o], before[o]) }
 }
 

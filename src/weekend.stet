@@ -1,5 +1,6 @@
 // The weekend file: the matches to staff, and the officials who have signed up so far.
 import json { Json }
+import unicode
 import ./travel { Location, Speed }
 import ./wall_time { WallTime }
 
@@ -14,6 +15,10 @@ pub type Grade = Size
 fn is_name(text: Str) -> Bool {
   not text.is_empty() and text == text.trim() and not text.chars.any(c => c.is_unsafe_to_print())
 }
+
+// Two names have the same key if they differ only in case, or in how an accented letter is typed.
+// `unicode.name_key` goes further, and ignores a no-break space at either end.
+pub fn name_key(name: Str) -> Text { unicode.nfd(unicode.fold_full(unicode.nfd(name))) }
 
 fn is_region(text: Str) -> Bool {
   not text.is_empty() and text.bytes.all(b => b.is_letter() or b.is_digit() or b is '-' | '_')
@@ -103,6 +108,7 @@ pub fn parse(source: [u8]) -> Weekend {
   check_distinct("teams", file.clubs.flat_map(club => club.teams.map(team => Text(team))))
   check_distinct("matches", file.matches.map(entry => Text(entry.name)))
   check_distinct("officials", file.officials.map(official => Text(official.name)))
+  check_spellings(file.officials)
 
   var clubs_and_teams = Set<Text>()
   for club in file.clubs {
@@ -155,6 +161,19 @@ fn check_distinct(what: Str, names: [Text]) {
   for name in names {
     if not seen.add(name) { fail Invalid { message: "two {what} are named {name}" } }
   }
+}
+
+fn check_spellings(officials: [Official]) {
+  var names = Map<Text, Text>()
+  for official in officials {
+    key = name_key(official.name)
+    if names.get(key) is some(known) { fail second_spelling(official.name, known) }
+    names[key] = official.name
+  }
+}
+
+pub fn second_spelling(name: Str, known: Str) -> Invalid {
+  Invalid { message: "{name} is another spelling of {known}" }
 }
 
 fn unknown(owner: Str, what: Str, name: Str) -> Invalid {
