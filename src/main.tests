@@ -645,3 +645,22 @@ test "two spellings in a log keep their offers, and each may withdraw and come b
     expect run_command("bo.json w", input: "withdraw {name}\n{sign_up(name)}").exit_code == 0
   })
 }
+
+test "a slip that lists a team against itself can't hide a conflict" with scenarios {
+  with_tool(() => {
+    source = example.replace(`"home": "Rovers U12"`, `"home": "Albion U12"`)
+    expect_refused(source, "Y2: Albion U12 can't play itself")
+  })
+}
+
+test "two teams of one club may play each other, but neither may play itself" with scenarios {
+  with_tool(() => {
+    source = one_match(["Bo"])
+    write_file("one.json", source)
+    expect run_command("one.json derby") == unfilled("1 below the grade")
+    expect_refused(
+      source.replace(`"away": "Rovers B"`, `"away": "Rovers A"`),
+      "Y1: Rovers A can't play itself",
+    )
+  })
+}
