@@ -101,6 +101,11 @@ pub fn parse(source: [u8]) -> Weekend {
     json.decode_strict<WeekendFile>(source) returns file and is_as_filed(file, result)
   }
 
+  // Every match is between two teams.
+  claim if succeeds {
+    every fixture in result.fixtures { fixture.home.name != fixture.away.name }
+  }
+
   file = json.decode_strict<WeekendFile>(source) catch e { fail Invalid { message: "{e}" } }
   check_distinct("regions", file.regions.map(region => Text(region)))
   check_distinct("venues", file.venues.map(venue => Text(venue.name)))
