@@ -153,6 +153,7 @@ spec fn is_as_entered(file: WeekendFile, entry: MatchEntry, fixture: Fixture) ->
     and (any venue in file.venues { identical(venue, fixture.venue) })
     and fixture.home.name == entry.home
     and fixture.away.name == entry.away
+    and entry.home != entry.away
     and is_listed(file.clubs, fixture.home)
     and is_listed(file.clubs, fixture.away)
 }
@@ -218,6 +219,10 @@ fn MatchEntry.resolve(self, venues: [Venue], teams: Map<Text, Team>) -> Fixture 
   venue = venues.first_where(it => it.name == @venue) else fail unknown(@name, "venue", @venue)
   home = teams.get(@home) else fail unknown(@name, "team", @home)
   away = teams.get(@away) else fail unknown(@name, "team", @away)
+  if @home == @away {
+    fail Invalid { message: "{@name}: {@home} can't play itself" }
+  }
+
   var grades: List<Grade> = [@referee_grade]
   grades.extend(@assistant_grades)
   Fixture { name: @name, start: @start, end: @end, venue, home, away, grades }
