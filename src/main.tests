@@ -664,3 +664,28 @@ test "two teams of one club may play each other, but neither may play itself" wi
     )
   })
 }
+
+// The example, with this name for the north. Ann lives there.
+fn with_north_as(region: Str) -> List<u8> { example.replace(`"north"`, "\"{region}\"") }
+
+fn too_long(region: Str) -> Text {
+  "the region {region} has more than 255 characters in its name"
+}
+
+test "a region whose name is too long for a folder is refused" with scenarios {
+  with_tool(() => {
+    region = "n".repeat(300)
+    expect_refused(with_north_as(region), too_long(region))
+  })
+}
+
+test "a region's name may have 255 characters and no more, even if nobody lives there"
+    with scenarios {
+  with_tool(() => {
+    (longest, over) = ("n".repeat(255), "n".repeat(256))
+    source = one_match(["Bo"])
+    write_file("one.json", source.replace(`["north"]`, "[\"north\", \"{longest}\"]"))
+    expect run_command("one.json longest") == unfilled("1 below the grade")
+    expect_refused(source.replace(`["north"]`, "[\"north\", \"{over}\"]"), too_long(over))
+  })
+}
