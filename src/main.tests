@@ -666,7 +666,7 @@ test "two teams of one club may play each other, but neither may play itself" wi
 }
 
 // The example, with this name for the north. Ann lives there.
-fn with_north_as(region: Str) -> List<u8> { example.replace(`"north"`, "\"{region}\"") }
+fn with_north_as(region: Str) -> List<u8> { example.replace(`"north"`, json.encode(Text(region))) }
 
 fn too_long(region: Str) -> Text {
   "the region {region} has more than 255 characters in its name"
@@ -687,5 +687,27 @@ test "a region's name may have 255 characters and no more, even if nobody lives 
     write_file("one.json", source.replace(`["north"]`, "[\"north\", \"{longest}\"]"))
     expect run_command("one.json longest") == unfilled("1 below the grade")
     expect_refused(source.replace(`["north"]`, "[\"north\", \"{over}\"]"), too_long(over))
+  })
+}
+
+type NameLength = Int where 0 <= it <= 300
+
+test "whatever a region is called, it's refused at the start or its offers go out" (
+  start: Text,
+  length: NameLength,
+) with scenarios {
+  with_tool(() => {
+    region = start.pad_end(length, 'n')
+    write_file("renamed.json", with_north_as(region))
+    result = run_command("renamed.json w")
+    is_usable = 1 <= region.size <= 255
+      and region != "south"
+      and region.chars.all(c => c is 'a'..='z' | 'A'..='Z' | '0'..='9' | '-' | '_')
+
+    expect result.exit_code == if is_usable { 0 } else { 2 }
+    if is_usable {
+      expect outbox(region)
+        == ["offer 2 Ann", "offer 5 Ann", "withdrawal 2 Ann", "withdrawal 5 Ann"]
+    }
   })
 }

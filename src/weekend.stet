@@ -106,6 +106,11 @@ pub fn parse(source: [u8]) -> Weekend {
     every fixture in result.fixtures { fixture.home.name != fixture.away.name }
   }
 
+  // Every region's name fits a folder.
+  claim if succeeds {
+    every region in result.regions { region.size <= 255 }
+  }
+
   file = json.decode_strict<WeekendFile>(source) catch e { fail Invalid { message: "{e}" } }
   check_distinct("regions", file.regions.map(region => Text(region)))
   check_distinct("venues", file.venues.map(venue => Text(venue.name)))
