@@ -31,6 +31,7 @@ says which. Give those to the next run, or it will withdraw their offers as unan
 - Times are local, as in `2027-01-09 14:30`. A higher grade is more senior.
 - A match gives the lowest grade for its referee, and one for each assistant that it needs.
 - A match with the same team at home and away is refused. Two teams of one club may play each other.
+- A region's name is its folder's in the outbox, so it may have up to 255 letters, digits, `-` and `_`.
 - `conflicts` names teams and clubs. They have to be listed in `clubs`, so a typo is refused.
 - A trip is the straight line between two venues at `travel_kmh`, so pick a speed that allows for the
   roads. The gap between two matches has to hold that trip plus `rest_minutes`.

@@ -9,6 +9,9 @@ pub type Name = Text where is_name(it), "must be one line, with no space at eith
 // A region's name is also the name of its folder in the outbox.
 pub type Region = Text where is_region(it), "must be only letters, digits, - and _"
 
+// A folder's name can't be longer. A region's is ASCII, so its bytes are its characters.
+const max_region_size = 255
+
 // A higher grade is more senior.
 pub type Grade = Size
 
@@ -112,6 +115,12 @@ pub fn parse(source: [u8]) -> Weekend {
   }
 
   file = json.decode_strict<WeekendFile>(source) catch e { fail Invalid { message: "{e}" } }
+  if file.regions.first_where(it => it.size > max_region_size) is some(region) {
+    fail Invalid {
+      message: "the region {region} has more than {max_region_size} characters in its name",
+    }
+  }
+
   check_distinct("regions", file.regions.map(region => Text(region)))
   check_distinct("venues", file.venues.map(venue => Text(venue.name)))
   check_distinct("clubs", file.clubs.map(club => Text(club.name)))

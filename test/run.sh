@@ -1,5 +1,6 @@
 #!/bin/sh
 # Stops the built program, $PROGRAM, with a real signal while replies come through a real pipe.
+# Then tries the longest name for a region on a real disk.
 set -eu
 example="$(dirname "$0")/../example"
 
@@ -38,3 +39,9 @@ wait "$program" || status=$?
 [ "$status" = 1 ]
 grep -qx 'slate: line [0-9]* and any after it: skipped, as there was no time left' err
 cmp out flooded/report.txt
+
+# The longest name that a region may have fits a real folder.
+region="$(printf '%255s' '' | tr ' ' n)"
+sed "s/north/$region/" "$example/weekend.json" > longest.json
+"$PROGRAM" longest.json longest < /dev/null > out
+grep -qF 'accept 2 Ann' "longest/outbox/$region"/*.jsonl
