@@ -55,15 +55,21 @@ character or two. Accents count, so `Zoë` and `Zoe` are two people.
 **Proved**
 - The matches, their teams and clubs, and each official's grade, conflicts and hours are as the weekend
   file or the sign-up gave them. Nothing changes an official's details, except that they withdraw and
-  sign up again. This starts from the decoded JSON. Reading dates and lines of input, refusing a name
-  that's used twice, and rebuilding the roster for a later sitting are only tested.
+  sign up again. This starts from the decoded JSON. Reading dates and lines of input, refusing a region,
+  venue, club, team or match that's listed twice, and rebuilding the roster for a later sitting are only
+  tested.
+- No weekend file or new sign-up adds an official whose name is the same as another's, or like it. Which
+  names count as alike, and that others aren't refused, are only tested.
+- A weekend file that's taken has no team against itself, and no region's name of over 255 characters.
+  That a refused file leaves the folder alone is only tested.
 - The slate never has anyone in a match with a team or club that they conflict with, above their grade,
   outside their hours, or that they declined, or anywhere while they're withdrawn. Nor is an offer ever
   made that breaks the conflict, grade or hours rule.
 - Any two of an official's matches on the slate leave time for the trip and the rest. Working out a
   trip's length is only tested.
 - No path, rematch or event changes an accepted slot, except that official's own withdrawal. A rematch
-  leaves no covered match uncovered, and an event that's refused leaves the slate as it was.
+  leaves no covered match uncovered. An event that's refused leaves the roster and the slate as they
+  were, logs nothing and queues no message.
 - A reply counts only if the log has that offer as open, and as made to its sender. That the slot which
   it then fixes or reopens is the one in the log is only tested. Nothing but a reply logs an answer.
 - While it runs, the log never loses an offer, or changes its official, match or role, or how it ended.

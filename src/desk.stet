@@ -7,7 +7,7 @@ import ./resume
 import ./slate {
   Slate, Slot, is_enrolled, keeps_acceptances, only_changes, same_accepted, same_details,
 }
-import ./weekend { Invalid, Official, is_as_given, second_spelling }
+import ./weekend { Invalid, Official, is_as_given, name_key, second_spelling }
 
 // It holds offers, so it can't be dropped either. Every path has to end in `close`.
 pub type Desk { pub readonly slate: Slate, matcher: Matcher, pending: Map<Int, Pending> }
@@ -62,6 +62,21 @@ pub fn Desk.close(take self) -> Slate {
 // Fails with Stale or Invalid, and changes nothing, if the event can't be applied.
 pub fn Desk.apply(edit self, event: Event) {
   claim if fails { identical(@slate, old @slate) }
+
+  // Nor does it change the log, from which all messages come.
+  claim if fails {
+    Book.note_sign_up never called
+      and Book.note_withdrawal never called
+      and Book.make_offer never called
+      and Book.end never called
+  }
+
+  // Nobody joins the roster under a name that's like someone else's, even someone who has left.
+  claim every o in (old @slate.roster).size..@slate.roster.size {
+    every p in 0..o {
+      name_key(@slate.roster[p].official.name) != name_key(@slate.roster[o].official.name)
+    }
+  }
 
   // An accepted slot changes only if this event is its own official's withdrawal.
   claim every f, crew in old @slate.crews {

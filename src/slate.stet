@@ -34,6 +34,7 @@ pub type Slate {
 }
   claim @crews.size == @weekend.fixtures.size
   claim every f in 0..@crews.size { @crews[f].size == @weekend.fixtures[f].grades.size }
+  claim every member in @roster { member.key == name_key(member.official.name) }
   // Whoever holds a slot is on the roster, and is fit for it.
   claim every f in 0..@crews.size {
     every r in 0..@crews[f].size {
@@ -165,6 +166,9 @@ pub fn Slate.find_official(self, name: Str) -> Size? {
 
 // Returns someone whose name is this one, or is like it, even if they have left.
 pub fn Slate.find_alike(self, name: Str) -> Size? {
+  claim (result is none)
+    == every member in @roster { name_key(member.official.name) != name_key(name) }
+
   key = name_key(name)
   @roster.find_where(member => member.key == key)
 }

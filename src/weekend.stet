@@ -104,6 +104,8 @@ pub fn parse(source: [u8]) -> Weekend {
     json.decode_strict<WeekendFile>(source) returns file and is_as_filed(file, result)
   }
 
+  claim if succeeds { are_different_people(result.officials) }
+
   // Every match is between two teams.
   claim if succeeds {
     every fixture in result.fixtures { fixture.home.name != fixture.away.name }
@@ -158,6 +160,12 @@ spec fn is_as_filed(file: WeekendFile, weekend: Weekend) -> Bool {
     and every f, entry in file.matches { is_as_entered(file, entry, weekend.fixtures[f]) }
 }
 
+spec fn are_different_people(officials: [Official]) -> Bool {
+  every o in 0..officials.size {
+    every p in 0..o { name_key(officials[p].name) != name_key(officials[o].name) }
+  }
+}
+
 spec fn is_as_entered(file: WeekendFile, entry: MatchEntry, fixture: Fixture) -> Bool {
   fixture.name == entry.name
     and fixture.start == entry.start
@@ -184,8 +192,13 @@ fn check_distinct(what: Str, names: [Text]) {
 }
 
 fn check_spellings(officials: [Official]) {
+  claim if succeeds { are_different_people(officials) }
+
   var names = Map<Text, Text>()
-  for official in officials {
+  for at, official in officials {
+    invariant are_different_people(officials[..at])
+    invariant every p in 0..at { names.has(name_key(officials[p].name)) }
+
     key = name_key(official.name)
     if names.get(key) is some(known) { fail second_spelling(official.name, known) }
     names[key] = official.name
