@@ -1,31 +1,9 @@
 # Notes
 
 ## Open questions about the spec
-- **May a chain fork?** We say no: the search never takes someone off two covered matches to cover one.
-  So if Ann holds offers for two youth matches and is the only one with the grade for an adult match,
-  that stays unfilled, though Bo is free to take both of hers. With the search's other limits (below),
-  about 1 in 13 small, crowded weekends has, at some point, a match that a rearrangement could cover.
-  Trying forks makes that about 1 in 35. But on 600 matches it staffed no more, and took 2 to 5 times
-  as long.
 - **What if a match moves after offers have gone out?** A folder belongs to one weekend file, byte for
   byte, so the assignor has to start a new folder. Acceptances are lost, nobody is told so, and offer
   numbers and message ids start again at 1. Carrying on would need a rule for whose acceptance stands.
-- **Should those who accepted be told that their match is unfilled?** They aren't, and keep their slots.
-  Only the assignor's report shows it.
-- **Can the clocks change between two matches?** We assume not. Match times have no zone, so such a gap
-  is off by that hour, which in spring can cut the rest short. The weekend file could name a zone.
-- **Must an official's messages come in order across regions?** We say no, so that a region that's down
-  holds up no other. Someone who withdraws and signs up in another region may get an old offer after a
-  new one. Its withdrawal follows, and a reply to it is ignored.
-- **Is driving rest?** We say no. The gap between two matches has to hold the travel time *plus* the
-  minimum rest, which satisfies both readings, but may leave a match unfilled that the other would staff.
-- **Does an official who withdraws keep their accepted slots?** "Accepted slots stay fixed" could say so.
-  We release them, since that person isn't coming. Nothing else moves an accepted slot.
-- **Which way do grades run?** A higher number is more senior, and may work any lower slot.
-- **Do available hours have to cover the trip from home?** We say no: they cover kickoff to the final
-  whistle. The home location only decides who is asked first.
-- **What is a covered match?** One in which every slot, the referee's and each assistant's, is offered
-  or accepted. So nobody is offered a match unless its whole crew can be found.
 
 ## Rules that must always hold
 1. Every offer ends as accepted, declined or withdrawn. None is left dangling when the command stops.
@@ -41,22 +19,36 @@
 9. A sign-up that's refused leaves the roster, the slate, the log and the outbox as they were.
 
 ## Other rules
+- A match is covered if every slot, the referee's and each assistant's, is offered or accepted. So nobody
+  is offered a match unless its whole crew can be found.
+- An official may work any slot at or below their grade.
+- Available hours have to cover kickoff to the final whistle, and not the trip from home. The home
+  location only decides who is asked first.
+- Driving isn't rest, so the gap between two matches has to hold the travel time *plus* the minimum rest.
+- Match times have no zone, and the clocks are taken not to change between two matches.
 - Matches that have part of a crew are tried first, and then the rest by kickoff. Youth and adult
   matches differ only in their grades and crews, and neither has priority.
 - Of the officials who are free, the one who lives nearest the venue is asked. Work isn't spread evenly.
 - Rematching may withdraw an unanswered offer, to move that official or to use them in a match that can
   be covered when their own no longer can.
-- The search can miss a chain, as it fills a crew's slots one at a time, and tries only the shortest way
-  to reopen a slot.
+- A chain never forks: the search doesn't take someone off two covered matches to cover one. So if Ann
+  holds offers for two youth matches and is the only one with the grade for an adult match, that stays
+  unfilled, though Bo is free to take both of hers.
+- The search can also miss a chain, as it fills a crew's slots one at a time, and tries only the shortest
+  way to reopen a slot. In all, about 1 in 13 small, crowded weekends has, at some point, a match that a
+  rearrangement could cover.
 - A region's messages come in order, so an offer is withdrawn before one that clashes with it is made.
+- Messages needn't come in order across regions, so a region that's down holds up no other. Someone who
+  withdraws and signs up in another region may get an old offer after a new one. Its withdrawal follows,
+  and a reply to it is ignored.
 - A decline rules that official out of every role in that match, even if they withdraw and sign up again.
 - An acceptance can't be changed to a decline. The official has to withdraw, which releases all their
-  slots. Those offers stay in the log as accepted, marked as given up.
+  slots. Those offers stay in the log as accepted, marked as given up. Nothing else moves an accepted slot.
 - A reply to a withdrawn offer, or a repeated reply or withdrawal, is ignored with a note on standard
   error. It doesn't count as a skipped line.
 - Offers don't expire while the command runs, and an acceptance gets no confirmation.
 - A match is on the final slate only if its whole crew has accepted. Otherwise it's listed as unfilled,
-  and those who did accept keep their slots.
+  and those who did accept keep their slots. They get no message, as it's for the assignor to tell them.
 - A conflict with a club covers all its teams, but one with a team doesn't cover its club. Their names
   are compared exactly. Hours that touch or overlap count as one stretch.
 - Case in officials' names follows Unicode's default rules. So `Strauß` is like `STRAUSS` and `Strauss`,

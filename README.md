@@ -29,6 +29,8 @@ says which. Give those to the next run, or it will withdraw their offers as unan
 ### The weekend file
 [example/weekend.json](example/weekend.json) has every field.
 - Times are local, as in `2027-01-09 14:30`. A higher grade is more senior.
+- **If the clocks change between two matches, the gap is off by that hour,** since times have no zone. In
+  spring it's an hour shorter than it looks, which can cut into the trip or the rest.
 - A match gives the lowest grade for its referee, and one for each assistant that it needs.
 - A match with the same team at home and away is refused. Two teams of one club may play each other.
 - A region's name is its folder's in the outbox, so it may have up to 255 letters, digits, `-` and `_`.
