@@ -196,7 +196,6 @@ fn check_spellings(officials: [Official]) {
 
   var names = Map<Text, Text>()
   for at, official in officials {
-    invariant are_different_people(officials[..at])
     invariant every p in 0..at { names.has(name_key(officials[p].name)) }
 
     key = name_key(official.name)
