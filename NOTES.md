@@ -1,9 +1,9 @@
 # Notes
 
 ## Open questions about the spec
-- **What if a match moves after offers have gone out?** A folder belongs to one weekend file, byte for
-  byte, so the assignor has to start a new folder. Acceptances are lost, nobody is told so, and offer
-  numbers and message ids start again at 1. Carrying on would need a rule for whose acceptance stands.
+- **Should someone be held back for a moved match?** It's tried first only in the rematch after its move.
+  In any other, as when a later sitting starts, a match with an earlier kickoff may ask its old crew
+  first. They're then not free for it, and someone else is asked.
 
 ## Rules that must always hold
 1. Every offer ends as accepted, declined or withdrawn. None is left dangling when the command stops.
@@ -11,12 +11,15 @@
 3. Nobody has two matches that overlap, counting the travel between the venues.
 4. Everybody gets at least the minimum rest between matches.
 5. One augmenting path covers exactly one more match, and changes no accepted slot.
-6. Nobody is placed above their grade, outside their hours, in a match that they declined, or after
-   they have withdrawn.
+6. Nobody is placed above their grade, outside their hours, in a match that they declined since it last
+   moved, in one that's called off, or after they have withdrawn.
 7. No message goes out before the saved log has it, so a crash never leaves an offer that we don't
    know of.
 8. No weekend file or new sign-up adds an official whose name is like another's.
 9. A sign-up that's refused leaves the roster, the slate, the log and the outbox as they were.
+10. Nobody is on the final slate for a time or venue that they didn't accept.
+11. Everyone who loses an offer or an acceptance to a move or a call-off is told.
+12. Adding, moving or calling off a match never changes an acceptance for another match.
 
 ## Other rules
 - A match is covered if every slot, the referee's and each assistant's, is offered or accepted. So nobody
@@ -26,9 +29,12 @@
   location only decides who is asked first.
 - Driving isn't rest, so the gap between two matches has to hold the travel time *plus* the minimum rest.
 - Match times have no zone, and the clocks are taken not to change between two matches.
-- Matches that have part of a crew are tried first, and then the rest by kickoff. Youth and adult
-  matches differ only in their grades and crews, and neither has priority.
-- Of the officials who are free, the one who lives nearest the venue is asked. Work isn't spread evenly.
+- A match that has just moved is tried first, then those that have part of a crew, and then the rest by
+  kickoff. Youth and adult matches differ only in their grades and crews, and neither has priority.
+- The last official whose acceptance of a slot a move released is asked for it, if they're free when it's
+  filled. They get that slot, and not another in the crew, unless a chain needs them elsewhere. Someone
+  who holds an offer that clashes isn't free, and nobody's offer is withdrawn just to bring them back.
+- Otherwise, of those who are free, the one who lives nearest the venue is asked. Work isn't spread evenly.
 - Rematching may withdraw an unanswered offer, to move that official or to use them in a match that can
   be covered when their own no longer can.
 - A chain never forks: the search doesn't take someone off two covered matches to cover one. So if Ann
@@ -42,8 +48,13 @@
   withdraws and signs up in another region may get an old offer after a new one. Its withdrawal follows,
   and a reply to it is ignored.
 - A decline rules that official out of every role in that match, even if they withdraw and sign up again.
+  It counts until the match moves.
 - An acceptance can't be changed to a decline. The official has to withdraw, which releases all their
-  slots. Those offers stay in the log as accepted, marked as given up. Nothing else moves an accepted slot.
+  slots. Those offers stay in the log as accepted, marked as given up. Nothing else frees an accepted slot,
+  except that its own match moves or is called off.
+- Moving a match back is one more move, and brings back no acceptance or decline.
+- Venues and matches are told apart by their exact names, so a move between two pitches at one location
+  is a move. A `start` or a `venue` of `null` is a wrong line.
 - A reply to a withdrawn offer, or a repeated reply or withdrawal, is ignored with a note on standard
   error. It doesn't count as a skipped line.
 - Offers don't expire while the command runs, and an acceptance gets no confirmation.
@@ -56,7 +67,7 @@
 - If a folder's log already has two names that are alike, they stay two officials. Both still get offers,
   and each may withdraw and sign up again.
 - The log's times are in UTC.
-- A folder belongs to one run at a time.
+- A folder belongs to one weekend file, byte for byte, and to one run at a time.
 - After a signal, the lines that are already waiting are applied, for up to 5 seconds. Any that are left
   then, and a last line with no line ending, are reported as skipped.
 - A failed save or send is retried each second, and for 30 seconds once the command is stopping.
