@@ -7,12 +7,12 @@ import ./resume
 import ./slate {
   Slate, Slot, is_enrolled, keeps_acceptances, only_changes, same_accepted, same_details,
 }
-import ./weekend { Invalid, Official, is_as_given, name_key, second_spelling }
+import ./weekend { Invalid, MatchChange, Official, is_as_given, name_key, second_spelling }
 
 // It holds offers, so it can't be dropped either. Every path has to end in `close`.
 pub type Desk { pub readonly slate: Slate, matcher: Matcher, pending: Map<Int, Pending> }
   claim every number, pending in @pending { pending.offer.number == number }
-  claim every method {
+  claim every method except [apply, change_match] {
     identical(@slate.weekend, old @slate.weekend) and keeps_acceptances(old @slate, @slate)
   }
 
@@ -67,9 +67,13 @@ pub fn Desk.apply(edit self, event: Event) {
   claim if fails {
     Book.note_sign_up never called
       and Book.note_withdrawal never called
+      and Book.note_match_change never called
       and Book.make_offer never called
       and Book.end never called
   }
+
+  claim event is :change(_)
+    or (identical(@slate.weekend, old @slate.weekend) and keeps_acceptances(old @slate, @slate))
 
   // Nobody joins the roster under a name that's like someone else's, even someone who has left.
   claim every o in (old @slate.roster).size..@slate.roster.size {
@@ -104,12 +108,14 @@ pub fn Desk.apply(edit self, event: Event) {
   }
 
   claim before Book.note_withdrawal(name) { event is :withdraw(given) and given == name }
+  claim before Book.note_match_change(change) { event is :change(given) and given == change }
 
   claim if succeeds {
     match event {
       :reply(_) => Book.end(outcome: :accepted) called or Book.end(outcome: :declined) called
       :sign_up(_) => Book.note_sign_up called
       :withdraw(_) => Book.note_withdrawal called
+      :change(_) => Book.note_match_change called
     }
   }
 
@@ -127,6 +133,7 @@ pub fn Desk.apply(edit self, event: Event) {
         and is_answered(old @slate, @slate, pending.slot, reply.answer)
       :sign_up(given) => has_signed_up(old @slate, @slate, given)
       :withdraw(name) => has_withdrawn(old @slate, @slate, name)
+      :change(_) => identical(@slate.roster, old @slate.roster)
     }
   }
 
@@ -137,6 +144,7 @@ pub fn Desk.apply(edit self, event: Event) {
       :reply(reply) => @apply_reply(reply)
       :sign_up(official) => @sign_up(official)
       :withdraw(name) => @withdraw(name)
+      :change(change) => @change_match(change)
     }
   }
 }
@@ -221,6 +229,13 @@ fn Desk.withdraw(edit self, name: Str) {
     _ = @end_offer(number, :withdrawn(:official_left))
   }
 
+  @rematch()
+}
+
+fn Desk.change_match(edit self, change: MatchChange) {
+  fixture = @slate.change_match(change)
+  @matcher.update(@slate.weekend, fixture)
+  Book.note_match_change(change)
   @rematch()
 }
 

@@ -1,7 +1,7 @@
 import json
 import ./event
 import ./ledger { Ledger }
-import ./samples { Spelling, fixture, hour, official, weekend_of }
+import ./samples { Spelling, entry_for, fixture, hour, official, weekend_of }
 
 with Book = Ledger.new()
 
@@ -62,6 +62,12 @@ test "a new official is offered a match that had nobody" {
   di = json.encode(official("Di"))
   expect log_after(["accept 1 Ann", "decline 2 Bo", "signup {di}"])
     == ["Ann A accepted", "Bo B declined", "Di B open"]
+}
+
+test "an added match is staffed like any other, and may move a tentative offer" {
+  add = "add {json.encode(entry_for(fixture("C", hour(9), away: "Town")))}"
+  expect log_after(["accept 2 Bo", add])
+    == ["Ann A withdrawn(reassigned)", "Bo B accepted", "Cy A open", "Ann C open"]
 }
 
 test "an event that can't be applied changes nothing" {

@@ -1,26 +1,30 @@
-// What officials say while the command runs. Each line of input is one event.
+// What officials and the assignor say while the command runs. Each line of input is one event.
 import json
-import ./weekend { Invalid, Official }
+import ./weekend { Invalid, MatchChange, MatchEntry, Official }
 
 pub type Answer = accept | decline
 
 // A reply names its sender too, so that a mistyped number can't answer someone else's offer.
 pub data Reply { answer: Answer, offer: Int, official: Text }
 
-pub type Event = reply(Reply) | sign_up(Official) | withdraw(official: Text)
+pub type Event = reply(Reply) | sign_up(Official) | withdraw(official: Text) | change(MatchChange)
 
 pub fn parse(line: [u8]) -> Event {
   text = line.utf8() else fail Invalid { message: "the line isn't UTF-8" }
   (verb, rest) = first_word(text)
   if Answer.from_name(verb) is some(answer) { return :reply(parse_reply(answer, rest)) }
   if verb == "withdraw" and not rest.is_empty() { return :withdraw(rest) }
-  if verb == "signup" {
-    return :sign_up(json.decode_strict<Official>(rest) catch e { fail Invalid { message: "{e}" } })
-  }
+  if verb == "signup" { return :sign_up(decode<Official>(rest)) }
+  if verb == "add" { return :change(:add(decode<MatchEntry>(rest))) }
 
   fail Invalid {
-    message: "expected accept OFFER NAME, decline OFFER NAME, withdraw NAME or signup JSON",
+    message: "expected accept OFFER NAME, decline OFFER NAME, withdraw NAME, signup JSON "
+      + "or add JSON",
   }
+}
+
+fn decode<T: json.Json + Owned>(text: Str) -> T {
+  json.decode_strict<T>(text) catch e { fail Invalid { message: "{e}" } }
 }
 
 fn parse_reply(answer: Answer, text: Str) -> Reply {

@@ -141,6 +141,7 @@ fn Inboxes.note(edit self, event: Event, last_id: Int) {
         if stint.official.name == name { stint.until_id = min(stint.until_id, last_id) }
       }
     }
+    :change(_) => panic("no sitting that's checked here changes a match")
   }
 }
 

@@ -1,7 +1,7 @@
 // The log of every offer, and the messages that are waiting to go out about them.
 import json { Json }
 import tasks
-import ./weekend { Fixture, Name, Official, Region, role_name }
+import ./weekend { Fixture, MatchChange, Name, Official, Region, role_name }
 
 // An offer that's awaiting its answer. The only way to get rid of one is `Book.end`, so code that
 // could leave one dangling doesn't compile.
@@ -54,6 +54,7 @@ pub type RosterChange = signed_up(Official) | withdrew(Name)
 pub data History is Json {
   offers: List<Record> = [],  // They're numbered from 1.
   roster_changes: List<RosterChange> = [],
+  match_changes: List<MatchChange> = [],
   message_count: Size = 0,
   unsent: List<Message> = [],
 }
@@ -96,6 +97,9 @@ pub type Ledger {
   claim every method except [note_sign_up, note_withdrawal] {
     identical(@history.roster_changes, old @history.roster_changes)
   }
+  claim every method except [note_match_change] {
+    identical(@history.match_changes, old @history.match_changes)
+  }
   // A message waits in its place until it's marked as sent, and ids are never used again.
   claim every method except [mark_sent] { (old @history.unsent).is_prefix_of(@history.unsent) }
   claim every method { @history.message_count >= old @history.message_count }
@@ -113,6 +117,7 @@ pub shared port Book = Ledger {
   end,
   note_sign_up,
   note_withdrawal,
+  note_match_change,
   find,
   copy_history,
   snapshot,
@@ -223,6 +228,13 @@ fn Ledger.note_withdrawal(edit self, name: Name) {
     if record.official == name and record.ending?.outcome == :accepted { record.is_given_up = true }
   }
 
+  @touch()
+}
+
+fn Ledger.note_match_change(edit self, take change: MatchChange) {
+  claim identical(@history.match_changes, old @history.match_changes + [change])
+
+  @history.match_changes.push(change)
   @touch()
 }
 

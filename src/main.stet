@@ -28,9 +28,10 @@ claim before Ledger.make_offer(_, official, fixture, role) {
     }
 }
 
-// Only `Desk.apply`, whose claims say when, may log a change to the roster.
+// Only `Desk.apply`, whose claims say when, may log a change to the roster or to the matches.
 claim never uses Book.note_sign_up except [Desk.apply]
 claim never uses Book.note_withdrawal except [Desk.apply]
+claim never uses Book.note_match_change except [Desk.apply]
 
 // Opening and closing the desk only withdraw offers, so an answer in the log is always someone's.
 claim never uses Book.end except [Desk.open, Desk.apply, Desk.close]
@@ -42,9 +43,9 @@ claim never uses Outbox.send except [session.keep_sending]
 claim never uses Book.mark_sent except [session.keep_sending]
 
 // Staffs a weekend of matches. Sends offers to FOLDER/outbox, and reads these lines from standard
-// input until it ends, or until Ctrl-C: accept OFFER NAME, decline OFFER NAME, withdraw NAME and
-// signup JSON. Then withdraws the unanswered offers, and prints the slate. Run it again with the
-// same folder to carry on.
+// input until it ends, or until Ctrl-C: accept OFFER NAME, decline OFFER NAME, withdraw NAME,
+// signup JSON and add JSON. Then withdraws the unanswered offers, and prints the slate. Run it
+// again with the same folder to carry on.
 data Options {
   weekend: cli.File,  // a JSON file of matches and officials
   folder: cli.File,   // where the outbox, the log of offers and the report go

@@ -711,3 +711,115 @@ test "whatever a region is called, it's refused at the start or its offers go ou
     }
   })
 }
+
+// A weekend with these matches and officials, and a spare venue and team.
+fn town_weekend(matches: [Text], officials: [Text]) -> Text {
+  """
+    \{
+      "rest_minutes": 20, "travel_kmh": 40, "regions": ["north"],
+      "venues": [
+        \{"name": "Mill Park", "location": \{"lat": 53.85, "lon": -1.55}},
+        \{"name": "Canal Road", "location": \{"lat": 53.7, "lon": -1.5}}
+      ],
+      "clubs": [
+        \{"name": "Town", "teams": ["Town A", "Town B"]}, \{"name": "Rovers", "teams": ["Rovers A"]}
+      ],
+      "matches": [{matches.join(", ")}],
+      "officials": [{officials.join(", ")}]
+    }
+    """
+}
+
+// Returns a match on Saturday at Mill Park.
+fn town_match(name: Str, start: Str, end: Str, home: Str = "Town A") -> Text {
+  "\{\"name\": \"{name}\", \"start\": \"2027-01-09 {start}\", \"end\": \"2027-01-09 {end}\", "
+    + "\"venue\": \"Mill Park\", \"home\": \"{home}\", \"away\": \"Town B\", \"referee_grade\": 1}"
+}
+
+// Writes the weekend file, and a log with these two offers as it was before matches could change.
+fn write_old_folder(source: Str, first: Str, second: Str) {
+  times = `"region": "north", "offered_at": "2027-01-04T18:00:00Z", "is_given_up": false`
+  write_file("town.json", source)
+  write_file(
+    "w/offers.json",
+    """
+      \{"weekend_sha256": "{codec.hex(sha256.sha256(source))}", "history": \{
+        "offers": [\{"number": 1, {times}, {first}}, \{"number": 2, {times}, {second}}],
+        "roster_changes": [], "message_count": 2, "unsent": []
+      }}
+      """,
+  )
+}
+
+// Bo has accepted Y1 and then Y2, both at Mill Park, and has a conflict with Rovers.
+fn with_bo_booked(scene: fn()) {
+  with_tool(() => {
+    matches = [town_match("Y1", "09:00", "10:00"), town_match("Y2", "10:30", "11:30")]
+    accepted = `"official": "Bo", "role": 0, "ending": {"outcome": "accepted", "at": `
+    write_old_folder(
+      town_weekend(matches, [person("Bo", 1, `["Rovers"]`)]),
+      accepted + `"2027-01-04T19:00:00Z"}, "match": "Y1"`,
+      accepted + `"2027-01-04T19:01:00Z"}, "match": "Y2"`,
+    )
+
+    scene()
+  })
+}
+
+fn bo_offers(first: Str = "accepted", second: Str = "accepted") -> Text {
+  """
+    OFFERS (2)
+    #  official  match  role     offered               ended                 outcome
+    1  Bo        Y1     referee  2027-01-04T18:00:00Z  2027-01-04T19:00:00Z  {first}
+    2  Bo        Y2     referee  2027-01-04T18:00:00Z  2027-01-04T19:01:00Z  {second}
+
+    """
+}
+
+fn sitting(lines: [Str]) -> CommandResult {
+  run_command("town.json w", input: lines.map(line => "{line}\n").join(""))
+}
+
+test "an added match is offered, and is kept for a later sitting" with scenarios {
+  with_bo_booked(() => {
+    first = sitting(["add {town_match("Y3", "14:00", "15:00")}"])
+    expect first.exit_code == 0 and first.stdout.starts_with("SLATE (2 of 3 matches)")
+    expect sitting(["accept 4 Bo"]).stdout.starts_with("SLATE (3 of 3 matches)")
+    expect outbox("north") == ["offer 3 Bo", "withdrawal 3 Bo", "offer 4 Bo"]
+    expect sitting(["add {town_match("Y3", "16:00", "17:00")}"]).stderr
+      == "slate: line 1: there's already a match named Y3\n"
+  })
+}
+
+fn expect_skipped(line: Str, complaint: Str) {
+  before = sitting([])
+  log = read_file("w/offers.json")
+  result = sitting([line])
+  expect result.exit_code == 1 and result.stdout == before.stdout
+  expect result.stderr.starts_with("slate: line 1: ") and result.stderr.contains(complaint)
+  expect read_file("w/offers.json") == log
+}
+
+test "a match that the file couldn't have isn't added" with scenarios {
+  with_bo_booked(() => {
+    line = "add {town_match("Y3", "14:00", "15:00")}"
+    expect_skipped(line.replace("Y3", "Y1"), "there's already a match named Y1")
+    expect_skipped(line.replace("Y3", " Y3"), "no space at either end")
+    expect_skipped(line.replace("Town B", "Town A"), "Y3: Town A can't play itself")
+    expect_skipped(line.replace("Town B", "Town"), "Y3: there's no team named Town")
+    expect_skipped(line.replace("Mill Park", "Moor Lane"), "Y3: there's no venue named Moor Lane")
+    expect_skipped(line.replace("15:00", "13:00"), "must end after it starts")
+    expect_skipped(line.replace("}", `, "pitch": 2}`), "the name at column")
+    expect sitting([]).stdout == """
+      SLATE (2 of 2 matches)
+      Y1, Town A v Town B, Sat 2027-01-09 09:00 to 10:00, Mill Park
+        referee: Bo
+      Y2, Town A v Town B, Sat 2027-01-09 10:30 to 11:30, Mill Park
+        referee: Bo
+
+      UNFILLED (0)
+
+      {bo_offers()}
+      """
+  })
+}

@@ -16,6 +16,18 @@ pub fn Matcher.new(weekend: Weekend) -> Matcher {
   Matcher { clashes: List.filled_by(count, a => List.filled_by(count, b => clash(weekend, a, b))) }
 }
 
+// Call this when a match has been added or changed.
+pub fn Matcher.update(edit self, weekend: Weekend, changed: Size) {
+  count = weekend.fixtures.size
+  @clashes.grow_to(count, List.filled(count, false))
+  for other in 0..count {
+    @clashes[other].grow_to(count, false)
+    @clashes[other][changed] = clash(weekend, other, changed)
+  }
+
+  @clashes[changed] = List.filled_by(count, other => clash(weekend, changed, other))
+}
+
 // Applies augmenting paths until it finds none for any match that's still uncovered.
 pub fn Matcher.rematch(self, edit slate: Slate) {
   claim identical(slate.weekend, old slate.weekend)

@@ -1,6 +1,6 @@
 import random { Rng }
 import ./audit
-import ./samples { Sketch, crowded, fixture, hour, official, weekend_of }
+import ./samples { Sketch, crowded, entry_for, fixture, hour, official, weekend_of }
 import ./weekend { Fixture, Official }
 
 fn drafted(weekend: Weekend) -> Slate {
@@ -57,6 +57,16 @@ test "what's left of a broken crew can go to another match, unless it has accept
   slate.remove_official(1)
   Matcher.new(weekend).rematch(edit slate)
   expect names(slate) == if has_accepted { ["Ann -", "-"] } else { ["- -", "Ann"] }
+}
+
+test "a matcher that's told of each change is the same as a new one" (sketch: Sketch) {
+  var weekend = weekend_of([], [])
+  var matcher = Matcher.new(weekend)
+  for it in sketch.weekend().fixtures {
+    changed = weekend.change_match(:add(entry_for(it))) catch _ { continue }
+    matcher.update(weekend, changed)
+    expect matcher == Matcher.new(weekend)
+  }
 }
 
 // Tries every way to give each of the slots its own official.

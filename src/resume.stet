@@ -2,15 +2,18 @@
 // was killed leaves nothing dangling for good. The slate checks its rules again on the way.
 import ./ledger { History, Record }
 import ./slate { Slate, Slot }
-import ./weekend { Invalid, Weekend }
+import ./weekend { Invalid, MatchChange, Weekend }
 
 pub fn restore(take weekend: Weekend, history: History) -> Slate {
-  claim if succeeds { identical(result.weekend, weekend) }
+  claim if succeeds {
+    identical(result.weekend, with_changes(weekend, history.match_changes))
+  }
+
   claim if succeeds {
     every record in history.offers { is_restored(result, record) }
   }
 
-  var slate = Slate.new(weekend)
+  var slate = Slate.new(with_changes(weekend, history.match_changes))
   for change in history.roster_changes {
     match change {
       :signed_up(official) => if not slate.sign_up(slate.weekend.admit(official)) {
@@ -31,6 +34,15 @@ pub fn restore(take weekend: Weekend, history: History) -> Slate {
 
   if not messages_fit(slate.weekend, history) { fail damaged("its messages don't fit its offers") }
   slate
+}
+
+fn with_changes(take weekend: Weekend, changes: [MatchChange]) -> Weekend {
+  var changed = weekend
+  for change in changes {
+    _ = changed.change_match(change) catch e { fail damaged(e.message) }
+  }
+
+  changed
 }
 
 // Returns true if the next message will get a new id, and every message has somewhere to go.
@@ -86,7 +98,7 @@ fn replay(edit slate: Slate, record: Record) -> Bool {
 
 // Returns the slot that an offer was for, and the official who was asked.
 pub fn locate(slate: Slate, record: Record) -> (Slot, Size)? {
-  fixture = try slate.weekend.fixtures.find_where(it => it.name == record.fixture)
+  fixture = try slate.weekend.find_match(record.fixture)
   slot = Slot { fixture, role: record.role }
   if slate.has(slot) { (slot, try slate.find_official(record.official)) } else { none }
 }

@@ -2,12 +2,16 @@
 import random { Rng }
 import ./travel { Location }
 import ./wall_time { WallTime }
-import ./weekend { Fixture, Grade, Hours, Official, Team, Venue, Weekend }
+import ./weekend { Fixture, Grade, Hours, MatchEntry, Official, Team, Venue, Weekend }
 
 // At the samples' speed, each step is just under an hour's drive, so n steps take 60 n minutes.
 pub fn spot(steps: Int) -> Location { Location { lat: 0.0, lon: F64(steps) * 0.5395 } }
 
 pub fn hour(hours: Int, minutes: Int = 0) -> WallTime { WallTime { minute: hours * 60 + minutes } }
+
+pub fn field(at: Int) -> Venue { Venue { name: "Field {at}", location: spot(at) } }
+
+fn team_of(club: Str) -> Team { Team { name: "{club} U12", club } }
 
 pub fn fixture(
   name: Str,
@@ -22,10 +26,24 @@ pub fn fixture(
     name,
     start,
     end: WallTime { minute: start.minute + minutes },
-    venue: Venue { name: "Field {at}", location: spot(at) },
-    home: Team { name: "{home} U12", club: home },
-    away: Team { name: "{away} U12", club: away },
+    venue: field(at),
+    home: team_of(home),
+    away: team_of(away),
     grades: copy grades,
+  }
+}
+
+// Returns the match as the assignor would write it.
+pub fn entry_for(it: Fixture) -> MatchEntry {
+  MatchEntry {
+    name: it.name,
+    start: it.start,
+    end: it.end,
+    venue: it.venue.name,
+    home: it.home.name,
+    away: it.away.name,
+    referee_grade: it.grades[0],
+    assistant_grades: copy it.grades[1..],
   }
 }
 
@@ -75,6 +93,8 @@ pub fn weekend_of(fixtures: [Fixture], officials: [Official]) -> Weekend {
     rest_minutes: 30,
     travel_kmh: 60,
     regions: ["north", "south"],
+    venues: List.filled_by(3, at => field(at)),
+    teams: Map.of(clubs, club => ("{club} U12", team_of(club))),
     clubs_and_teams: Set.of(clubs.flat_map(club => ["{club}", "{club} U12"])),
     fixtures: copy fixtures,
     officials: copy officials,

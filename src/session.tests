@@ -83,6 +83,7 @@ fn should_apply(weekend: Weekend, event: Event) -> Bool {
     :reply(reply) => Book.find(reply.offer) is some(record) and record.ending is none
     :sign_up(details) => not names.has(details.name)
     :withdraw(name) => names.has(name)
+    :change(_) => panic("no sitting here changes a match")
   }
 }
 

@@ -1,6 +1,6 @@
 // Who holds each slot. Every change goes through this module, whose claims are the slate's rules.
 import ./travel
-import ./weekend { Fixture, Official, Weekend, name_key }
+import ./weekend { Fixture, MatchChange, Official, Weekend, name_key }
 
 // A place in a crew. Both are positions: in the weekend's matches, and in that match's grades.
 pub data Slot { fixture: Size, role: Size }
@@ -63,13 +63,13 @@ pub type Slate {
     }
   }
   // The rules above can't be met by changing the matches, or by forgetting a decline.
-  claim every method {
+  claim every method except [change_match] {
     identical(@weekend, old @weekend) and @declines.has_all(old @declines)
   }
   // Nor by changing anyone's details. Only a sign-up brings new ones.
   claim every method except [sign_up] { same_details(old @roster, @roster) }
   // An accepted slot stays fixed for as long as its official is taking part.
-  claim every method { keeps_acceptances(old self, self) }
+  claim every method except [change_match] { keeps_acceptances(old self, self) }
 
 pub spec fn keeps_acceptances(before: Slate, after: Slate) -> Bool {
   after.crews.size == before.crews.size and every f in 0..before.crews.size {
@@ -341,6 +341,13 @@ pub fn Slate.remove_official(edit self, official: Size) {
   @crews =
     @crews.map(crew => crew.map(seat => if seat.holder() == official { Seat.vacant } else { seat }))
   @roster[official].has_left = true
+}
+
+// Returns the position of the match that was changed, all of whose slots are then vacant.
+pub fn Slate.change_match(edit self, change: MatchChange) -> Size {
+  fixture = @weekend.change_match(change)
+  @crews.push(List.filled(@weekend.fixtures[fixture].grades.size, Seat.vacant))
+  fixture
 }
 
 // Gives a slot to an official, or leaves it vacant if there's none.

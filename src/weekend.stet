@@ -67,8 +67,10 @@ pub data Weekend {
   rest_minutes: Size,
   travel_kmh: Speed,
   regions: List<Region>,
+  venues: List<Venue>,
+  teams: Map<Text, Team>,
   clubs_and_teams: Set<Text>,
-  fixtures: List<Fixture>,
+  fixtures: List<Fixture>,  // The file's, and then those that were added.
   officials: List<Official>,
 }
 
@@ -85,7 +87,7 @@ data WeekendFile is Json {
 
 data Club is Json { name: Name, teams: List<Name> }
 
-data MatchEntry is Json {
+pub data MatchEntry is Json {
   name: Name,
   start: WallTime,
   end: WallTime,
@@ -95,6 +97,9 @@ data MatchEntry is Json {
   referee_grade: Grade,
   assistant_grades: List<Grade> = [],
 } where start.minute < end.minute, "must end after it starts"
+
+// What the assignor has done to the matches, since the file itself stays as it is.
+pub type MatchChange = add(MatchEntry)
 
 // Input that can't be used. The message is for the assignor.
 pub data Invalid { message: Text }
@@ -141,6 +146,8 @@ pub fn parse(source: [u8]) -> Weekend {
     rest_minutes: file.rest_minutes,
     travel_kmh: file.travel_kmh,
     regions: file.regions,
+    venues: file.venues,
+    teams: teams_by_name(file.clubs),
     clubs_and_teams,
     fixtures: file.fixtures(),
     officials: [],
@@ -154,6 +161,8 @@ pub fn parse(source: [u8]) -> Weekend {
 spec fn is_as_filed(file: WeekendFile, weekend: Weekend) -> Bool {
   weekend.rest_minutes == file.rest_minutes
     and weekend.travel_kmh == file.travel_kmh
+    and identical(weekend.venues, file.venues)
+    and (every name, team in weekend.teams { team.name == name and is_listed(file.clubs, team) })
     and weekend.officials.size == file.officials.size
     and (every o, given in file.officials { is_as_given(given, weekend.officials[o]) })
     and weekend.fixtures.size == file.matches.size
@@ -253,6 +262,22 @@ fn MatchEntry.resolve(self, venues: [Venue], teams: Map<Text, Team>) -> Fixture 
   grades.extend(@assistant_grades)
   Fixture { name: @name, start: @start, end: @end, venue, home, away, grades }
 }
+
+// Returns the position of the match that was changed.
+pub fn Weekend.change_match(edit self, change: MatchChange) -> Size {
+  match change {
+    :add(entry) => {
+      if @find_match(entry.name) is not none {
+        fail Invalid { message: "there's already a match named {entry.name}" }
+      }
+
+      @fixtures.push(entry.resolve(@venues, @teams))
+      @fixtures.size - 1
+    }
+  }
+}
+
+pub fn Weekend.find_match(self, name: Str) -> Size? { @fixtures.find_where(it => it.name == name) }
 
 // Checks an official's details against the weekend, and returns them ready for use. A conflict has
 // to name a known club or team, since one that's misspelled would protect nobody.
