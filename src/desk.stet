@@ -1,13 +1,13 @@
 // The assignor's desk. It applies each event to the slate, and keeps one open offer for each slot
 // that's pencilled in.
 import ./event { Answer, Event, Reply }
-import ./ledger { Book, Offer, Outcome, Record }
+import ./ledger { Book, Disruption, Offer, Outcome, Record }
 import ./matcher { Matcher }
 import ./resume
 import ./slate {
   Slate, Slot, is_enrolled, keeps_acceptances, only_changes, same_accepted, same_details,
 }
-import ./weekend { Invalid, MatchChange, Official, is_as_given, name_key, second_spelling }
+import ./weekend { Invalid, MatchChange, Official, Stale, is_as_given, name_key, second_spelling }
 
 // It holds offers, so it can't be dropped either. Every path has to end in `close`.
 pub type Desk { pub readonly slate: Slate, matcher: Matcher, pending: Map<Int, Pending> }
@@ -17,10 +17,6 @@ pub type Desk { pub readonly slate: Slate, matcher: Matcher, pending: Map<Int, P
   }
 
 type Pending { offer: Offer, slot: Slot, official: Size }
-
-// A reply that changes nothing, through no fault of its sender: it crossed with the offer's
-// withdrawal, or it repeats an answer.
-pub data Stale { message: Text }
 
 // Takes over any offers that are open in the log, and makes offers for what can still be covered.
 // The slate has to be the one that the log describes.
@@ -122,7 +118,7 @@ pub fn Desk.apply(edit self, event: Event) {
   // A reply counts only if the log has that offer as open, and as made to its sender.
   claim if succeeds and event is :reply(reply) {
     any Book.find(number) returned some(record) {
-      number == reply.offer and record.official == reply.official and record.ending is none
+      number == reply.offer and record.official == reply.official and is_open(record)
     }
   }
 
@@ -148,6 +144,8 @@ pub fn Desk.apply(edit self, event: Event) {
     }
   }
 }
+
+spec fn is_open(record: Record) -> Bool { record.ending is none and record.voided_by is none }
 
 // An acceptance fixes the slot with whoever was offered it. A decline rules them out of the match.
 spec fn is_answered(before: Slate, after: Slate, slot: Slot, answer: Answer) -> Bool {
@@ -188,11 +186,15 @@ fn Desk.apply_reply(edit self, reply: Reply) {
 
 fn check_reply(reply: Reply, found: Record?) {
   // Only the official who has an open offer can answer it.
-  claim succeeds == (found is some(it) and it.official == reply.official and it.ending is none)
+  claim succeeds == (found is some(it) and it.official == reply.official and is_open(it))
 
   record = found else fail Invalid { message: "there's no offer {reply.offer}" }
   if record.official != reply.official {
     fail Invalid { message: "offer {reply.offer} wasn't made to {reply.official}" }
+  }
+
+  if record.voided_by is some(it) {
+    fail Stale { message: "offer {reply.offer} is from before {record.fixture} {it.happened}" }
   }
 
   ending = record.ending else return
@@ -233,9 +235,16 @@ fn Desk.withdraw(edit self, name: Str) {
 }
 
 fn Desk.change_match(edit self, change: MatchChange) {
-  fixture = @slate.change_match(change)
-  @matcher.update(@slate.weekend, fixture)
-  Book.note_match_change(change)
+  changed = @slate.change_match(change)
+  @matcher.update(@slate.weekend, changed)
+
+  // A match that's just been added has no offers, so then this withdraws and releases nothing.
+  why = Disruption.called_off.withdrawal
+  for number in @offers_where(pending => pending.slot.fixture == changed) {
+    _ = @end_offer(number, :withdrawn(why))
+  }
+
+  Book.note_match_change(change, @slate.weekend.fixtures[changed])
   @rematch()
 }
 

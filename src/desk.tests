@@ -70,6 +70,17 @@ test "an added match is staffed like any other, and may move a tentative offer" 
     == ["Ann A withdrawn(reassigned)", "Bo B accepted", "Cy A open", "Ann C open"]
 }
 
+test "calling a match off frees its official for another" {
+  expect log_after(["decline 2 Bo", "withdraw Cy", "withdraw Bo", "accept 4 Ann", "cancel B"])[3..]
+    == ["Ann B accepted", "Ann A open"]
+  expect Book.find(4)?.released_by() == :called_off
+}
+
+test "a match that's called off loses its open offer, and is never offered again" {
+  expect log_after(["cancel B", "signup {json.encode(official("Di"))}"])
+    == ["Ann A open", "Bo B withdrawn(match_called_off)"]
+}
+
 test "an event that can't be applied changes nothing" {
   var desk = open_desk()
   for line in ["decline 2 Bo", "accept 3 Bo", "withdraw Cy"] { expect desk.hear(line) == "" }

@@ -16,10 +16,11 @@ pub fn parse(line: [u8]) -> Event {
   if verb == "withdraw" and not rest.is_empty() { return :withdraw(rest) }
   if verb == "signup" { return :sign_up(decode<Official>(rest)) }
   if verb == "add" { return :change(:add(decode<MatchEntry>(rest))) }
+  if verb == "cancel" and not rest.is_empty() { return :change(:cancel(rest)) }
 
   fail Invalid {
-    message: "expected accept OFFER NAME, decline OFFER NAME, withdraw NAME, signup JSON "
-      + "or add JSON",
+    message: "expected accept OFFER NAME, decline OFFER NAME, withdraw NAME, signup JSON, "
+      + "add JSON or cancel MATCH",
   }
 }
 
@@ -48,6 +49,8 @@ expect parse(" decline  3  Bo ") == :reply(Reply { answer: :decline, offer: 3, o
 expect parse("withdraw Ann Lee") == :withdraw("Ann Lee")
 expect parse("accept 12") fails Invalid { message: "expected accept OFFER NAME" }
 expect parse("accept 99999999999999999999 Ann") fails Invalid { .. }
+expect parse("cancel Cup tie") == :change(:cancel("Cup tie"))
+expect parse("cancel") fails Invalid { .. }
 expect parse("withdraw") fails Invalid { .. }
 expect parse(`signup {"name": "Di"}`) fails Invalid { .. }
 expect parse([0xff]) fails Invalid { message: "the line isn't UTF-8" }

@@ -11,6 +11,12 @@ pub table Withdrawal | reason: Str {
   reassigned         | "the slate was rearranged"
   official_left      | "the official withdrew"
   no_reply           | "no reply came before the slate closed"
+  match_called_off   | "the match was called off"
+}
+
+// What can happen to a match that makes its offers and their answers void.
+pub table Disruption | withdrawal: Withdrawal | happened: Str    | then_happened: Str {
+  called_off         | :match_called_off      | "was called off" | "was then called off"
 }
 
 pub type Outcome = accepted | declined | withdrawn(Withdrawal)
@@ -32,10 +38,21 @@ pub data Record {
   role: Size,
   offered_at: Moment,
   ending: Ending? = none,
-  is_given_up: Bool = false,  // They accepted, and later withdrew from the weekend.
+  is_given_up: Bool = false,      // They accepted, and later withdrew from the weekend.
+  voided_by: Disruption? = none,  // The first that came after the offer, however that had ended.
 }
 
 pub Record is Json { fixture as "match" }
+
+// Returns true if it was accepted, and nothing has released it since.
+pub fn Record.is_booked(self) -> Bool {
+  @ending?.outcome == :accepted and not @is_given_up and @voided_by is none
+}
+
+// Returns what happened to the match, if that's what released an acceptance.
+pub fn Record.released_by(self) -> Disruption? {
+  if @ending?.outcome == :accepted and not @is_given_up { @voided_by } else { none }
+}
 
 pub type MessageKind = offer | withdrawal
 
@@ -82,7 +99,12 @@ pub type Ledger {
   claim every method {
     every at, before in old @history.offers {
       now = @history.offers[at]
-      now == Record { ..before, ending: now.ending, is_given_up: now.is_given_up }
+      now == Record {
+        ..before,
+        ending: now.ending,
+        is_given_up: now.is_given_up,
+        voided_by: now.voided_by,
+      }
     }
   }
   claim every method except [make_offer] { @history.offers.size == (old @history.offers).size }
@@ -99,6 +121,9 @@ pub type Ledger {
   }
   claim every method except [note_match_change] {
     identical(@history.match_changes, old @history.match_changes)
+      and every at, before in old @history.offers {
+        @history.offers[at].voided_by == before.voided_by
+      }
   }
   // A message waits in its place until it's marked as sent, and ids are never used again.
   claim every method except [mark_sent] { (old @history.unsent).is_prefix_of(@history.unsent) }
@@ -155,6 +180,7 @@ fn Ledger.make_offer(edit self, official: Official, fixture: Fixture, role: Size
     and made.role == role
     and made.ending is none
     and not made.is_given_up
+    and made.voided_by is none
     and has_queued(old @history, @history, made, :offer)
 
   record = Record {
@@ -203,7 +229,7 @@ fn Ledger.end(edit self, take offer: Offer, outcome: Outcome) {
   @touch()
   if outcome is :withdrawn(why) {
     record = copy @history.offers[number - 1]
-    @queue(record, :withdrawal, "Offer {number}, for {record.fixture}, is withdrawn: {why.reason}.")
+    @queue(record, :withdrawal, withdrawal_text(record, why))
   }
 }
 
@@ -217,22 +243,35 @@ fn Ledger.note_sign_up(edit self, take official: Official) {
 fn Ledger.note_withdrawal(edit self, name: Name) {
   claim identical(@history.roster_changes, old @history.roster_changes + [:withdrew(name)])
 
-  // They give up all that they had accepted, and nobody else gives up anything.
+  // They give up each acceptance that still stood, and nobody else gives up anything.
   claim every at, before in old @history.offers {
     @history.offers[at].is_given_up
-      == (before.is_given_up or (before.official == name and before.ending?.outcome == :accepted))
+      == (before.is_given_up or (before.official == name and before.is_booked()))
   }
 
   @history.roster_changes.push(:withdrew(name))
   for edit record in @history.offers {
-    if record.official == name and record.ending?.outcome == :accepted { record.is_given_up = true }
+    if record.official == name and record.is_booked() { record.is_given_up = true }
   }
 
   @touch()
 }
 
-fn Ledger.note_match_change(edit self, take change: MatchChange) {
+// Voids the match's offers, and tells those whose acceptances that releases. Its open offers have
+// to be withdrawn first. The fixture is the match as the change has left it.
+fn Ledger.note_match_change(edit self, take change: MatchChange, fixture: Fixture) {
   claim identical(@history.match_changes, old @history.match_changes + [change])
+
+  disruption = Disruption.called_off
+  for at in 0..@history.offers.size {
+    if @history.offers[at].fixture != fixture.name { continue }
+    record = copy @history.offers[at]
+    if record.ending is none { panic("a match's open offers are withdrawn when it changes") }
+    if record.voided_by is none { @history.offers[at].voided_by = disruption }
+    if record.is_booked() {
+      @queue(record, :withdrawal, withdrawal_text(record, disruption.withdrawal))
+    }
+  }
 
   @history.match_changes.push(change)
   @touch()
@@ -321,4 +360,8 @@ fn offer_text(record: Record, fixture: Fixture) -> Text {
   answer = "{record.number} {record.official}"
   "Can you be {role_name(record.role)} for {fixture.description()}? "
     + "Reply 'accept {answer}' or 'decline {answer}'."
+}
+
+fn withdrawal_text(record: Record, why: Withdrawal) -> Text {
+  "Offer {record.number}, for {record.fixture}, is withdrawn: {why.reason}."
 }

@@ -30,3 +30,17 @@ test "an official who withdraws gives up only what they had accepted" {
   expect Book.copy_history().offers.map(it => it.is_given_up) == [false, true, false]
   expect Book.find(2)?.ending?.outcome == :accepted
 }
+
+test "whatever releases an acceptance first stays in the log, and only a release is told" {
+  for name in ["Ann", "Bo"] { Book.end(offer_to(name), :accepted) }
+  Book.end(offer_to("Cy"), :declined)
+  Book.note_withdrawal("Ann")
+  Book.note_match_change(:cancel("M"), Fixture { ..fixture("M", hour(9)), is_called_off: true })
+  Book.note_withdrawal("Bo")
+
+  history = Book.copy_history()
+  expect history.offers.map(it => it.is_given_up) == [true, false, false]
+  expect history.offers.map(it => it.released_by()) == [none, :called_off, none]
+  expect history.unsent[3..].map(it => "{it.kind} {it.offer} {it.to}: {it.text}")
+    == ["withdrawal 2 Bo: Offer 2, for M, is withdrawn: the match was called off."]
+}

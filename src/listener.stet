@@ -2,11 +2,11 @@
 import io
 import sockets
 import tasks
-import ./desk { Desk, Stale }
+import ./desk { Desk }
 import ./event
 import ./ledger { Book }
 import ./session { Pacer }
-import ./weekend { Invalid }
+import ./weekend { Invalid, Stale }
 
 // After a signal, the lines that are waiting get this long, so that a flood can't keep it running.
 const catch_up_time = 5s

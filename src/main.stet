@@ -18,7 +18,8 @@ const exit_unfinished = u8(3)
 
 // Whatever the slate says, nobody is ever asked to work a match that they mustn't or can't.
 claim before Ledger.make_offer(_, official, fixture, role) {
-  role < fixture.grades.size
+  not fixture.is_called_off
+    and role < fixture.grades.size
     and official.grade >= fixture.grades[role]
     and (every team in [fixture.home, fixture.away] {
       not official.conflicts.has(team.name) and not official.conflicts.has(team.club)
@@ -44,8 +45,8 @@ claim never uses Book.mark_sent except [session.keep_sending]
 
 // Staffs a weekend of matches. Sends offers to FOLDER/outbox, and reads these lines from standard
 // input until it ends, or until Ctrl-C: accept OFFER NAME, decline OFFER NAME, withdraw NAME,
-// signup JSON and add JSON. Then withdraws the unanswered offers, and prints the slate. Run it
-// again with the same folder to carry on.
+// signup JSON, add JSON and cancel MATCH. Then withdraws the unanswered offers, and prints the
+// slate. Run it again with the same folder to carry on.
 data Options {
   weekend: cli.File,  // a JSON file of matches and officials
   folder: cli.File,   // where the outbox, the log of offers and the report go

@@ -823,3 +823,35 @@ test "a match that the file couldn't have isn't added" with scenarios {
       """
   })
 }
+
+test "a match that's called off leaves the slate, and its official is told once" with scenarios {
+  with_bo_booked(() => {
+    report = """
+      SLATE (1 of 1 match)
+      Y1, Town A v Town B, Sat 2027-01-09 09:00 to 10:00, Mill Park
+        referee: Bo
+
+      UNFILLED (0)
+
+      CALLED OFF (1)
+      Y2, Town A v Town B, Sat 2027-01-09 10:30 to 11:30, Mill Park
+
+      {bo_offers(second: "accepted, but the match was then called off")}
+      """
+    expect sitting(["cancel Y2", "cancel Y2", "accept 2 Bo"]) == CommandResult {
+      exit_code: 0,
+      stdout: report,
+      stderr: """
+        slate: line 2: ignored, as Y2 was already called off
+        slate: line 3: ignored, as offer 2 is from before Y2 was called off
+
+        """,
+    }
+
+    expect sitting([]) == CommandResult { exit_code: 0, stdout: report }
+    expect outbox("north") == ["withdrawal 2 Bo"]
+    expect_skipped("cancel Y9", "there's no match named Y9")
+    expect_skipped("decline 2 Cy", "offer 2 wasn't made to Cy")
+    expect_skipped("add {town_match("Y2", "14:00", "15:00")}", "there's already a match named Y2")
+  })
+}

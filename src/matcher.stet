@@ -56,7 +56,7 @@ pub fn Matcher.rematch(self, edit slate: Slate) {
 // Matches that have part of a crew come first, before another match can take that crew.
 fn uncovered(slate: Slate) -> Deque<Size> {
   var fixtures = List.filled_by(slate.crews.size, at => Size(at))
-  fixtures.retain(at => not slate.is_covered(at))
+  fixtures.retain(at => not slate.is_covered(at) and not slate.weekend.fixtures[at].is_called_off)
   fixtures.sort_by(at => {
     (slate.crews[at].all(seat => seat is :vacant), slate.weekend.fixtures[at].start.minute)
   })

@@ -1,4 +1,5 @@
-// What the assignor gets at the end: the slate, the unfilled matches and the log of offers.
+// What the assignor gets at the end: the slate, the matches that are unfilled or called off, and
+// the log of offers.
 import time
 import unicode
 import ./ledger { Record }
@@ -8,9 +9,14 @@ import ./weekend { role_name }
 // The slate is as it stood at closing, so a slot that's on offer is one that got no reply.
 pub fn write(slate: Slate, offers: [Record]) -> Text {
   held = slate.slots_by_official()
-  var staffed = List<Text>(), unfilled = List<Text>()
+  var staffed = List<Text>(), unfilled = List<Text>(), called_off = List<Text>()
   for fixture, crew in slate.crews {
     var entry = "{slate.weekend.fixtures[fixture].description()}\n"
+    if slate.weekend.fixtures[fixture].is_called_off {
+      called_off.push(entry)
+      continue
+    }
+
     for role in 0..crew.size {
       entry.add("  {role_name(role)}: {slot_status(slate, held, Slot { fixture, role })}\n")
     }
@@ -18,9 +24,15 @@ pub fn write(slate: Slate, offers: [Record]) -> Text {
     if is_staffed(crew) { staffed.push(entry) } else { unfilled.push(entry) }
   }
 
-  "SLATE ({staffed.size.with_commas()} of {slate.crews.size.with_noun("match", "matches")})\n{staffed.join("")}"
-    + "\nUNFILLED ({unfilled.size.with_commas()})\n{unfilled.join("")}"
+  matches = (staffed.size + unfilled.size).with_noun("match", "matches")
+  "SLATE ({staffed.size.with_commas()} of {matches})\n{staffed.join("")}"
+    + section("UNFILLED", unfilled)
+    + (if called_off.is_empty() { "" } else { section("CALLED OFF", called_off) })
     + "\nOFFERS ({offers.size.with_commas()})\n{offer_table(offers)}"
+}
+
+fn section(title: Str, entries: [Text]) -> Text {
+  "\n{title} ({entries.size.with_commas()})\n{entries.join("")}"
 }
 
 fn is_staffed(crew: [Seat]) -> Bool { crew.all(seat => seat is :accepted(_)) }
@@ -90,6 +102,7 @@ fn offer_table(offers: [Record]) -> Text {
     var outcome = Text(ending.outcome.word())
     if ending.outcome is :withdrawn(why) { outcome.add(": {why.reason}") }
     if record.is_given_up { outcome.add(", but the official then withdrew") }
+    if record.released_by() is some(it) { outcome.add(", but the match {it.then_happened}") }
     rows.push([
       "{record.number}",
       record.official,

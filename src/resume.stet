@@ -2,7 +2,7 @@
 // was killed leaves nothing dangling for good. The slate checks its rules again on the way.
 import ./ledger { History, Record }
 import ./slate { Slate, Slot }
-import ./weekend { Invalid, MatchChange, Weekend }
+import ./weekend { Invalid, MatchChange, Stale, Weekend }
 
 pub fn restore(take weekend: Weekend, history: History) -> Slate {
   claim if succeeds {
@@ -39,7 +39,12 @@ pub fn restore(take weekend: Weekend, history: History) -> Slate {
 fn with_changes(take weekend: Weekend, changes: [MatchChange]) -> Weekend {
   var changed = weekend
   for change in changes {
-    _ = changed.change_match(change) catch e { fail damaged(e.message) }
+    _ = changed.change_match(change) catch e {
+      fail damaged(match e {
+        Invalid(it) => it.message
+        Stale(it) => it.message
+      })
+    }
   }
 
   changed
@@ -53,7 +58,10 @@ fn messages_fit(weekend: Weekend, history: History) -> Bool {
     last_id = message.id
   }
 
-  withdrawals = history.offers.count(it => it.ending?.outcome is some(:withdrawn(_)))
+  withdrawals = history.offers.count(it => {
+    it.ending?.outcome is some(:withdrawn(_)) or it.released_by() is not none
+  })
+
   last_id <= history.message_count == history.offers.size + withdrawals
     and history.offers.all(it => weekend.regions.has(it.region))
 }
@@ -64,9 +72,9 @@ spec fn is_restored(slate: Slate, record: Record) -> Bool {
     and slate.roster.find_where(it => it.official.name == record.official) is some(o)
     and record.role < slate.crews[f].size
     and match record.ending?.outcome {
-      none => slate.crews[f][record.role] == :offered(o)
-      some(:accepted) => record.is_given_up or slate.crews[f][record.role] == :accepted(o)
-      some(:declined) => slate.declines.has((o, f))
+      none => slate.crews[f][record.role] == :offered(o) and record.voided_by is none
+      some(:accepted) => not record.is_booked() or slate.crews[f][record.role] == :accepted(o)
+      some(:declined) => record.voided_by is not none or slate.declines.has((o, f))
       some(:withdrawn(_)) => true
     }
 }
@@ -83,11 +91,11 @@ fn replay(edit slate: Slate, record: Record) -> Bool {
   }
 
   (slot, official) = locate(slate, record) else return false
-  ending = record.ending else return slate.place(slot, official)
+  ending = record.ending else return record.voided_by is none and slate.place(slot, official)
   match ending.outcome {
     :withdrawn(_) => true
-    :declined => slate.recall_decline(official, slot.fixture)
-    :accepted if record.is_given_up => true
+    :declined => record.voided_by is not none or slate.recall_decline(official, slot.fixture)
+    :accepted if not record.is_booked() => true
     :accepted => {
       is_placed = slate.place(slot, official)
       if is_placed { slate.accept(slot) }

@@ -14,11 +14,21 @@ fn offer(name: Str, fixture_name: Str, outcome: Outcome? = none, role: Size = 0)
 }
 
 // Returns what's wrong with a log for Ann and Bo, and two matches at once.
-fn complaint(offers: [Record], changes: [RosterChange] = []) -> Text {
+fn complaint(
+  offers: [Record],
+  changes: [RosterChange] = [],
+  match_changes: [MatchChange] = [],
+) -> Text {
   weekend =
     weekend_of([fixture("A", hour(9)), fixture("B", hour(9))], [official("Ann"), official("Bo")])
   numbered = List.filled_by(offers.size, at => Record { ..offers[at], number: at + 1 })
-  history = History { offers: numbered, roster_changes: copy changes, message_count: offers.size }
+  history = History {
+    offers: numbered,
+    roster_changes: copy changes,
+    match_changes: copy match_changes,
+    message_count: offers.size,
+  }
+
   _ = restore(weekend, history) catch e {
     return e.message.trim_prefix("the log of offers is damaged: ")
   }
@@ -50,4 +60,12 @@ test "someone who came back is held to their new details" {
   given_up = Record { ..offer("Ann", "A", :accepted), is_given_up: true }
   expect complaint([given_up], changes) == "none"
   expect complaint([given_up, offer("Ann", "A")], changes) == "offer 2 doesn't fit this weekend"
+}
+
+test "a log that doesn't fit its changes to the matches is refused" {
+  misfit = "offer 1 doesn't fit this weekend"
+  expect complaint([], [], [:cancel("C")]) == "there's no match named C"
+  expect complaint([], [], [:cancel("A"), :cancel("A")]) == "A was already called off"
+  expect complaint([offer("Ann", "A", each(none, :accepted))], [], [:cancel("A")]) == misfit
+  expect complaint([Record { ..offer("Ann", "A"), voided_by: :called_off }]) == misfit
 }

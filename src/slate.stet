@@ -42,6 +42,7 @@ pub type Slate {
         o < @roster.size
           and not @roster[o].has_left
           and not @declines.has((o, f))
+          and not @weekend.fixtures[f].is_called_off
           and is_impartial(@roster[o].official, @weekend.fixtures[f])
           and is_available(@roster[o].official, @weekend.fixtures[f])
           and @roster[o].official.grade >= @weekend.fixtures[f].grades[r]
@@ -249,6 +250,7 @@ pub fn Slate.place(edit self, slot: Slot, official: Size) -> Bool {
   claim if result { only_changes(old @crews, @crews, slot) } else { @crews == old @crews }
 
   if @seat(slot) is not :vacant or @bar(official, slot) is not none { return false }
+  if @weekend.fixtures[slot.fixture].is_called_off { return false }
   if @is_busy(official, slot.fixture) { return false }
   @crews[slot.fixture][slot.role] = :offered(official)
   true
@@ -343,10 +345,13 @@ pub fn Slate.remove_official(edit self, official: Size) {
   @roster[official].has_left = true
 }
 
-// Returns the position of the match that was changed, all of whose slots are then vacant.
+// Returns the position of the match that was changed. Every answer was for the match as it stood,
+// so all of its slots are then vacant, and its declines are forgotten.
 pub fn Slate.change_match(edit self, change: MatchChange) -> Size {
   fixture = @weekend.change_match(change)
-  @crews.push(List.filled(@weekend.fixtures[fixture].grades.size, Seat.vacant))
+  vacant = List.filled(@weekend.fixtures[fixture].grades.size, Seat.vacant)
+  if change is :add(_) { @crews.push(vacant) } else { @crews[fixture] = vacant }
+  @declines.retain(pair => pair.1 != fixture)
   fixture
 }
 

@@ -51,6 +51,7 @@ pub data Fixture {
   home: Team,
   away: Team,
   grades: List<Grade>,  // The lowest grade for each role: the referee, and then each assistant.
+  is_called_off: Bool = false,
 }
 
 pub fn Fixture.description(self) -> Text {
@@ -99,10 +100,14 @@ pub data MatchEntry is Json {
 } where start.minute < end.minute, "must end after it starts"
 
 // What the assignor has done to the matches, since the file itself stays as it is.
-pub type MatchChange = add(MatchEntry)
+pub type MatchChange = add(MatchEntry) | cancel(name: Text)
 
 // Input that can't be used. The message is for the assignor.
 pub data Invalid { message: Text }
+
+// A line that changes nothing, through no fault of its sender: it crossed with a change to the
+// offer or its match, or it repeats what's already so.
+pub data Stale { message: Text }
 
 pub fn parse(source: [u8]) -> Weekend {
   claim if succeeds {
@@ -184,6 +189,7 @@ spec fn is_as_entered(file: WeekendFile, entry: MatchEntry, fixture: Fixture) ->
     and (any venue in file.venues { identical(venue, fixture.venue) })
     and fixture.home.name == entry.home
     and fixture.away.name == entry.away
+    and not fixture.is_called_off
     and entry.home != entry.away
     and is_listed(file.clubs, fixture.home)
     and is_listed(file.clubs, fixture.away)
@@ -274,7 +280,17 @@ pub fn Weekend.change_match(edit self, change: MatchChange) -> Size {
       @fixtures.push(entry.resolve(@venues, @teams))
       @fixtures.size - 1
     }
+    :cancel(name) => {
+      at = @known_match(name)
+      if @fixtures[at].is_called_off { fail Stale { message: "{name} was already called off" } }
+      @fixtures[at].is_called_off = true
+      at
+    }
   }
+}
+
+fn Weekend.known_match(self, name: Str) -> Size {
+  @find_match(name) else fail Invalid { message: "there's no match named {name}" }
 }
 
 pub fn Weekend.find_match(self, name: Str) -> Size? { @fixtures.find_where(it => it.name == name) }
