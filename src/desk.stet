@@ -51,7 +51,11 @@ pub fn Desk.close(take self) -> Slate {
   claim before Book.end(_, outcome) { outcome is :withdrawn(_) }
 
   Desk { slate, pending, .. } = take self
-  for _, unanswered in take pending { Book.end(take unanswered.offer, :withdrawn(:no_reply)) }
+  for _, unanswered in take pending {
+    Pending { offer, slot, .. } = take unanswered
+    Book.end(take offer, :withdrawn(:no_reply), slate.weekend.fixtures[slot.fixture])
+  }
+
   slate
 }
 
@@ -239,7 +243,7 @@ fn Desk.change_match(edit self, change: MatchChange) {
   @matcher.update(@slate.weekend, changed)
 
   // A match that's just been added has no offers, so then this withdraws and releases nothing.
-  why = Disruption.called_off.withdrawal
+  why = Disruption.of(@slate.weekend.fixtures[changed]).withdrawal
   for number in @offers_where(pending => pending.slot.fixture == changed) {
     _ = @end_offer(number, :withdrawn(why))
   }
@@ -301,6 +305,6 @@ fn Desk.hold(edit self, take pending: Pending) {
 // Returns the slot that the offer was for.
 fn Desk.end_offer(edit self, number: Int, outcome: Outcome) -> Slot {
   Pending { offer, slot, .. } = @pending.swap_remove(number) else panic("the offer is open")
-  Book.end(take offer, outcome)
+  Book.end(take offer, outcome, @slate.weekend.fixtures[slot.fixture])
   slot
 }

@@ -81,6 +81,24 @@ test "a match that's called off loses its open offer, and is never offered again
     == ["Ann A open", "Bo B withdrawn(match_called_off)"]
 }
 
+const move_b = `move {"name": "B", "start": "1970-01-01 15:00"}`
+
+test "a move withdraws an open offer, and says where to, before anyone is asked again" {
+  expect log_after([move_b]) == ["Ann A open", "Bo B withdrawn(match_moved)", "Ann B open"]
+  expect Book.copy_history().unsent[2..4].map(it => "{it.kind} {it.to}: {it.text}") == [
+    "withdrawal Bo: Offer 2, for B, is withdrawn: the match moved to "
+      + "Thu 1970-01-01 15:00 to 16:00, Field 0.",
+    "offer Ann: Can you be referee for B, Town U12 v Albion U12, "
+      + "Thu 1970-01-01 15:00 to 16:00, Field 0? Reply 'accept 3 Ann' or 'decline 3 Ann'.",
+  ]
+}
+
+test "a decline no longer counts once the match has moved, even if it moves back" {
+  back = move_b.replace("15:00", "09:00")
+  expect log_after(["accept 1 Ann", "decline 2 Bo", move_b, back])
+    == ["Ann A accepted", "Bo B declined", "Ann B withdrawn(match_moved)", "Bo B open"]
+}
+
 test "an event that can't be applied changes nothing" {
   var desk = open_desk()
   for line in ["decline 2 Bo", "accept 3 Bo", "withdraw Cy"] { expect desk.hear(line) == "" }

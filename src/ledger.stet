@@ -11,12 +11,19 @@ pub table Withdrawal | reason: Str {
   reassigned         | "the slate was rearranged"
   official_left      | "the official withdrew"
   no_reply           | "no reply came before the slate closed"
+  match_moved        | "the match moved"
   match_called_off   | "the match was called off"
 }
 
 // What can happen to a match that makes its offers and their answers void.
 pub table Disruption | withdrawal: Withdrawal | happened: Str    | then_happened: Str {
+  moved              | :match_moved           | "moved"          | "then moved"
   called_off         | :match_called_off      | "was called off" | "was then called off"
+}
+
+// Returns what has happened to a match that has just changed.
+pub fn Disruption.of(fixture: Fixture) -> Disruption {
+  if fixture.is_called_off { :called_off } else { :moved }
 }
 
 pub type Outcome = accepted | declined | withdrawn(Withdrawal)
@@ -211,7 +218,8 @@ fn Ledger.inherit_open_offers(self) -> List<Offer> {
   offers
 }
 
-fn Ledger.end(edit self, take offer: Offer, outcome: Outcome) {
+// The fixture is the offer's match as it stands now.
+fn Ledger.end(edit self, take offer: Offer, outcome: Outcome, fixture: Fixture) {
   claim @history.offers[(old offer.number) - 1].ending?.outcome == outcome
   claim every at, before in old @history.offers {
     at == (old offer.number) - 1 or @history.offers[at] == before
@@ -229,7 +237,7 @@ fn Ledger.end(edit self, take offer: Offer, outcome: Outcome) {
   @touch()
   if outcome is :withdrawn(why) {
     record = copy @history.offers[number - 1]
-    @queue(record, :withdrawal, withdrawal_text(record, why))
+    @queue(record, :withdrawal, withdrawal_text(record, why, fixture))
   }
 }
 
@@ -262,14 +270,14 @@ fn Ledger.note_withdrawal(edit self, name: Name) {
 fn Ledger.note_match_change(edit self, take change: MatchChange, fixture: Fixture) {
   claim identical(@history.match_changes, old @history.match_changes + [change])
 
-  disruption = Disruption.called_off
+  disruption = Disruption.of(fixture)
   for at in 0..@history.offers.size {
     if @history.offers[at].fixture != fixture.name { continue }
     record = copy @history.offers[at]
     if record.ending is none { panic("a match's open offers are withdrawn when it changes") }
     if record.voided_by is none { @history.offers[at].voided_by = disruption }
     if record.is_booked() {
-      @queue(record, :withdrawal, withdrawal_text(record, disruption.withdrawal))
+      @queue(record, :withdrawal, withdrawal_text(record, disruption.withdrawal, fixture))
     }
   }
 
@@ -362,6 +370,7 @@ fn offer_text(record: Record, fixture: Fixture) -> Text {
     + "Reply 'accept {answer}' or 'decline {answer}'."
 }
 
-fn withdrawal_text(record: Record, why: Withdrawal) -> Text {
-  "Offer {record.number}, for {record.fixture}, is withdrawn: {why.reason}."
+fn withdrawal_text(record: Record, why: Withdrawal, fixture: Fixture) -> Text {
+  destination = if why is :match_moved { " to {fixture.when_and_where()}" } else { "" }
+  "Offer {record.number}, for {record.fixture}, is withdrawn: {why.reason}{destination}."
 }

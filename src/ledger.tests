@@ -2,13 +2,15 @@ import ./samples { fixture, hour, official }
 
 with Book = Ledger.new()
 
+fn the_match() -> Fixture { fixture("M", hour(9), [1, 1]) }
+
 fn offer_to(name: Str, role: Size = 0) -> Offer {
-  Book.make_offer(official(name), fixture("M", hour(9), [1, 1]), role)
+  Book.make_offer(official(name), the_match(), role)
 }
 
 test "an offer is logged with how it ended, and only a withdrawal needs a second message" {
-  Book.end(offer_to("Ann"), :declined)
-  Book.end(offer_to("Bo", 1), :withdrawn(:reassigned))
+  Book.end(offer_to("Ann"), :declined, the_match())
+  Book.end(offer_to("Bo", 1), :withdrawn(:reassigned), the_match())
   expect Book.find(1)?.ending?.outcome == :declined
   expect Book.find(2)?.ending?.outcome == :withdrawn(:reassigned)
   expect Book.find(each(Int.min_value(), 0, 3)) is none
@@ -23,19 +25,19 @@ test "an offer is logged with how it ended, and only a withdrawal needs a second
 }
 
 test "an official who withdraws gives up only what they had accepted" {
-  Book.end(offer_to("Ann"), :declined)
-  Book.end(offer_to("Ann"), :accepted)
-  Book.end(offer_to("Bo"), :accepted)
+  Book.end(offer_to("Ann"), :declined, the_match())
+  Book.end(offer_to("Ann"), :accepted, the_match())
+  Book.end(offer_to("Bo"), :accepted, the_match())
   Book.note_withdrawal("Ann")
   expect Book.copy_history().offers.map(it => it.is_given_up) == [false, true, false]
   expect Book.find(2)?.ending?.outcome == :accepted
 }
 
 test "whatever releases an acceptance first stays in the log, and only a release is told" {
-  for name in ["Ann", "Bo"] { Book.end(offer_to(name), :accepted) }
-  Book.end(offer_to("Cy"), :declined)
+  for name in ["Ann", "Bo"] { Book.end(offer_to(name), :accepted, the_match()) }
+  Book.end(offer_to("Cy"), :declined, the_match())
   Book.note_withdrawal("Ann")
-  Book.note_match_change(:cancel("M"), Fixture { ..fixture("M", hour(9)), is_called_off: true })
+  Book.note_match_change(:cancel("M"), Fixture { ..the_match(), is_called_off: true })
   Book.note_withdrawal("Bo")
 
   history = Book.copy_history()

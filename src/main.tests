@@ -855,3 +855,167 @@ test "a match that's called off leaves the slate, and its official is told once"
     expect_skipped("add {town_match("Y2", "14:00", "15:00")}", "there's already a match named Y2")
   })
 }
+
+test "a move releases an acceptance, and the trip is judged from the new venue" with scenarios {
+  with_bo_booked(() => {
+    report = """
+      SLATE (1 of 2 matches)
+      Y2, Town A v Town B, Sat 2027-01-09 10:30 to 11:30, Mill Park
+        referee: Bo
+
+      UNFILLED (1)
+      Y1, Town A v Town B, Sat 2027-01-09 09:00 to 10:00, Canal Road
+        referee: open, as nobody is free (1 wanted for a clashing match)
+
+      {bo_offers(first: "accepted, but the match then moved")}
+      """
+    expect sitting([`move {"name": "Y1", "venue": "Canal Road"}`])
+      == CommandResult { exit_code: 0, stdout: report }
+
+    in_place = `move {"name": "Y2", "start": "2027-01-09 10:30", "venue": "Mill Park"}`
+    expect sitting(["accept 1 Bo", "decline 1 Bo", in_place]) == CommandResult {
+      exit_code: 0,
+      stdout: report,
+      stderr: """
+        slate: line 1: ignored, as offer 1 is from before Y1 moved
+        slate: line 2: ignored, as offer 1 is from before Y1 moved
+        slate: line 3: ignored, as Y2 already has that time and venue
+
+        """,
+    }
+
+    expect mail("north").map(it => "{it.kind} {it.offer} {it.to}: {it.text}") == [
+      "withdrawal 1 Bo: Offer 1, for Y1, is withdrawn: the match moved to "
+        + "Sat 2027-01-09 09:00 to 10:00, Canal Road.",
+    ]
+  })
+}
+
+test "a match that's called off can't move, and a withdrawal that came first stays in the log"
+    with scenarios {
+  with_bo_booked(() => {
+    expect sitting(["cancel Y2"]).exit_code == 0
+    expect sitting([
+      `move {"name": "Y2", "start": "2027-01-09 14:00"}`,
+      "add {town_match("Y2", "14:00", "15:00")}",
+      "withdraw Bo",
+      "cancel Y1",
+    ])
+      == CommandResult {
+        exit_code: 1,
+        stderr: """
+          slate: line 1: Y2 was called off, so it can't move
+          slate: line 2: there's already a match named Y2
+
+          """,
+        stdout: """
+          SLATE (0 of 0 matches)
+
+          UNFILLED (0)
+
+          CALLED OFF (2)
+          Y1, Town A v Town B, Sat 2027-01-09 09:00 to 10:00, Mill Park
+          Y2, Town A v Town B, Sat 2027-01-09 10:30 to 11:30, Mill Park
+
+
+          """
+          + bo_offers(
+            "accepted, but the official then withdrew",
+            "accepted, but the match was then called off",
+          ),
+      }
+
+    expect outbox("north") == ["withdrawal 2 Bo"]
+  })
+}
+
+test "added matches keep their order and their length as they move or are called off"
+    with scenarios {
+  with_bo_booked(() => {
+    first = sitting([
+      "add {town_match("Cup tie", "14:00", "15:45", "Rovers A")}",
+      "add {town_match("Y0", "08:00", "08:45")}",
+      `move {"name": "Cup tie", "start": "2027-01-09 16:00", "venue": "Canal Road"}`,
+    ])
+
+    expect first.exit_code == 0 and first.stdout == """
+      SLATE (2 of 4 matches)
+      Y1, Town A v Town B, Sat 2027-01-09 09:00 to 10:00, Mill Park
+        referee: Bo
+      Y2, Town A v Town B, Sat 2027-01-09 10:30 to 11:30, Mill Park
+        referee: Bo
+
+      UNFILLED (2)
+      Cup tie, Rovers A v Town B, Sat 2027-01-09 16:00 to 17:45, Canal Road
+        referee: open, as nobody is free (1 with a conflict)
+      Y0, Town A v Town B, Sat 2027-01-09 08:00 to 08:45, Mill Park
+        referee: open, as nobody is free (1 wanted for a clashing match)
+
+      {bo_offers()}
+      """
+
+    second =
+      sitting(["cancel Y0", "cancel Cup tie", `move {"name": "Y1", "start": "2027-01-09 17:01"}`])
+    expect second.exit_code == 0 and second.stdout == """
+      SLATE (1 of 2 matches)
+      Y2, Town A v Town B, Sat 2027-01-09 10:30 to 11:30, Mill Park
+        referee: Bo
+
+      UNFILLED (1)
+      Y1, Town A v Town B, Sat 2027-01-09 17:01 to 18:01, Mill Park
+        referee: open, as nobody is free (1 not available)
+
+      CALLED OFF (2)
+      Cup tie, Rovers A v Town B, Sat 2027-01-09 16:00 to 17:45, Canal Road
+      Y0, Town A v Town B, Sat 2027-01-09 08:00 to 08:45, Mill Park
+
+      {bo_offers(first: "accepted, but the match then moved")}
+      """
+  })
+}
+
+test "a wrong move is skipped, and no part of it is made" with scenarios {
+  with_bo_booked(() => {
+    line = `move {"name": "Y1", "start": "2027-01-09 14:00"}`
+    expect_skipped(`move {"name": "Y1"}`, "must have a start or a venue")
+    expect_skipped(line.replace("Y1", "Y9"), "there's no match named Y9")
+    expect_skipped(line.replace("}", `, "venue": "Moor Lane"}`), "there's no venue named Moor Lane")
+    expect_skipped(line.replace("}", `, "venue": null}`), "venue")
+    expect_skipped(line.replace("}", `, "end": "2027-01-09 15:00"}`), "the name at column")
+    expect_skipped(line.replace("2027-01-09 14:00", "9999-12-31 23:00"), "after the year 9999")
+    expect sitting([line.replace("2027-01-09 14:00", "9999-12-31 22:59")]).exit_code == 0
+    expect sitting([]).stdout.contains("Fri 9999-12-31 22:59 to 23:59, Mill Park")
+  })
+}
+
+test "someone who declined is free for a moved match, but isn't asked without a whole crew"
+    with scenarios {
+  with_tool(() => {
+    adults = town_match("A1", "14:00", "15:45").replace("1}", `3, "assistant_grades": [1]}`)
+    officials = [person("Ann", 3), person("Cy").replace("09 18:00", "10 18:00")]
+    write_old_folder(
+      town_weekend([adults], officials),
+      `"official": "Ann", "match": "A1", "role": 0, `
+        + `"ending": {"outcome": "accepted", "at": "2027-01-04T19:00:00Z"}`,
+      `"official": "Cy", "match": "A1", "role": 1, `
+        + `"ending": {"outcome": "declined", "at": "2027-01-04T19:01:00Z"}`,
+    )
+
+    result = sitting([`move {"name": "A1", "start": "2027-01-10 11:00"}`, "accept 2 Cy"])
+    expect result.exit_code == 0 and result.stdout == """
+      SLATE (0 of 1 match)
+
+      UNFILLED (1)
+      A1, Town A v Town B, Sun 2027-01-10 11:00 to 12:45, Mill Park
+        referee: open, as nobody is free (1 not available, 1 below the grade)
+        assistant 1: open, as a whole crew couldn't be found (1 free for this slot)
+
+      OFFERS (2)
+      #  official  match  role         offered               ended                 outcome
+      1  Ann       A1     referee      2027-01-04T18:00:00Z  2027-01-04T19:00:00Z  accepted, but the match then moved
+      2  Cy        A1     assistant 1  2027-01-04T18:00:00Z  2027-01-04T19:01:00Z  declined
+
+      """
+    expect sitting([]).stdout == result.stdout
+  })
+}

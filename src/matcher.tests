@@ -1,7 +1,7 @@
 import random { Rng }
 import ./audit
 import ./samples { Sketch, crowded, entry_for, fixture, hour, official, weekend_of }
-import ./weekend { Fixture, Official }
+import ./weekend { Fixture, MatchChange, MoveEntry, Official }
 
 fn drafted(weekend: Weekend) -> Slate {
   var slate = Slate.new(weekend)
@@ -63,9 +63,12 @@ test "a matcher that's told of each change is the same as a new one" (sketch: Sk
   var weekend = weekend_of([], [])
   var matcher = Matcher.new(weekend)
   for it in sketch.weekend().fixtures {
-    changed = weekend.change_match(:add(entry_for(it))) catch _ { continue }
-    matcher.update(weekend, changed)
-    expect matcher == Matcher.new(weekend)
+    move = MoveEntry { name: "M0", start: it.start, venue: it.venue.name }
+    for change in [MatchChange.add(entry_for(it)), :move(move)] {
+      changed = weekend.change_match(change) catch _ { continue }
+      matcher.update(weekend, changed)
+      expect matcher == Matcher.new(weekend)
+    }
   }
 }
 

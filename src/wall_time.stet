@@ -30,6 +30,11 @@ fn WallTime.date(self) -> time.Date {
   time.Date.from_day_number(@minute.floor_div(minutes_per_day))
 }
 
+// Returns none if that time can't be written.
+pub fn WallTime.plus_minutes(self, minutes: Int) -> WallTime? {
+  WallTime { minute: try MinutesSince1970.of(@minute + minutes) }
+}
+
 pub fn WallTime.is_same_day(self, other: WallTime) -> Bool { @date() == other.date() }
 
 pub fn WallTime.weekday(self) -> Text { weekday_names[@date().weekday() - 1] }

@@ -55,9 +55,12 @@ pub data Fixture {
 }
 
 pub fn Fixture.description(self) -> Text {
+  "{@name}, {@home.name} v {@away.name}, {@when_and_where()}"
+}
+
+pub fn Fixture.when_and_where(self) -> Text {
   until = if @end.is_same_day(@start) { @end.time_of_day() } else { "{@end.weekday()} {@end}" }
-  when = "{@start.weekday()} {@start} to {until}"
-  "{@name}, {@home.name} v {@away.name}, {when}, {@venue.name}"
+  "{@start.weekday()} {@start} to {until}, {@venue.name}"
 }
 
 pub fn role_name(role: Size) -> Text {
@@ -99,8 +102,13 @@ pub data MatchEntry is Json {
   assistant_grades: List<Grade> = [],
 } where start.minute < end.minute, "must end after it starts"
 
+pub data MoveEntry { name: Name, start: WallTime? = none, venue: Name? = none }
+  where start is not none or venue is not none, "must have a start or a venue"
+
+pub MoveEntry is Json { null_is_none = false }
+
 // What the assignor has done to the matches, since the file itself stays as it is.
-pub type MatchChange = add(MatchEntry) | cancel(name: Text)
+pub type MatchChange = add(MatchEntry) | move(MoveEntry) | cancel(name: Text)
 
 // Input that can't be used. The message is for the assignor.
 pub data Invalid { message: Text }
@@ -280,6 +288,11 @@ pub fn Weekend.change_match(edit self, change: MatchChange) -> Size {
       @fixtures.push(entry.resolve(@venues, @teams))
       @fixtures.size - 1
     }
+    :move(entry) => {
+      at = @known_match(entry.name)
+      @fixtures[at] = entry.applied_to(@fixtures[at], @venues)
+      at
+    }
     :cancel(name) => {
       at = @known_match(name)
       if @fixtures[at].is_called_off { fail Stale { message: "{name} was already called off" } }
@@ -287,6 +300,29 @@ pub fn Weekend.change_match(edit self, change: MatchChange) -> Size {
       at
     }
   }
+}
+
+fn MoveEntry.applied_to(self, fixture: Fixture, venues: [Venue]) -> Fixture {
+  if fixture.is_called_off {
+    fail Invalid { message: "{@name} was called off, so it can't move" }
+  }
+
+  var moved = copy fixture
+  if @venue is some(name) {
+    moved.venue = venues.first_where(it => it.name == name) else fail unknown(@name, "venue", name)
+  }
+
+  if @start is some(start) {
+    moved.start = start
+    moved.end = start.plus_minutes(fixture.end.minute - fixture.start.minute)
+      else fail Invalid { message: "{@name}: it would end after the year 9999" }
+  }
+
+  if moved.start == fixture.start and moved.venue.name == fixture.venue.name {
+    fail Stale { message: "{@name} already has that time and venue" }
+  }
+
+  moved
 }
 
 fn Weekend.known_match(self, name: Str) -> Size {
