@@ -249,15 +249,15 @@ fn Desk.change_match(edit self, change: MatchChange) {
   }
 
   Book.note_match_change(change, @slate.weekend.fixtures[changed])
-  @rematch()
+  @rematch(if change is :move(_) { changed } else { none })
 }
 
 // Offers follow only the outcome of all the paths, so nobody hears of a slot that one path gave
 // them and the next took away. Withdrawals go first, so nobody ever holds two offers that clash.
-fn Desk.rematch(edit self) {
+fn Desk.rematch(edit self, just_moved: Size? = none) {
   claim only_rematched(old @slate, @slate)
 
-  @matcher.rematch(edit @slate)
+  @matcher.rematch(edit @slate, just_moved)
   for number in @offers_where(it => @slate.seat(it.slot) != :offered(it.official)) {
     _ = @end_offer(number, :withdrawn(:reassigned))
   }

@@ -99,6 +99,12 @@ test "a decline no longer counts once the match has moved, even if it moves back
     == ["Ann A accepted", "Bo B declined", "Ann B withdrawn(match_moved)", "Bo B open"]
 }
 
+test "a moved match gets its official back before an earlier match can ask them" {
+  later = move_b.replace("15:00", "09:30")
+  expect log_after(["withdraw Cy", "withdraw Ann", "accept 2 Bo", later])[1..]
+    == ["Bo B accepted", "Bo B open"]
+}
+
 test "an event that can't be applied changes nothing" {
   var desk = open_desk()
   for line in ["decline 2 Bo", "accept 3 Bo", "withdraw Cy"] { expect desk.hear(line) == "" }

@@ -1019,3 +1019,20 @@ test "someone who declined is free for a moved match, but isn't asked without a 
     expect sitting([]).stdout == result.stdout
   })
 }
+
+test "whoever a move released is asked first in later sittings too" with scenarios {
+  with_bo_booked(() => {
+    // Di lives at Mill Park, and Bo doesn't.
+    di = sign_up("Di").replace(`53.8, "lon": -1.5`, `53.85, "lon": -1.55`)
+    expect sitting([di, `move {"name": "Y1", "start": "2027-01-09 14:00"}`]).exit_code == 0
+    expect sitting(["decline 4 Bo"]).exit_code == 0
+    expect outbox("north") == [
+      "withdrawal 1 Bo",
+      "offer 3 Bo",
+      "withdrawal 3 Bo",
+      "offer 4 Bo",
+      "offer 5 Di",
+      "withdrawal 5 Di",
+    ]
+  })
+}

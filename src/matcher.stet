@@ -29,7 +29,7 @@ pub fn Matcher.update(edit self, weekend: Weekend, changed: Size) {
 }
 
 // Applies augmenting paths until it finds none for any match that's still uncovered.
-pub fn Matcher.rematch(self, edit slate: Slate) {
+pub fn Matcher.rematch(self, edit slate: Slate, just_moved: Size? = none) {
   claim identical(slate.weekend, old slate.weekend)
   claim identical(slate.roster, old slate.roster) and identical(slate.declines, old slate.declines)
   claim same_accepted(old slate.crews, slate.crews)
@@ -37,7 +37,7 @@ pub fn Matcher.rematch(self, edit slate: Slate) {
   // No match loses its crew, however many paths there are.
   claim every f, crew in old slate.crews { crew.has(:vacant) or not slate.crews[f].has(:vacant) }
 
-  var waiting = uncovered(slate), failures_in_a_row = 0
+  var waiting = uncovered(slate, just_moved), failures_in_a_row = 0
   if waiting.is_empty() { return }
   candidates = Candidates.new(slate)
 
@@ -53,12 +53,14 @@ pub fn Matcher.rematch(self, edit slate: Slate) {
   }
 }
 
-// Matches that have part of a crew come first, before another match can take that crew.
-fn uncovered(slate: Slate) -> Deque<Size> {
+// A match that has just moved comes first, and then those that have part of a crew, before another
+// match can take that crew.
+fn uncovered(slate: Slate, just_moved: Size? = none) -> Deque<Size> {
   var fixtures = List.filled_by(slate.crews.size, at => Size(at))
   fixtures.retain(at => not slate.is_covered(at) and not slate.weekend.fixtures[at].is_called_off)
   fixtures.sort_by(at => {
-    (slate.crews[at].all(seat => seat is :vacant), slate.weekend.fixtures[at].start.minute)
+    has_nobody = slate.crews[at].all(seat => seat is :vacant)
+    (just_moved != at, has_nobody, slate.weekend.fixtures[at].start.minute)
   })
 
   var queue = Deque<Size>()
@@ -66,7 +68,8 @@ fn uncovered(slate: Slate) -> Deque<Size> {
   queue
 }
 
-// The officials who may work each slot that can still change, with the nearest homes first.
+// The officials who may work each slot that can still change. Someone whom a move released from it
+// comes first, and then those with the nearest homes.
 type Candidates { by_slot: List<List<List<Size>>> }
 
 fn Candidates.new(slate: Slate) -> Candidates {
@@ -79,7 +82,9 @@ fn Candidates.new(slate: Slate) -> Candidates {
     by_slot.push(List.filled_by(details.grades.size, role => {
       slot = Slot { fixture, role }
       if slate.seat(slot) is :accepted(_) { return List<Size>() }
-      nearest.filter(official => slate.bar(official, slot) is none)
+      var fit = nearest.filter(official => slate.bar(official, slot) is none)
+      if slate.released.get(slot) is some(former) { fit.sort_by(official => official != former) }
+      fit
     }))
   }
 
@@ -94,8 +99,9 @@ fn nearest_first(slate: Slate, venue: travel.Location) -> List<Size> {
 // A crew takes one chain for each of its vacant slots, and the path is all of them together.
 fn Matcher.find_path(self, slate: Slate, candidates: Candidates, fixture: Size) -> AugmentingPath? {
   var draft = Draft.new(slate, fixture)
-  for role, seat in slate.crews[fixture] {
-    if seat is :vacant {
+  draft.bring_back_crew(self, slate, fixture)
+  for role in 0..slate.crews[fixture].size {
+    if draft.crews[fixture][role] is :vacant {
       draft.follow(self, try draft.find_chain(self, candidates, Slot { fixture, role }))
     }
   }
@@ -113,6 +119,21 @@ type Draft {
 fn Draft.new(slate: Slate, target: Size) -> Draft {
   needs_crew = List.filled_by(slate.crews.size, at => at == target or slate.is_covered(at))
   Draft { crews: slate.crews, held: slate.slots_by_official(), needs_crew }
+}
+
+// Gives vacant slots back to those whom a move released, if they're free. That comes before the
+// match's chains, or one of them could be taken for an earlier slot, just for living nearest.
+fn Draft.bring_back_crew(edit self, matcher: Matcher, slate: Slate, fixture: Size) {
+  for role, seat in slate.crews[fixture] {
+    slot = Slot { fixture, role }
+    official = slate.released.get(slot) else continue
+    step = Step { slot, official }
+    if seat is :vacant
+        and slate.bar(official, slot) is none
+        and @price(matcher, [], step) is :nothing {
+      @follow(matcher, [step])
+    }
+  }
 }
 
 // One step of a chain: the official takes the slot.

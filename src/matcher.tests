@@ -59,6 +59,67 @@ test "what's left of a broken crew can go to another match, unless it has accept
   expect names(slate) == if has_accepted { ["Ann -", "-"] } else { ["- -", "Ann"] }
 }
 
+// Moves a match to this hour, and returns the crews after the rematch.
+fn after_move(edit slate: Slate, name: Str, to: Int) -> List<Text> {
+  moved = slate.change_match(:move(MoveEntry { name, start: hour(to) }))
+  Matcher.new(slate.weekend).rematch(edit slate, moved)
+  names(slate)
+}
+
+fn book(edit slate: Slate, fixture: Size, role: Size, official: Size) {
+  expect slate.place(Slot { fixture, role }, official)
+  slate.accept(Slot { fixture, role })
+}
+
+test "a moved match is tried before an earlier one, and before one with part of a crew" {
+  fixtures = [fixture("A", hour(9), [1, 1]), fixture("B", hour(9), minutes: 30)]
+  var slate = Slate.new(weekend_of(fixtures, [official("Ann"), official("Bo")]))
+  book(edit slate, 0, 0, 0)
+  book(edit slate, 1, 0, 1)
+  expect after_move(edit slate, "B", 10) == ["Ann -", "Bo"]
+}
+
+test "whoever a move released is asked ahead of anyone nearer, whenever they're free" {
+  officials = [official("Ann"), official("Bo", to: 14, home: 2)]
+  var slate = Slate.new(weekend_of([fixture("A", hour(9))], officials))
+  book(edit slate, 0, 0, 1)
+  expect after_move(edit slate, "A", 10) == ["Bo"]
+  expect after_move(edit slate, "A", 15) == ["Ann"]
+  expect after_move(edit slate, "A", 11) == ["Bo"]
+
+  // Once Ann has accepted, she's the last to be released.
+  expect after_move(edit slate, "A", 15) == ["Ann"]
+  slate.accept(Slot { fixture: 0, role: 0 })
+  expect after_move(edit slate, "A", 11) == ["Ann"]
+}
+
+test "a released assistant keeps that slot, unless nobody else can referee" {
+  bo_grade = each(1, 2)
+  officials = [official("Ann", 2), official("Bo", bo_grade, home: 2)]
+  var slate = Slate.new(weekend_of([fixture("A", hour(9), [2, 1])], officials))
+  book(edit slate, 0, 1, 0)
+  expect after_move(edit slate, "A", 10) == if bo_grade == 2 { ["Bo Ann"] } else { ["Ann Bo"] }
+}
+
+test "someone who holds an offer that clashes isn't free for their old slot" {
+  fixtures = [fixture("A", hour(9)), fixture("B", hour(15))]
+  var slate = Slate.new(weekend_of(fixtures, [official("Ann"), official("Bo", home: 2)]))
+  book(edit slate, 0, 0, 1)
+  expect slate.place(Slot { fixture: 1, role: 0 }, 1)
+  expect after_move(edit slate, "A", 15) == ["Ann", "Bo"]
+}
+
+test "a chain that reopens a slot asks whoever a move released from it" {
+  fixtures = [fixture("A", hour(9)), fixture("B", hour(15), [2])]
+  officials = [official("Ann", 2), official("Bo"), official("Cy", home: 2)]
+  var slate = Slate.new(weekend_of(fixtures, officials))
+  book(edit slate, 0, 0, 2)
+  _ = slate.change_match(:move(MoveEntry { name: "A", start: hour(15) }))
+  expect slate.place(Slot { fixture: 0, role: 0 }, 0)
+  Matcher.new(slate.weekend).rematch(edit slate)
+  expect names(slate) == ["Cy", "Ann"]
+}
+
 test "a matcher that's told of each change is the same as a new one" (sketch: Sketch) {
   var weekend = weekend_of([], [])
   var matcher = Matcher.new(weekend)

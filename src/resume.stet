@@ -95,7 +95,10 @@ fn replay(edit slate: Slate, record: Record) -> Bool {
   match ending.outcome {
     :withdrawn(_) => true
     :declined => record.voided_by is not none or slate.recall_decline(official, slot.fixture)
-    :accepted if not record.is_booked() => true
+    :accepted if not record.is_booked() => {
+      if record.released_by() == :moved { slate.recall_release(slot, official) }
+      true
+    }
     :accepted => {
       is_placed = slate.place(slot, official)
       if is_placed { slate.accept(slot) }

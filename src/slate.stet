@@ -31,6 +31,7 @@ pub type Slate {
   pub readonly roster: List<Member>,
   pub readonly declines: Set<(Size, Size)>,  // Each is an official and a match.
   pub readonly crews: List<List<Seat>>,
+  pub readonly released: Map<Slot, Size>,  // The last official whose acceptance a move released.
 }
   claim @crews.size == @weekend.fixtures.size
   claim every f in 0..@crews.size { @crews[f].size == @weekend.fixtures[f].grades.size }
@@ -141,7 +142,7 @@ pub fn Slate.new(take weekend: Weekend) -> Slate {
 
   roster = weekend.officials.map(official => Member.new(official))
   crews = weekend.fixtures.map(fixture => List.filled(fixture.grades.size, Seat.vacant))
-  Slate { weekend, roster, declines: Set(), crews }
+  Slate { weekend, roster, declines: Set(), crews, released: Map() }
 }
 
 pub fn Slate.has(self, slot: Slot) -> Bool {
@@ -300,6 +301,13 @@ pub fn Slate.recall_decline(edit self, official: Size, fixture: Size) -> Bool {
   true
 }
 
+// Notes that a move in an earlier sitting released this official's acceptance.
+pub fn Slate.recall_release(edit self, slot: Slot, official: Size) {
+  claim identical(self, Slate { ..old self, released: @released })
+
+  @released[slot] = official
+}
+
 // Adds an official, or brings one who had left back with new details. Returns false if someone of
 // that name is already taking part.
 pub fn Slate.sign_up(edit self, take official: Official) -> Bool {
@@ -349,6 +357,12 @@ pub fn Slate.remove_official(edit self, official: Size) {
 // so all of its slots are then vacant, and its declines are forgotten.
 pub fn Slate.change_match(edit self, change: MatchChange) -> Size {
   fixture = @weekend.change_match(change)
+  if change is :move(_) {
+    for role, seat in @crews[fixture] {
+      if seat is :accepted(official) { @released[Slot { fixture, role }] = official }
+    }
+  }
+
   vacant = List.filled(@weekend.fixtures[fixture].grades.size, Seat.vacant)
   if change is :add(_) { @crews.push(vacant) } else { @crews[fixture] = vacant }
   @declines.retain(pair => pair.1 != fixture)
