@@ -4,7 +4,7 @@ import ./audit
 import ./event { Event, Reply }
 import ./ledger { Message }
 import ./samples { fixture, hour, official, weekend_of }
-import ./weekend { Fixture, Official, Weekend, role_name }
+import ./weekend { Fixture, MatchChange, MoveEntry, Official, Weekend, role_name }
 
 // `last_id` is that of the newest message that had been written when the event was applied.
 pub type Happening = delivered(Message) | applied(Event, last_id: Int)
@@ -15,9 +15,14 @@ data Stint { official: Official, after_id: Int, until_id: Int = Int.max_value() 
 // An offer that its official has read, and hasn't been told to forget.
 data Held { message: Message, fixture: Fixture, role: Size, is_accepted: Bool = false }
 
-data Refusal { official: Text, fixture: Text, after_id: Int }
+data Refusal { official: Text, fixture: Text, offer_id: Int, after_id: Int }
+
+// A change to a match, and how it left that match.
+data News { change: MatchChange, fixture: Fixture, after_id: Int }
 
 type Inboxes {
+  filed: read Weekend,
+  news: List<News> = [],
   stints: List<Stint>,
   read: List<Message> = [],
   held: List<Held> = [],
@@ -26,26 +31,39 @@ type Inboxes {
 
 pub data Broken { rule: Text }
 
-// Returns what the officials are left expecting, as in "Ann A referee accepted". Fails if any
-// message broke a rule when it came.
+// Returns what the officials are left expecting, as in "Ann A referee accepted". That ends in "out
+// of date" if it isn't the match as it stands. Fails if any message broke a rule when it came.
 pub fn expectations(weekend: Weekend, timeline: [Happening]) -> List<Text> {
-  var inboxes = Inboxes { stints: weekend.officials.map(it => Stint { official: it, after_id: 0 }) }
+  stints = weekend.officials.map(it => Stint { official: it, after_id: 0 })
+  var inboxes = Inboxes { filed: weekend, stints }
   for happening in timeline {
     match happening {
-      :delivered(message) => inboxes.receive(weekend, message)
+      :delivered(message) => inboxes.receive(message)
       :applied(event, last_id) => inboxes.note(event, last_id)
     }
   }
 
   inboxes.held.map(it => {
     state = if it.is_accepted { "accepted" } else { "open" }
-    "{it.message.to} {it.fixture.name} {role_name(it.role)} {state}"
+    is_current = inboxes.first_news(it.fixture.name, it.message.id, Int.max_value()) is none
+    warning = if is_current { "" } else { " out of date" }
+    "{it.message.to} {it.fixture.name} {role_name(it.role)} {state}{warning}"
   })
+}
+
+// Returns the first change to a match that came between two messages.
+fn Inboxes.first_news(self, name: Str, first_id: Int, second_id: Int) -> News? {
+  @news.first_where(it => it.fixture.name == name and first_id <= it.after_id < second_id)
+}
+
+// Returns the weekend as it stood when a message was written.
+fn Inboxes.weekend_at(self, id: Int) -> Weekend {
+  audit.after(@filed, @news.filter(it => it.after_id < id).map(it => it.change))
 }
 
 fn broken(message: Message, rule: Str) -> Broken { Broken { rule: "message {message.id}: {rule}" } }
 
-fn Inboxes.receive(edit self, weekend: Weekend, message: Message) {
+fn Inboxes.receive(edit self, message: Message) {
   if @read.first_where(it => it.id == message.id) is some(twin) {
     if twin != message { fail broken(message, "its id is taken") }
     return
@@ -56,7 +74,7 @@ fn Inboxes.receive(edit self, weekend: Weekend, message: Message) {
   }
 
   match message.kind {
-    :offer => @receive_offer(weekend, message)
+    :offer => @receive_offer(@weekend_at(message.id), message)
     :withdrawal => @receive_withdrawal(message)
   }
 
@@ -72,7 +90,10 @@ fn Inboxes.receive_offer(edit self, weekend: Weekend, message: Message) {
   if message.region != stint.official.region { fail broken(message, "wrong region") }
   if audit.unfitness(stint.official, fixture, role) is some(rule) { fail broken(message, rule) }
   if @refusals.any(it => {
-    it.official == message.to and it.fixture == fixture.name and it.after_id < message.id
+    it.official == message.to
+      and it.fixture == fixture.name
+      and it.after_id < message.id
+      and @first_news(fixture.name, it.offer_id, message.id) is none
   }) {
     fail broken(message, "they declined that match")
   }
@@ -94,7 +115,7 @@ fn slot_in(weekend: Weekend, message: Message) -> (Fixture, Size)? {
   if not message.text.ends_with("Reply 'accept {answer}' or 'decline {answer}'.") { return none }
   for it in weekend.fixtures {
     for role in 0..it.grades.size {
-      if message.text.starts_with("Can you be {role_name(role)} for {it.name}, ") {
+      if message.text.starts_with("Can you be {role_name(role)} for {it.description()}? ") {
         return (it, role)
       }
     }
@@ -109,7 +130,17 @@ fn Inboxes.receive_withdrawal(edit self, message: Message) {
     fail broken(message, "they have no such offer")
   }
 
-  if @held.any(it => it.message.offer == message.offer and it.is_accepted) {
+  held = @held.first_where(it => it.message.offer == message.offer) else return
+  if @first_news(held.fixture.name, held.message.id, message.id) is some(news) {
+    now = news.fixture
+    words: List<Text> = if now.is_called_off {
+      [now.name, "called off"]
+    } else {
+      [now.name, "{now.start}", now.venue.name]
+    }
+
+    if not words.all(it => message.text.contains(it)) { fail broken(message, "it doesn't say why") }
+  } else if held.is_accepted {
     fail broken(message, "they had accepted")
   }
 
@@ -129,6 +160,7 @@ fn Inboxes.note(edit self, event: Event, last_id: Int) {
           @refusals.push(Refusal {
             official: reply.official,
             fixture: declined.fixture.name,
+            offer_id: declined.message.id,
             after_id: last_id,
           })
         }
@@ -141,24 +173,31 @@ fn Inboxes.note(edit self, event: Event, last_id: Int) {
         if stint.official.name == name { stint.until_id = min(stint.until_id, last_id) }
       }
     }
-    :change(_) => panic("no sitting that's checked here changes a match")
+    :change(change) => {
+      fixture = audit.changed_match(@weekend_at(Int.max_value()).fixtures, change)
+        else fail Broken { rule: "a change doesn't count" }
+      @news.push(News { change, fixture, after_id: last_id })
+    }
   }
 }
 
+// A and B are at once, and Ann has a conflict with C's away side.
+fn three_matches() -> List<Fixture> {
+  [fixture("A", hour(9)), fixture("B", hour(9)), fixture("C", hour(15), away: "Town")]
+}
+
 fn offer(id: Int, fixture_name: Str) -> Happening {
-  text =
-    "Can you be referee for {fixture_name}, today? Reply 'accept {id} Ann' or 'decline {id} Ann'."
+  words = three_matches().first_where(it => it.name == fixture_name)?.description() else "?"
+  text = "Can you be referee for {words}? Reply 'accept {id} Ann' or 'decline {id} Ann'."
   :delivered(Message { id, region: "north", to: "Ann", kind: :offer, offer: id, text })
 }
 
-fn withdrawal(id: Int, number: Int) -> Happening {
-  :delivered(Message { id, region: "north", to: "Ann", kind: :withdrawal, offer: number, text: "" })
+fn withdrawal(id: Int, number: Int, text: Str = "") -> Happening {
+  :delivered(Message { id, region: "north", to: "Ann", kind: :withdrawal, offer: number, text })
 }
 
-// A and B are at once, and Ann has a conflict with C's away side.
 fn verdict(timeline: [Happening]) -> Text {
-  fixtures = [fixture("A", hour(9)), fixture("B", hour(9)), fixture("C", hour(15), away: "Town")]
-  weekend = weekend_of(fixtures, [official("Ann", conflict: "Town")])
+  weekend = weekend_of(three_matches(), [official("Ann", conflict: "Town")])
   expectations(weekend, timeline).join(", ") catch e { e.rule }
 }
 
@@ -177,4 +216,15 @@ test "the check of the messages itself notices a broken rule" {
   expect verdict([offer(1, "A"), accept, withdrawal(2, 1)]) == "message 2: they had accepted"
   expect verdict([offer(1, "A"), decline, offer(2, "A")]) == "message 2: they declined that match"
   expect verdict([offer(1, "A"), leave, offer(2, "B")]) == "message 2: they aren't taking part"
+}
+
+test "the check of the messages notices a move that someone isn't told of" {
+  accept = Happening.applied(:reply(Reply { answer: :accept, offer: 1, official: "Ann" }), 1)
+  move = Happening.applied(:change(:move(MoveEntry { name: "A", venue: "Field 1" })), 1)
+  told = withdrawal(2, 1, "A moved to 1970-01-01 09:00, Field 1")
+
+  expect verdict([offer(1, "A"), accept, move, told]) == ""
+  expect verdict([offer(1, "A"), accept, move]) == "Ann A referee accepted out of date"
+  expect verdict([offer(1, "A"), move, withdrawal(2, 1, "A")]) == "message 2: it doesn't say why"
+  expect verdict([move, offer(2, "A")]) == "message 2: it can't be understood"
 }

@@ -154,7 +154,7 @@ pub fn OfficialSketch.named(self, number: Int) -> Official {
   details
 }
 
-fn FixtureSketch.named(self, number: Int) -> Fixture {
+pub fn FixtureSketch.named(self, number: Int) -> Fixture {
   var grades: List<Grade> = [@grade]
   grades.grow_by(@assistants, @assistant_grade)
   start = hour(9, 30 * @start)

@@ -7,9 +7,10 @@ import ./ledger { Ledger }
 import ./report
 import ./resume
 import ./samples {
-  OfficialSketch, Sketch, crowded, fixture, hour, official, useful_official, weekend_of,
+  Few, FixtureSketch, HalfHours, OfficialSketch, Sketch, crowded, entry_for, field, fixture, hour,
+  official, useful_official, weekend_of,
 }
-import ./weekend { Weekend, role_name }
+import ./weekend { MoveEntry, Weekend, role_name }
 
 // The disk and the mail. Each may fail in a simulation.
 shared type World {
@@ -38,8 +39,14 @@ World is Outbox {
 
 with Book = Ledger.new(), Archive, Outbox = World {}
 
-// Something that an official does. Each picks from those who could, counting round.
-type Action = reply(Answer, pick: u8) | withdraw(pick: u8) | sign_up(pick: u8, OfficialSketch)
+// Something that an official or the assignor does. Each picks a name or an offer, counting round.
+type Action =
+  | reply(Answer, pick: u8)
+  | withdraw(pick: u8)
+  | sign_up(pick: u8, OfficialSketch)
+  | add(pick: u8, FixtureSketch)
+  | move(pick: u8, start: HalfHours?, at: Few?)
+  | cancel(pick: u8)
 
 // The mail can be slow too. This blocks one region, or none, from then on.
 type Turn = act(Action) | block_north | block_south | unblock
@@ -55,6 +62,14 @@ fn Action.event(self) -> Event? {
     }
     :withdraw(pick) => :withdraw("O{pick % 8}")
     :sign_up(pick, sketch) => :sign_up(sketch.named(pick % 8))
+    :add(pick, sketch) => :change(:add(entry_for(sketch.named(pick % 8))))
+    :move(_, none, none) => none
+    :move(pick, start, at) => :change(:move(MoveEntry {
+      name: "M{pick % 8}",
+      start: start.map(it => hour(9, 30 * it)),
+      venue: at.map(it => field(it).name),
+    }))
+    :cancel(pick) => :change(:cancel("M{pick % 8}"))
   }
 }
 
@@ -65,8 +80,10 @@ fn keeps_the_rules(weekend: Weekend) -> Bool {
 }
 
 // Whenever the program is killed, the next run has to get the same slate back from the log.
-fn expect_it_restores(slate: Slate) {
-  restored = resume.restore(slate.weekend, Book.copy_history())
+fn expect_it_restores(filed: Weekend, slate: Slate) {
+  restored = resume.restore(filed, Book.copy_history())
+  expect restored.weekend == slate.weekend and restored.released == slate.released
+  expect slate.weekend == audit.after(filed, Book.copy_history().match_changes)
   expect restored.crews == slate.crews
   expect restored.roster == slate.roster and restored.declines == slate.declines
 }
@@ -83,7 +100,7 @@ fn should_apply(weekend: Weekend, event: Event) -> Bool {
     :reply(reply) => Book.find(reply.offer) is some(record) and record.ending is none
     :sign_up(details) => not names.has(details.name)
     :withdraw(name) => names.has(name)
-    :change(_) => panic("no sitting here changes a match")
+    :change(change) => audit.changed_match(weekend.fixtures, change) is not none
   }
 }
 
@@ -96,6 +113,8 @@ fn Desk.hear(edit self, event: Event) {
   }
 
   expect is_valid
+  written = Book.copy_history().unsent.filter(it => it.id > last_id)
+  expect written.map(it => it.kind is :offer).is_sorted()
   Outbox.timeline.push(:applied(event, last_id))
 }
 
@@ -113,7 +132,7 @@ fn play(weekend: Weekend, turns: [Turn]) -> Slate {
         }
       }
 
-      expect_it_restores(desk.slate)
+      expect_it_restores(weekend, desk.slate)
     }
 
     Outbox.blocked_region = none
@@ -150,7 +169,7 @@ fn reported_slots(text: Str) -> List<Text> {
   slots
 }
 
-fn expect_a_clean_close(slate: Slate) {
+fn expect_a_clean_close(filed: Weekend, slate: Slate) {
   offers = Book.copy_history().offers
   expect offers.all(it => it.ending is not none)
 
@@ -168,21 +187,23 @@ fn expect_a_clean_close(slate: Slate) {
   expect not text.cut_text("\nUNFILLED (").0.contains("open, as ")
 
   // No message broke a rule as it came. Once they all have, people expect just what the slate says.
-  expected = inbox.expectations(slate.weekend, Outbox.timeline)
+  expected = inbox.expectations(filed, Outbox.timeline)
   if not Book.is_settled() { return }
   expect expected.sorted() == accepted_slots(slate).sorted()
   expect Archive.saved == Book.copy_history()
   for record in offers {
     kinds = Outbox.delivered.filter(it => it.offer == record.number).map(it => it.kind)
     expect kinds.first() == :offer
-    expect kinds.has(:withdrawal) == (record.ending?.outcome is some(:withdrawn(_)))
+    is_released =
+      record.ending?.outcome == :accepted and not record.is_given_up and not audit.stands(record)
+    expect kinds.has(:withdrawal) == (record.ending?.outcome is some(:withdrawn(_)) or is_released)
   }
 }
 
 fn expect_a_sound_sitting(weekend: Weekend, turns: [Turn]) {
   slate = always(() => keeps_the_rules(weekend), () => play(weekend, turns))
   expect Book.is_settled()
-  expect_a_clean_close(slate)
+  expect_a_clean_close(weekend, slate)
   expect Outbox.delivered.size == Archive.saved.message_count
 }
 
@@ -207,6 +228,25 @@ test "the rules hold at each step of a crowded sitting" (seed: u64) {
   var rng = random.new(seed)
   weekend = crowded(edit rng, 7, 6).weekend()
   expect_a_sound_sitting(weekend, List.filled_by(24, _ => likely_turn(edit rng)))
+}
+
+// There are more acceptances here, for the changes to release.
+fn likely_turn_with_changes(edit rng: Rng) -> Turn {
+  pick = u8(rng.below(8))
+  match rng.below(12) {
+    0..=3 => :act(:reply(:accept, pick))
+    4..=5 => :act(:move(pick, rng.below(10), none))
+    6 => :act(:move(pick, none, rng.below(3)))
+    7 => :act(:add(pick, crowded(edit rng, 1, 0).fixtures[0]))
+    8 if rng.below(2) == 0 => :act(:cancel(pick))
+    else => likely_turn(edit rng)
+  }
+}
+
+test "the rules hold at each step of a crowded sitting whose matches change" (seed: u64) {
+  var rng = random.new(seed)
+  weekend = crowded(edit rng, 5, 6).weekend()
+  expect_a_sound_sitting(weekend, List.filled_by(30, _ => likely_turn_with_changes(edit rng)))
 }
 
 fn busy_weekend() -> Weekend {
@@ -238,14 +278,31 @@ test "the rules hold at each step when saves and sends fail, or come in another 
   ]
   turns = actions.map(it => Turn.act(it))
   slate = always(() => keeps_the_rules(weekend), () => simulate(() => play(weekend, turns)))
-  expect_a_clean_close(slate)
+  expect_a_clean_close(weekend, slate)
+}
+
+test "everyone is told of a move or a call-off, when saves and sends fail or come in another order" {
+  fixtures = [fixture("M0", hour(9), [1, 1]), fixture("M1", hour(12))]
+  weekend = weekend_of(fixtures, [official("O0"), official("O1", region: "south")])
+  turns: List<Turn> = [
+    :unblock,
+    :act(:reply(:accept, 0)),
+    :act(:reply(:accept, 1)),
+    :act(:move(0, 6, none)),
+    :act(:reply(:accept, 2)),
+    :act(:cancel(1)),
+    :act(:reply(:accept, 0)),
+  ]
+  slate = always(() => keeps_the_rules(weekend), () => simulate(() => play(weekend, turns)))
+  expect_a_clean_close(weekend, slate)
 }
 
 test "an offer is withdrawn before its official gets one that clashes with it, whatever fails" {
   fixtures = [fixture("A", hour(9)), fixture("B", hour(9), away: "Town")]
   officials = [official("O0"), official("O1", region: "south"), official("O2", conflict: "Town")]
   turns: List<Turn> = [:act(:withdraw(1))]
-  expect_a_clean_close(simulate(() => play(weekend_of(fixtures, officials), turns)))
+  weekend = weekend_of(fixtures, officials)
+  expect_a_clean_close(weekend, simulate(() => play(weekend, turns)))
   expect Book.find(1)?.ending?.outcome == :withdrawn(:reassigned)
 }
 
@@ -272,13 +329,13 @@ test "a region that's down holds up no other, and gets its messages in order onc
   })
 
   expect Book.is_settled()
-  expect_a_clean_close(slate)
+  expect_a_clean_close(busy_weekend(), slate)
   expect Outbox.delivered.filter(it => it.region == "north").map(it => it.id).is_sorted()
 }
 
 test "if a region never comes back, the session ends and its messages stay in the saved log" {
   Outbox.blocked_region = "north"
-  expect_a_clean_close(run(Slate.new(busy_weekend()), _ => {}))
+  expect_a_clean_close(busy_weekend(), run(Slate.new(busy_weekend()), _ => {}))
   expect not Book.is_settled()
   expect Archive.saved.offers.all(it => it.ending is not none)
   expect Archive.saved.unsent.size + Outbox.delivered.size == Archive.saved.message_count
