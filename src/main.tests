@@ -1036,3 +1036,67 @@ test "whoever a move released is asked first in later sittings too" with scenari
     ]
   })
 }
+
+test "whatever fails, after one more run Bo has lost just the matches that he's been told of"
+    with scenarios {
+  with_bo_booked(() => {
+    _ = simulate(() => sitting([`move {"name": "Y1", "start": "2027-01-09 14:00"}`, "cancel Y2"]))
+    result = sitting([])
+    expect result.exit_code == 0
+
+    (staffed, some(rest)) = result.stdout.cut_text("UNFILLED") else panic("it has that section")
+    told = outbox("north")
+    expect told.has("withdrawal 1 Bo") == not staffed.contains("Y1")
+    expect told.has("withdrawal 1 Bo") == rest.contains("14:00 to 15:00")
+    expect told.has("withdrawal 2 Bo") == not staffed.contains("Y2")
+    expect told.has("withdrawal 2 Bo") == rest.contains("CALLED OFF")
+  })
+}
+
+fn three_changes() -> Text {
+  "add {town_match("Y3", "16:00", "17:00")}\n"
+    + `move {"name": "Y1", "start": "2027-01-09 14:00", "venue": "Canal Road"}`
+    + "\ncancel Y2\n"
+}
+
+test "after a kill, the changes are kept, and only offers from after them can be answered"
+    with scenarios {
+  with_bo_booked(() => {
+    process = start_command("town.json w")
+    process.type_text(three_changes())
+    wait(5s)
+    process.signal(:kill)
+    _ = process.wait_for_exit(1m)
+
+    result = sitting(["accept 1 Bo", "accept 3 Bo", "accept 4 Bo"])
+    expect result.stderr == "slate: line 1: ignored, as offer 1 is from before Y1 moved\n"
+    expect slate_in(result.stdout) == """
+      SLATE (2 of 2 matches)
+      Y1, Town A v Town B, Sat 2027-01-09 14:00 to 15:00, Canal Road
+        referee: Bo
+      Y3, Town A v Town B, Sat 2027-01-09 16:00 to 17:00, Mill Park
+        referee: Bo
+
+      UNFILLED (0)
+
+      CALLED OFF (1)
+      Y2, Town A v Town B, Sat 2027-01-09 10:30 to 11:30, Mill Park
+
+      """
+    expect outbox("north") == ["offer 3 Bo", "withdrawal 1 Bo", "offer 4 Bo", "withdrawal 2 Bo"]
+  })
+}
+
+test "a damaged change is skipped or applied, and the next run has the same matches" (
+  position: u16,
+  new_byte: u8?,
+) with scenarios {
+  with_bo_booked(() => {
+    result = run_command("town.json w", input: damaged(three_changes(), position, new_byte))
+    complaints = result.stderr.lines().filter(it => not it.contains(": ignored, as "))
+    expect result.exit_code == if complaints.is_empty() { 0 } else { 1 }
+
+    again = sitting([])
+    expect again.exit_code == 0 and slate_in(again.stdout) == slate_in(result.stdout)
+  })
+}

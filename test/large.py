@@ -1,6 +1,7 @@
 #!/usr/bin/env python3
 # Plays the officials of a large weekend against the built program, $PROGRAM, through its outbox.
-# Then checks the accepted offers against the rules. Usage: large.py [MATCHES OFFICIALS]
+# Some matches change on the way. Then checks the accepted offers against the rules.
+# Usage: large.py [MATCHES OFFICIALS]
 import collections, datetime, itertools, json, math, os, pathlib, random, subprocess, sys, time
 
 MATCH_COUNT, OFFICIAL_COUNT = map(int, sys.argv[1:] or (600, 350))
@@ -66,6 +67,21 @@ def answer(offer):
     return f"{'decline' if roll < 0.15 else 'accept'} {offer['offer']} {offer['to']}"
 
 
+def change_a_match():
+    roll, fresh = rng.random(), new_match(len(matches) + len(called_off))
+    if roll < 0.25:
+        matches[fresh["name"]] = fresh
+        return f"add {json.dumps(fresh)}"
+    match = matches[rng.choice(sorted(matches))]
+    if roll < 0.5:
+        called_off.append(matches.pop(match["name"]))
+        return f"cancel {match['name']}"
+    length = minute_of(match["end"]) - minute_of(match["start"])
+    end = clock(minute_of(fresh["start"]) - minute_of(clock(0)) + length)
+    match.update(start=fresh["start"], end=end, venue=fresh["venue"])
+    return "move " + json.dumps({key: match[key] for key in ("name", "start", "venue")})
+
+
 def collect_mail():
     messages = []
     for path in sorted(pathlib.Path("w/outbox").glob("*/[0-9]*.jsonl")):
@@ -91,7 +107,7 @@ clubs = {f"C{n}": [f"C{n} T{t}" for t in range(10)] for n in range(40)}
 club_of = {team: club for club, teams in clubs.items() for team in teams}
 matches = {m["name"]: m for m in map(new_match, range(MATCH_COUNT))}
 officials = {o["name"]: o for o in map(new_official, range(OFFICIAL_COUNT))}
-gone, mail = set(), []
+gone, mail, called_off = set(), [], []
 pathlib.Path("weekend.json").write_text(json.dumps({
     "rest_minutes": REST, "travel_kmh": KMH, "regions": REGIONS,
     "venues": [{"name": name, "location": at} for name, at in venues.items()],
@@ -115,6 +131,8 @@ for round_number in itertools.count():
     rng.shuffle(offers)
     for offer in offers:
         print(answer(offer), file=program.stdin)
+        if rng.random() < 0.05:
+            print(change_a_match(), file=program.stdin)
 program.stdin.close()
 assert program.wait() == 0, pathlib.Path("err").read_text()
 assert "can't" not in pathlib.Path("err").read_text()
@@ -123,14 +141,18 @@ collect_mail()
 log = json.loads(pathlib.Path("w/offers.json").read_text())["history"]["offers"]
 outcomes = {offer["number"]: offer["ending"]["outcome"] for offer in log}
 withdrawn = {n for n, outcome in outcomes.items() if outcome not in ("accepted", "declined")}
-assert {m["offer"] for m in mail if m["kind"] == "offer"} == set(outcomes)
-assert {m["offer"] for m in mail if m["kind"] == "withdrawal"} == withdrawn
+accepted = [o for o in log if outcomes[o["number"]] == "accepted" and not o["is_given_up"]]
+released = {offer["number"] for offer in accepted if "voided_by" in offer}
+asked = {m["offer"]: m["text"] for m in mail if m["kind"] == "offer"}
+assert set(asked) == set(outcomes)
+assert {m["offer"] for m in mail if m["kind"] == "withdrawal"} == withdrawn | released
 
 booked, crews = collections.defaultdict(list), collections.defaultdict(list)
-for offer in log:
-    if outcomes[offer["number"]] != "accepted" or offer["is_given_up"]:
+for offer in accepted:
+    if offer["number"] in released:
         continue
     match, official = matches[offer["match"]], officials[offer["official"]]
+    assert f"{match['start']} to {match['end'][-5:]}, {match['venue']}?" in asked[offer["number"]]
     sides = {match["home"], match["away"], club_of[match["home"]], club_of[match["away"]]}
     assert official["name"] not in gone and not sides & set(official["conflicts"]), offer
     assert official["grade"] >= [match["referee_grade"], *match["assistant_grades"]][offer["role"]]
@@ -145,5 +167,5 @@ for name, theirs in booked.items():
 assert all(len(roles) == len(set(roles)) for roles in crews.values())
 staffed = sum(len(crews[name]) == 1 + len(m["assistant_grades"]) for name, m in matches.items())
 assert staffed > MATCH_COUNT / 2
-assert pathlib.Path("out").read_text().startswith(f"SLATE ({staffed:,} of {MATCH_COUNT:,} matches)")
-print(f"{staffed} of {MATCH_COUNT} staffed, {len(log)} offers, {time.monotonic() - started:.1f} s")
+assert pathlib.Path("out").read_text().startswith(f"SLATE ({staffed:,} of {len(matches):,} matches)")
+print(f"{staffed} of {len(matches)} staffed, {len(log)} offers, {time.monotonic() - started:.1f} s")
