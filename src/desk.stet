@@ -1,20 +1,26 @@
 // The assignor's desk. It applies each event to the slate, and keeps one open offer for each slot
 // that's pencilled in.
 import ./event { Answer, Event, Reply }
-import ./ledger { Book, Disruption, Offer, Outcome, Record }
+import ./ledger { Book, Disruption, Offer, Outcome, Record, Withdrawal }
 import ./matcher { Matcher }
 import ./resume
 import ./slate {
   Slate, Slot, is_enrolled, keeps_acceptances, only_changes, same_accepted, same_details,
 }
-import ./weekend { Invalid, MatchChange, Official, Stale, is_as_given, name_key, second_spelling }
+import ./weekend {
+  Invalid, MatchChange, Official, Stale, is_as_given, is_changed, name_key, second_spelling,
+}
 
 // It holds offers, so it can't be dropped either. Every path has to end in `close`.
-pub type Desk { pub readonly slate: Slate, matcher: Matcher, pending: Map<Int, Pending> }
-  claim every number, pending in @pending { pending.offer.number == number }
+pub type Desk { pub readonly slate: Slate, matcher: Matcher, pending: OpenOffers }
   claim every method except [apply, change_match] {
     identical(@slate.weekend, old @slate.weekend) and keeps_acceptances(old @slate, @slate)
   }
+
+// These are a type of their own, so that it's plain that making or ending one can't touch the
+// slate.
+type OpenOffers { by_number: Map<Int, Pending> }
+  claim every number, pending in @by_number { pending.offer.number == number }
 
 type Pending { offer: Offer, slot: Slot, official: Size }
 
@@ -25,11 +31,11 @@ pub fn Desk.open(take slate: Slate) -> Desk {
   claim before Book.end(_, outcome) { outcome is :withdrawn(_) }
 
   matcher = Matcher.new(slate.weekend)
-  var desk = Desk { slate, matcher, pending: Map() }
+  var desk = Desk { slate, matcher, pending: OpenOffers { by_number: Map() } }
   for offer in take Book.inherit_open_offers() {
     record = Book.find(offer.number) else panic("an offer is in the log")
     (slot, official) = resume.locate(desk.slate, record) else panic("the slate fits the log")
-    desk.hold(Pending { offer, slot, official })
+    desk.pending.hold(Pending { offer, slot, official })
   }
 
   desk.rematch()
@@ -51,7 +57,7 @@ pub fn Desk.close(take self) -> Slate {
   claim before Book.end(_, outcome) { outcome is :withdrawn(_) }
 
   Desk { slate, pending, .. } = take self
-  for _, unanswered in take pending {
+  for _, unanswered in take pending.by_number {
     Pending { offer, slot, .. } = take unanswered
     Book.end(take offer, :withdrawn(:no_reply), slate.weekend.fixtures[slot.fixture])
   }
@@ -82,13 +88,25 @@ pub fn Desk.apply(edit self, event: Event) {
     }
   }
 
-  // An accepted slot changes only if this event is its own official's withdrawal.
+  // An accepted slot changes only if this event is its own official's withdrawal, or it moves or
+  // calls off that very match.
   claim every f, crew in old @slate.crews {
     every r, seat in crew {
       if seat is :accepted(o) {
         @slate.crews[f][r] == seat
           or (event is :withdraw(name) and name == (old @slate.roster)[o].official.name)
+          or (event is :change(change)
+            and change is not :add(_)
+            and change.match_name() == (old @slate.weekend.fixtures)[f].name)
       }
+    }
+  }
+
+  // Nobody is left booked for a match that isn't as it was when they accepted.
+  claim every f, crew in @slate.crews {
+    if any seat in crew { seat is :accepted(_) } {
+      f < (old @slate.crews).size
+        and identical(@slate.weekend.fixtures[f], (old @slate.weekend.fixtures)[f])
     }
   }
 
@@ -108,7 +126,9 @@ pub fn Desk.apply(edit self, event: Event) {
   }
 
   claim before Book.note_withdrawal(name) { event is :withdraw(given) and given == name }
-  claim before Book.note_match_change(change) { event is :change(given) and given == change }
+  claim before Book.note_match_change(change, fixture) {
+    event is :change(given) and given == change and fixture.name == change.match_name()
+  }
 
   claim if succeeds {
     match event {
@@ -129,11 +149,11 @@ pub fn Desk.apply(edit self, event: Event) {
   claim if succeeds {
     match event {
       :reply(reply) => identical(@slate.roster, old @slate.roster)
-        and (old @pending).get(reply.offer) is some(pending)
+        and (old @pending.by_number).get(reply.offer) is some(pending)
         and is_answered(old @slate, @slate, pending.slot, reply.answer)
       :sign_up(given) => has_signed_up(old @slate, @slate, given)
       :withdraw(name) => has_withdrawn(old @slate, @slate, name)
-      :change(_) => identical(@slate.roster, old @slate.roster)
+      :change(change) => has_changed(old @slate, @slate, change)
     }
   }
 
@@ -176,13 +196,25 @@ spec fn has_withdrawn(before: Slate, after: Slate, name: Str) -> Bool {
     }
 }
 
+spec fn has_changed(before: Slate, after: Slate, change: MatchChange) -> Bool {
+  identical(after.roster, before.roster) and any at in 0..after.crews.size {
+    is_changed(before.weekend, after.weekend, change, at)
+      and every pair in before.declines { pair.1 == at or after.declines.has(pair) }
+  }
+}
+
 fn Desk.apply_reply(edit self, reply: Reply) {
+  claim if succeeds {
+    (old @pending.by_number).get(reply.offer) is some(pending)
+      and is_answered(old @slate, @slate, pending.slot, reply.answer)
+  }
+
   check_reply(reply, Book.find(reply.offer))
   match reply.answer {
     // An acceptance frees nobody, so there's nothing to rematch.
-    :accept => @slate.accept(@end_offer(reply.offer, :accepted))
+    :accept => @slate.accept(@pending.end(@slate, reply.offer, :accepted))
     :decline => {
-      @slate.decline(@end_offer(reply.offer, :declined))
+      @slate.decline(@pending.end(@slate, reply.offer, :declined))
       @rematch()
     }
   }
@@ -231,10 +263,7 @@ fn Desk.withdraw(edit self, name: Str) {
 
   @slate.remove_official(official)
   Book.note_withdrawal(name)
-  for number in @offers_where(pending => pending.official == official) {
-    _ = @end_offer(number, :withdrawn(:official_left))
-  }
-
+  @pending.withdraw_where(@slate, :official_left, it => it.official == official)
   @rematch()
 }
 
@@ -244,10 +273,7 @@ fn Desk.change_match(edit self, change: MatchChange) {
 
   // A match that's just been added has no offers, so then this withdraws and releases nothing.
   why = Disruption.of(@slate.weekend.fixtures[changed]).withdrawal
-  for number in @offers_where(pending => pending.slot.fixture == changed) {
-    _ = @end_offer(number, :withdrawn(why))
-  }
-
+  @pending.withdraw_where(@slate, why, it => it.slot.fixture == changed)
   Book.note_match_change(change, @slate.weekend.fixtures[changed])
   @rematch(if change is :move(_) { changed } else { none })
 }
@@ -258,53 +284,64 @@ fn Desk.rematch(edit self, just_moved: Size? = none) {
   claim only_rematched(old @slate, @slate)
 
   @matcher.rematch(edit @slate, just_moved)
-  for number in @offers_where(it => @slate.seat(it.slot) != :offered(it.official)) {
-    _ = @end_offer(number, :withdrawn(:reassigned))
+  @pending.withdraw_where(@slate, :reassigned, it => @slate.seat(it.slot) != :offered(it.official))
+  @pending.make_missing(@slate)
+}
+
+fn OpenOffers.withdraw_where(
+  edit self,
+  slate: Slate,
+  why: Withdrawal,
+  is_wanted: fn(Pending) -> Bool,
+) {
+  var numbers = List<Int>()
+  for number, pending in @by_number {
+    if is_wanted(pending) { numbers.push(number) }
   }
 
+  for number in numbers.sorted() { _ = @end(slate, number, :withdrawn(why)) }
+}
+
+// Makes an offer for each slot that's pencilled in and has none.
+fn OpenOffers.make_missing(edit self, slate: Slate) {
   var on_offer = Set<Slot>()
-  for _, pending in @pending { on_offer.add(pending.slot) }
-  for fixture in 0..@slate.crews.size {
-    for role in 0..@slate.crews[fixture].size {
+  for _, pending in @by_number { on_offer.add(pending.slot) }
+  for fixture in 0..slate.crews.size {
+    for role in 0..slate.crews[fixture].size {
       slot = Slot { fixture, role }
-      if @slate.seat(slot) is :offered(official) and not on_offer.has(slot) {
-        @make_offer(slot, official)
+      if slate.seat(slot) is :offered(official) and not on_offer.has(slot) {
+        @make(slate, slot, official)
       }
     }
   }
 }
 
-fn Desk.offers_where(self, is_wanted: fn(Pending) -> Bool) -> List<Int> {
-  var numbers = List<Int>()
-  for number, pending in @pending {
-    if is_wanted(pending) { numbers.push(number) }
-  }
-
-  numbers.sorted()
-}
-
-fn Desk.make_offer(edit self, slot: Slot, official: Size) {
-  proved require @slate.has(slot) and @slate.seat(slot) == :offered(official)
+fn OpenOffers.make(edit self, slate: Slate, slot: Slot, official: Size) {
+  proved require slate.has(slot) and slate.seat(slot) == :offered(official)
 
   claim before Book.make_offer(person, fixture, role) {
-    identical(person, (old @slate.roster)[official].official)
-      and identical(fixture, (old @slate.weekend.fixtures)[slot.fixture])
+    identical(person, slate.roster[official].official)
+      and identical(fixture, slate.weekend.fixtures[slot.fixture])
       and role == slot.role
   }
 
-  fixture = @slate.weekend.fixtures[slot.fixture]
-  offer = Book.make_offer(@slate.roster[official].official, fixture, slot.role)
+  fixture = slate.weekend.fixtures[slot.fixture]
+  offer = Book.make_offer(slate.roster[official].official, fixture, slot.role)
   @hold(Pending { offer, slot, official })
 }
 
-fn Desk.hold(edit self, take pending: Pending) {
+fn OpenOffers.hold(edit self, take pending: Pending) {
   number = pending.offer.number
-  if take @pending.put(number, pending) is some(_twin) { panic("two offers have the same number") }
+  if take @by_number.put(number, pending) is some(_twin) {
+    panic("two offers have the same number")
+  }
 }
 
 // Returns the slot that the offer was for.
-fn Desk.end_offer(edit self, number: Int, outcome: Outcome) -> Slot {
-  Pending { offer, slot, .. } = @pending.swap_remove(number) else panic("the offer is open")
-  Book.end(take offer, outcome, @slate.weekend.fixtures[slot.fixture])
+fn OpenOffers.end(edit self, slate: Slate, number: Int, outcome: Outcome) -> Slot {
+  claim (old @by_number).get(number) is some(pending) and result == pending.slot
+
+  Pending { offer, slot, .. } = @by_number.swap_remove(number) else panic("the offer is open")
+  Book.end(take offer, outcome, slate.weekend.fixtures[slot.fixture])
   slot
 }

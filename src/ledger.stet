@@ -270,6 +270,28 @@ fn Ledger.note_withdrawal(edit self, name: Name) {
 fn Ledger.note_match_change(edit self, take change: MatchChange, fixture: Fixture) {
   claim identical(@history.match_changes, old @history.match_changes + [change])
 
+  // All of that match's offers are then over and void, and no other's is touched.
+  claim every at, before in old @history.offers {
+    if before.fixture == fixture.name {
+      before.ending is not none
+        and @history.offers[at].voided_by == (before.voided_by else Disruption.of(fixture))
+    } else {
+      @history.offers[at] == before
+    }
+  }
+
+  // Everyone who loses an acceptance is told, and there are no more messages than that.
+  claim every at, before in old @history.offers {
+    if before.is_booked() and not @history.offers[at].is_booked() {
+      any message in @history.unsent {
+        message.id > old @history.message_count and tells(message, before, :withdrawal)
+      }
+    }
+  }
+
+  claim @history.unsent.size - (old @history.unsent).size
+    == (old @history.offers).count(it => it.fixture == fixture.name and it.is_booked())
+
   disruption = Disruption.of(fixture)
   for at in 0..@history.offers.size {
     if @history.offers[at].fixture != fixture.name { continue }
@@ -290,7 +312,11 @@ spec fn has_queued(before: History, after: History, record: Record, kind: Messag
   after.unsent.size == before.unsent.size + 1
     and after.unsent.last() is some(message)
     and message.id == after.message_count == before.message_count + 1
-    and message.to == record.official
+    and tells(message, record, kind)
+}
+
+spec fn tells(message: Message, record: Record, kind: MessageKind) -> Bool {
+  message.to == record.official
     and message.region == record.region
     and message.offer == record.number
     and message.kind == kind

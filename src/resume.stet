@@ -37,6 +37,15 @@ pub fn restore(take weekend: Weekend, history: History) -> Slate {
 }
 
 fn with_changes(take weekend: Weekend, changes: [MatchChange]) -> Weekend {
+  // All that no change names is as the file says.
+  claim if succeeds {
+    identical(result, Weekend { ..weekend, fixtures: result.fixtures })
+      and result.fixtures.size >= weekend.fixtures.size
+      and every f, filed in weekend.fixtures {
+        identical(result.fixtures[f], filed) or any it in changes { it.match_name() == filed.name }
+      }
+  }
+
   var changed = weekend
   for change in changes {
     _ = changed.change_match(change) catch e {

@@ -1,6 +1,6 @@
 // Who holds each slot. Every change goes through this module, whose claims are the slate's rules.
 import ./travel
-import ./weekend { Fixture, MatchChange, Official, Weekend, name_key }
+import ./weekend { Fixture, MatchChange, Official, Weekend, is_changed, name_key }
 
 // A place in a crew. Both are positions: in the weekend's matches, and in that match's grades.
 pub data Slot { fixture: Size, role: Size }
@@ -356,6 +356,20 @@ pub fn Slate.remove_official(edit self, official: Size) {
 // Returns the position of the match that was changed. Every answer was for the match as it stood,
 // so all of its slots are then vacant, and its declines are forgotten.
 pub fn Slate.change_match(edit self, change: MatchChange) -> Size {
+  claim if fails { identical(self, old self) }
+  claim identical(@roster, old @roster)
+  claim if succeeds {
+    is_changed(old @weekend, @weekend, change, result)
+      and (every seat in @crews[result] { seat is :vacant })
+      and every f, crew in old @crews { f == result or @crews[f] == crew }
+  }
+
+  claim if succeeds {
+    every pair: (Size, Size) {
+      @declines.has(pair) == ((old @declines).has(pair) and pair.1 != result)
+    }
+  }
+
   fixture = @weekend.change_match(change)
   if change is :move(_) {
     for role, seat in @crews[fixture] {

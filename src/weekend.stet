@@ -110,6 +110,14 @@ pub MoveEntry is Json { null_is_none = false }
 // What the assignor has done to the matches, since the file itself stays as it is.
 pub type MatchChange = add(MatchEntry) | move(MoveEntry) | cancel(name: Text)
 
+pub spec fn MatchChange.match_name(self) -> Str {
+  match self {
+    :add(entry) => entry.name
+    :move(entry) => entry.name
+    :cancel(name) => name
+  }
+}
+
 // Input that can't be used. The message is for the assignor.
 pub data Invalid { message: Text }
 
@@ -279,6 +287,12 @@ fn MatchEntry.resolve(self, venues: [Venue], teams: Map<Text, Team>) -> Fixture 
 
 // Returns the position of the match that was changed.
 pub fn Weekend.change_match(edit self, change: MatchChange) -> Size {
+  claim if succeeds {
+    is_changed(old self, self, change, result)
+  } else {
+    identical(self, old self)
+  }
+
   match change {
     :add(entry) => {
       if @find_match(entry.name) is not none {
@@ -302,7 +316,50 @@ pub fn Weekend.change_match(edit self, change: MatchChange) -> Size {
   }
 }
 
+// Returns true if the match at this position has changed as the assignor said, and nothing else
+// has.
+pub spec fn is_changed(before: Weekend, after: Weekend, change: MatchChange, at: Size) -> Bool {
+  identical(after, Weekend { ..before, fixtures: after.fixtures })
+    and after.fixtures.size == before.fixtures.size + (if change is :add(_) { 1 } else { 0 })
+    and (every f, was in before.fixtures { f == at or identical(after.fixtures[f], was) })
+    and at < after.fixtures.size
+    and after.fixtures[at].name == change.match_name()
+    and match change {
+      :add(entry) => at == before.fixtures.size and is_added(before, entry, after.fixtures[at])
+      :move(entry) => is_moved(before.fixtures[at], after.fixtures[at], entry, before.venues)
+      :cancel(_) => not before.fixtures[at].is_called_off
+        and identical(after.fixtures[at], Fixture { ..before.fixtures[at], is_called_off: true })
+    }
+}
+
+spec fn is_added(before: Weekend, entry: MatchEntry, fixture: Fixture) -> Bool {
+  (every other in before.fixtures { other.name != entry.name })
+    and fixture.start == entry.start
+    and fixture.end == entry.end
+    and fixture.grades == [entry.referee_grade] + entry.assistant_grades
+    and fixture.venue.name == entry.venue
+    and (any venue in before.venues { identical(venue, fixture.venue) })
+    and before.teams.get(entry.home) == fixture.home
+    and before.teams.get(entry.away) == fixture.away
+    and entry.home != entry.away
+    and not fixture.is_called_off
+}
+
+spec fn is_moved(was: Fixture, now: Fixture, entry: MoveEntry, venues: [Venue]) -> Bool {
+  identical(now, Fixture { ..was, start: now.start, end: now.end, venue: now.venue })
+    and not was.is_called_off
+    and (now.start != was.start or now.venue.name != was.venue.name)
+    and now.start == (entry.start else was.start)
+    and now.end.minute - now.start.minute == was.end.minute - was.start.minute
+    and match entry.venue {
+      some(name) => now.venue.name == name and any venue in venues { identical(venue, now.venue) }
+      none => identical(now.venue, was.venue)
+    }
+}
+
 fn MoveEntry.applied_to(self, fixture: Fixture, venues: [Venue]) -> Fixture {
+  claim if succeeds { is_moved(fixture, result, self, venues) }
+
   if fixture.is_called_off {
     fail Invalid { message: "{@name} was called off, so it can't move" }
   }
