@@ -53,6 +53,10 @@ pub Record is Json { fixture as "match" }
 
 // Returns true if it was accepted, and nothing has released it since.
 pub fn Record.is_booked(self) -> Bool {
+  // Other claims rest on this function, so a slip in it mustn't change what they say.
+  claim result
+    == (@ending is some(it) and it.outcome is :accepted and not @is_given_up and @voided_by is none)
+
   @ending?.outcome == :accepted and not @is_given_up and @voided_by is none
 }
 
