@@ -2,8 +2,9 @@
 
 Staffs a weekend of matches with referees and assistants. It drafts a slate by augmenting paths,
 sends tentative offers through an outbox for each region, and rematches as officials decline, sign up
-and withdraw. When it stops, it withdraws the unanswered offers, and prints the slate, each unfilled
-match with its reason, and the log of offers.
+and withdraw, and as matches are added, moved and called off. When it stops, it withdraws the unanswered
+offers, and prints the slate, each unfilled match with its reason, any that are called off, and the log
+of offers.
 
 ## Running it
 
@@ -18,9 +19,12 @@ is one of these:
     decline OFFER NAME
     withdraw NAME
     signup JSON          (an official as in the weekend file, on one line)
+    add JSON             (a match as in the weekend file, on one line)
+    move JSON            ("name", with "start", "venue" or both)
+    cancel MATCH
 
-Run it again with the same file and folder to carry on, even after a crash. Acceptances, declines and
-the roster are kept, and the slots that are still empty are offered again.
+Run it again with the same file and folder to carry on, even after a crash. Acceptances, declines, the
+roster and changes to the matches are kept, and the slots that are still empty are offered again.
 
 It exits with 0 even if some matches are unfilled, 1 if it had to skip a line, 2 if it couldn't start,
 and 3 if the log, a message or the report couldn't be written. If the saved log may lack some lines, it
@@ -37,6 +41,23 @@ says which. Give those to the next run, or it will withdraw their offers as unan
 - `conflicts` names teams and clubs. They have to be listed in `clubs`, so a typo is refused.
 - A trip is the straight line between two venues at `travel_kmh`, so pick a speed that allows for the
   roads. The gap between two matches has to hold that trip plus `rest_minutes`.
+
+### Changing the matches
+Leave the weekend file as it is, since a folder only opens with the file that it started with. So
+**spare venues and teams have to be listed in the file beforehand.**
+
+    move {"name": "Y1", "start": "2027-01-09 11:00", "venue": "Canal Road"}
+    cancel Y2
+
+- An added match is checked as one in the file is. Its name has to be new, even among those called off.
+- A moved match keeps its length, teams and grades. Its open offers are withdrawn, its acceptances are
+  released, and its declines no longer count. It's tried before any other match, and whoever had accepted
+  a slot is asked for it first, whenever they're free. They have to accept again.
+- A match that's called off loses its offers and acceptances too, and can't be moved or offered again.
+  The report lists it under `CALLED OFF`.
+- Each offer or acceptance that's lost sends its official a `withdrawal`, which says what happened.
+- These are ignored with a note: a move to where and when the match already is, calling it off again, and
+  a reply to an offer from before it moved or was called off.
 
 ### Officials' names
 Two names are alike if they differ only in case, or in whether an accented letter is typed as one
@@ -56,34 +77,41 @@ character or two. Accents count, so `Zoë` and `Zoe` are two people.
 ## What's certain
 **Proved**
 - The matches, their teams and clubs, and each official's grade, conflicts and hours are as the weekend
-  file or the sign-up gave them. Nothing changes an official's details, except that they withdraw and
+  file or the sign-up gave them. Only `add`, `move` and `cancel` change a match, and each changes just the
+  one that it names, as it says. Nothing changes an official's details, except that they withdraw and
   sign up again. This starts from the decoded JSON. Reading dates and lines of input, refusing a region,
-  venue, club, team or match that's listed twice, and rebuilding the roster for a later sitting are only
-  tested.
+  venue, club, team or match that's listed twice, and rebuilding the roster and the changed matches for a
+  later sitting are only tested.
 - No weekend file or new sign-up adds an official whose name is the same as another's, or like it. Which
   names count as alike, and that others aren't refused, are only tested.
 - A weekend file that's taken has no team against itself, and no region's name of over 255 characters.
   That a refused file leaves the folder alone is only tested.
 - The slate never has anyone in a match with a team or club that they conflict with, above their grade,
-  outside their hours, or that they declined, or anywhere while they're withdrawn. Nor is an offer ever
-  made that breaks the conflict, grade or hours rule.
+  outside their hours, that's called off, or that they declined since it last moved, or anywhere while
+  they're withdrawn. Nor is an offer ever made that breaks the conflict, grade or hours rule, or for a
+  match that's called off.
 - Any two of an official's matches on the slate leave time for the trip and the rest. Working out a
   trip's length is only tested.
-- No path, rematch or event changes an accepted slot, except that official's own withdrawal. A rematch
-  leaves no covered match uncovered. An event that's refused leaves the roster and the slate as they
-  were, logs nothing and queues no message.
-- A reply counts only if the log has that offer as open, and as made to its sender. That the slot which
-  it then fixes or reopens is the one in the log is only tested. Nothing but a reply logs an answer.
+- No path, rematch or event changes an accepted slot, except that official's own withdrawal, or moving
+  or calling off that very match. A rematch leaves no covered match uncovered. An event that's refused or
+  ignored leaves the matches, the roster and the slate as they were, logs nothing and queues no message.
+- When a match moves or is called off, none of its slots stays accepted. Logging that voids all of its
+  offers so far, and no other match's, and queues a withdrawal for each acceptance that still stood. That
+  its open offers have been withdrawn by then is checked on every change.
+- A reply counts only if the log has that offer as open and not void, and as made to its sender. That
+  the slot which it then fixes or reopens is the one in the log is only tested. Nothing but a reply logs
+  an answer.
 - While it runs, the log never loses an offer, or changes its official, match or role, or how it ended.
-  An acceptance is marked as given up when its own official withdraws, and at no other time.
+  An acceptance is marked as given up when its own official withdraws while it stands, and at no other
+  time.
 - Each offer, and each withdrawal of one, queues one message to that official. A message goes out only
   once the log has been saved up to its id, and stays queued until its region has been sent up to its id.
   Its wording, and the files that a save or a send writes, are only tested.
 - A sitting ends with code 3 unless the log's latest version has been saved and no message is queued.
   Which lines it then asks for again is only tested.
-- The slate that's rebuilt for a later sitting has all the log's open offers, declines and standing
-  acceptances, or the log is refused. Reading the log's file, and that a good log isn't refused or added
-  to, are only tested.
+- The slate that's rebuilt for a later sitting has all the log's open offers, and the declines and
+  acceptances that still stand, or the log is refused. Reading the log's file, and that a good log isn't
+  refused or added to, are only tested.
 
 **Checked by the compiler:** every offer is accepted, declined or withdrawn before the command returns.
 A kill, a power cut or a panic skips that, and after exit code 3 the saved log or the officials may not
@@ -96,9 +124,9 @@ which doesn't is never applied.
 - That the open offers are just the slate's, so that nobody holds two that clash. In generated sittings,
   and in some where saves and sends fail, the rules are checked on the log at each step, and on the
   messages in the order that they arrive. At the end, what officials were told has to match the slate
-  and the report.
-- That a valid reply, sign-up or withdrawal is applied, even just before a signal, and that a run after
-  a crash finishes the job.
+  and the report, down to the time and venue that each accepted.
+- That a valid line is applied, even just before a signal, and that a run after a crash finishes the job.
+- Who is asked first, that a moved match is tried first, and that withdrawals come before the new offers.
 - The reasons in the report, and the command line.
 - That the search finds paths. Against a model that tries every chain, it finds one whenever a match is
   one official short and moving up to three, each out of at most one covered match, would cover it. It
@@ -107,3 +135,4 @@ which doesn't is never applied.
 
 A rematch takes about 30 ms with 600 matches and too few officials, and about 0.1 s with 1,000. It
 grows fastest when many share a kickoff: with just three kickoffs, 0.4 s with 1,200 and 3 s with 2,400.
+Adding, moving or calling off a match costs one rematch.
