@@ -1,9 +1,9 @@
 # Notes
 
 ## Open questions about the spec
-- **Should someone be held back for a moved match?** It's tried first only in the rematch after its move.
-  In any other, as when a later sitting starts, a match with an earlier kickoff may ask its old crew
-  first. They're then not free for it, and someone else is asked.
+- **What if someone in the crew has a conflict with a match's new team?** The `teams` ticket keeps the crew
+  and sends no message, but rule 2 outranks it. So the change is made, and that official alone loses their
+  offer or acceptance, and is told. Should the line be skipped instead?
 
 ## Rules that must always hold
 1. Every offer ends as accepted, declined or withdrawn. None is left dangling when the command stops.
@@ -18,8 +18,11 @@
 8. No weekend file or new sign-up adds an official whose name is like another's.
 9. A sign-up that's refused leaves the roster, the slate, the log and the outbox as they were.
 10. Nobody is on the final slate for a time or venue that they didn't accept.
-11. Everyone who loses an offer or an acceptance to a move or a call-off is told.
+11. Everyone who loses an offer or an acceptance to a move, a call-off or a change of teams is told.
 12. Adding, moving or calling off a match never changes an acceptance for another match.
+13. Changing a match's teams never changes any match's time, venue or grades, or an acceptance for another
+    match.
+14. A `teams` line that's skipped or ignored changes nothing.
 
 ## Other rules
 - A match is covered if every slot, the referee's and each assistant's, is offered or accepted. So nobody
@@ -31,6 +34,8 @@
 - Match times have no zone, and the clocks are taken not to change between two matches.
 - A match that has just moved is tried first, then those that have part of a crew, and then the rest by
   kickoff. Youth and adult matches differ only in their grades and crews, and neither has priority.
+- Nobody is held back for a moved match. It's tried first only in the rematch after its move. In any other,
+  as when a later sitting starts, a match with an earlier kickoff may ask its old crew first.
 - The last official whose acceptance of a slot a move released is asked for it, if they're free when it's
   filled. They get that slot, and not another in the crew, unless a chain needs them elsewhere. Someone
   who holds an offer that clashes isn't free, and nobody's offer is withdrawn just to bring them back.
@@ -51,8 +56,11 @@
   It counts until the match moves.
 - An acceptance can't be changed to a decline. The official has to withdraw, which releases all their
   slots. Those offers stay in the log as accepted, marked as given up. Nothing else frees an accepted slot,
-  except that its own match moves or is called off.
+  except that its own match moves, is called off, or gets a team that its official has a conflict with.
 - Moving a match back is one more move, and brings back no acceptance or decline.
+- A change of teams isn't a move: the match isn't tried first, and nor is anyone whom it released. Changing
+  the teams back brings back no acceptance, though that official may be asked again.
+- A `teams` line for a match that's called off is skipped, even if it gives the teams that the match has.
 - Venues and matches are told apart by their exact names, so a move between two pitches at one location
   is a move. A `start` or a `venue` of `null` is a wrong line.
 - A reply to a withdrawn offer, or a repeated reply or withdrawal, is ignored with a note on standard
