@@ -1,7 +1,7 @@
 // Checks a log of offers against the spec's words. It shares no logic with the slate, and works out
 // a trip from where the samples put their venues.
 import ./ledger { History, Record }
-import ./samples { field, fixture, hour, official, weekend_of }
+import ./samples { field, fixture, hour, official, team_of, weekend_of }
 import ./weekend { Fixture, MatchChange, Official, Weekend }
 
 // Returns true if the official may be expecting to turn up.
@@ -41,6 +41,16 @@ pub fn changed_match(fixtures: [Fixture], change: MatchChange) -> Fixture? {
     :cancel(name) => {
       was = try fixtures.first_where(it => it.name == name and not it.is_called_off)
       Fixture { ..was, is_called_off: true }
+    }
+    :teams(entry) => {
+      was = try fixtures.first_where(it => it.name == entry.name and not it.is_called_off)
+      now = Fixture {
+        ..was,
+        home: team_of((entry.home else was.home.name).trim_suffix(" U12")),
+        away: team_of((entry.away else was.away.name).trim_suffix(" U12")),
+      }
+
+      if now == was or now.home == now.away { none } else { now }
     }
   }
 }

@@ -126,7 +126,7 @@ pub fn Desk.apply(edit self, event: Event) {
   }
 
   claim before Book.note_withdrawal(name) { event is :withdraw(given) and given == name }
-  claim before Book.note_match_change(change, fixture) {
+  claim before Book.note_match_change(change, fixture, _) {
     event is :change(given) and given == change and fixture.name == change.match_name()
   }
 
@@ -271,10 +271,9 @@ fn Desk.change_match(edit self, change: MatchChange) {
   changed = @slate.change_match(change)
   @matcher.update(@slate.weekend, changed)
 
-  // A match that's just been added has no offers, so then this withdraws and releases nothing.
-  why = Disruption.of(@slate.weekend.fixtures[changed]).withdrawal
-  @pending.withdraw_where(@slate, why, it => it.slot.fixture == changed)
-  Book.note_match_change(change, @slate.weekend.fixtures[changed])
+  why = Disruption.of(change).withdrawal
+  @pending.withdraw_where(@slate, why, it => @slate.seat(it.slot) is :vacant)
+  Book.note_match_change(change, @slate.weekend.fixtures[changed], @slate.conflicted(changed))
   @rematch(if change is :move(_) { changed } else { none })
 }
 

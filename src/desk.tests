@@ -105,6 +105,29 @@ test "a moved match gets its official back before an earlier match can ask them"
     == ["Bo B accepted", "Bo B open"]
 }
 
+const town_in_a = `teams {"name": "A", "away": "Town U12"}`
+
+test "an offer from before a change of teams can still be accepted" {
+  expect log_after([town_in_a, "accept 1 Ann"]) == ["Ann A accepted", "Bo B open"]
+  expect Book.copy_history().unsent.map(it => it.kind) == [:offer, :offer, :withdrawal]
+}
+
+test "a new conflict withdraws an open offer, and the next offer gives the new teams" {
+  expect log_after(["withdraw Ann", "signup {json.encode(official("Di"))}", town_in_a])[2..]
+    == ["Cy A withdrawn(new_conflict)", "Di A open"]
+  expect Book.copy_history().unsent[4..6].map(it => "{it.kind} {it.to}: {it.text}") == [
+    "withdrawal Cy: Offer 3, for A, is withdrawn: the official has a conflict with the new teams, "
+      + "Rovers U12 v Town U12.",
+    "offer Di: Can you be referee for A, Rovers U12 v Town U12, "
+      + "Thu 1970-01-01 09:00 to 10:00, Field 0? Reply 'accept 4 Di' or 'decline 4 Di'.",
+  ]
+}
+
+test "a match is offered to someone whose conflict has dropped out" {
+  expect log_after(["accept 1 Ann", "decline 2 Bo", `teams {"name": "B", "home": "Rovers U12"}`])
+    == ["Ann A accepted", "Bo B declined", "Cy B open"]
+}
+
 test "an event that can't be applied changes nothing" {
   var desk = open_desk()
   for line in ["decline 2 Bo", "accept 3 Bo", "withdraw Cy"] { expect desk.hear(line) == "" }

@@ -1,6 +1,6 @@
 // What officials and the assignor say while the command runs. Each line of input is one event.
 import json
-import ./weekend { Invalid, MatchChange, MatchEntry, MoveEntry, Official }
+import ./weekend { Invalid, MatchChange, MatchEntry, MoveEntry, Official, TeamsEntry }
 
 pub type Answer = accept | decline
 
@@ -17,11 +17,12 @@ pub fn parse(line: [u8]) -> Event {
   if verb == "signup" { return :sign_up(decode<Official>(rest)) }
   if verb == "add" { return :change(:add(decode<MatchEntry>(rest))) }
   if verb == "move" { return :change(:move(decode<MoveEntry>(rest))) }
+  if verb == "teams" { return :change(:teams(decode<TeamsEntry>(rest))) }
   if verb == "cancel" and not rest.is_empty() { return :change(:cancel(rest)) }
 
   fail Invalid {
     message: "expected accept OFFER NAME, decline OFFER NAME, withdraw NAME, signup JSON, "
-      + "add JSON, move JSON or cancel MATCH",
+      + "add JSON, move JSON, teams JSON or cancel MATCH",
   }
 }
 

@@ -13,17 +13,22 @@ pub table Withdrawal | reason: Str {
   no_reply           | "no reply came before the slate closed"
   match_moved        | "the match moved"
   match_called_off   | "the match was called off"
+  new_conflict       | "the official has a conflict with the new teams"
 }
 
-// What can happen to a match that makes its offers and their answers void.
+// What can happen to a match that makes an offer and its answer void.
 pub table Disruption | withdrawal: Withdrawal | happened: Str    | then_happened: Str {
   moved              | :match_moved           | "moved"          | "then moved"
   called_off         | :match_called_off      | "was called off" | "was then called off"
+  new_conflict       | :new_conflict          | "changed teams"  | "then changed teams, which made a conflict"
 }
 
-// Returns what has happened to a match that has just changed.
-pub fn Disruption.of(fixture: Fixture) -> Disruption {
-  if fixture.is_called_off { :called_off } else { :moved }
+pub fn Disruption.of(change: MatchChange) -> Disruption {
+  match change {
+    :add(_) | :move(_) => :moved  // A match that's just been added has no offers to void.
+    :cancel(_) => :called_off
+    :teams(_) => :new_conflict
+  }
 }
 
 pub type Outcome = accepted | declined | withdrawn(Withdrawal)
@@ -46,7 +51,7 @@ pub data Record {
   offered_at: Moment,
   ending: Ending? = none,
   is_given_up: Bool = false,      // They accepted, and later withdrew from the weekend.
-  voided_by: Disruption? = none,  // The first that came after the offer, however that had ended.
+  voided_by: Disruption? = none,  // The first change to its match that voided it.
 }
 
 pub Record is Json { fixture as "match" }
@@ -59,6 +64,9 @@ pub fn Record.is_booked(self) -> Bool {
 
   @ending?.outcome == :accepted and not @is_given_up and @voided_by is none
 }
+
+// Returns true if its official may be expecting to work the match.
+fn Record.stands(self) -> Bool { @ending is none or @is_booked() }
 
 // Returns what happened to the match, if that's what released an acceptance.
 pub fn Record.released_by(self) -> Disruption? {
@@ -269,16 +277,22 @@ fn Ledger.note_withdrawal(edit self, name: Name) {
   @touch()
 }
 
-// Voids the match's offers, and tells those whose acceptances that releases. Its open offers have
-// to be withdrawn first. The fixture is the match as the change has left it.
-fn Ledger.note_match_change(edit self, take change: MatchChange, fixture: Fixture) {
+// Voids the offers that a change undoes, and tells those whose acceptances that releases. Any open
+// ones have to be withdrawn first. The fixture is the match as the change has left it, and
+// `conflicted` names all who have a conflict with that.
+fn Ledger.note_match_change(
+  edit self,
+  take change: MatchChange,
+  fixture: Fixture,
+  conflicted: [Name],
+) {
   claim identical(@history.match_changes, old @history.match_changes + [change])
 
   // All of that match's offers are then over and void, and no other's is touched.
   claim every at, before in old @history.offers {
     if before.fixture == fixture.name {
       before.ending is not none
-        and @history.offers[at].voided_by == (before.voided_by else Disruption.of(fixture))
+        and @history.offers[at].voided_by == (before.voided_by else Disruption.of(change))
     } else {
       @history.offers[at] == before
     }
@@ -296,11 +310,17 @@ fn Ledger.note_match_change(edit self, take change: MatchChange, fixture: Fixtur
   claim @history.unsent.size - (old @history.unsent).size
     == (old @history.offers).count(it => it.fixture == fixture.name and it.is_booked())
 
-  disruption = Disruption.of(fixture)
+  disruption = Disruption.of(change)
   for at in 0..@history.offers.size {
     if @history.offers[at].fixture != fixture.name { continue }
     record = copy @history.offers[at]
-    if record.ending is none { panic("a match's open offers are withdrawn when it changes") }
+
+    // New teams leave the other offers standing, and even a conflicted official's decline.
+    if change is :teams(_) and not (conflicted.has(record.official) and record.stands()) {
+      continue
+    }
+
+    if record.ending is none { panic("an open offer is withdrawn before it's voided") }
     if record.voided_by is none { @history.offers[at].voided_by = disruption }
     if record.is_booked() {
       @queue(record, :withdrawal, withdrawal_text(record, disruption.withdrawal, fixture))
@@ -401,6 +421,11 @@ fn offer_text(record: Record, fixture: Fixture) -> Text {
 }
 
 fn withdrawal_text(record: Record, why: Withdrawal, fixture: Fixture) -> Text {
-  destination = if why is :match_moved { " to {fixture.when_and_where()}" } else { "" }
-  "Offer {record.number}, for {record.fixture}, is withdrawn: {why.reason}{destination}."
+  news = match why {
+    :match_moved => " to {fixture.when_and_where()}"
+    :new_conflict => ", {fixture.sides()}"
+    :reassigned | :official_left | :no_reply | :match_called_off => ""
+  }
+
+  "Offer {record.number}, for {record.fixture}, is withdrawn: {why.reason}{news}."
 }

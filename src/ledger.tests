@@ -37,7 +37,7 @@ test "whatever releases an acceptance first stays in the log, and only a release
   for name in ["Ann", "Bo"] { Book.end(offer_to(name), :accepted, the_match()) }
   Book.end(offer_to("Cy"), :declined, the_match())
   Book.note_withdrawal("Ann")
-  Book.note_match_change(:cancel("M"), Fixture { ..the_match(), is_called_off: true })
+  Book.note_match_change(:cancel("M"), Fixture { ..the_match(), is_called_off: true }, [])
   Book.note_withdrawal("Bo")
 
   history = Book.copy_history()

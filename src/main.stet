@@ -45,8 +45,8 @@ claim never uses Book.mark_sent except [session.keep_sending]
 
 // Staffs a weekend of matches. Sends offers to FOLDER/outbox, and reads these lines from standard
 // input until it ends, or until Ctrl-C: accept OFFER NAME, decline OFFER NAME, withdraw NAME,
-// signup JSON, add JSON, move JSON and cancel MATCH. Then withdraws the unanswered offers, and
-// prints the slate. Run it again with the same folder to carry on.
+// signup JSON, add JSON, move JSON, teams JSON and cancel MATCH. Then withdraws the unanswered
+// offers, and prints the slate. Run it again with the same folder to carry on.
 data Options {
   weekend: cli.File,  // a JSON file of matches and officials
   folder: cli.File,   // where the outbox, the log of offers and the report go

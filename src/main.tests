@@ -712,7 +712,7 @@ test "whatever a region is called, it's refused at the start or its offers go ou
   })
 }
 
-// A weekend with these matches and officials, and a spare venue and team.
+// A weekend with these matches and officials, a spare venue and two spare teams.
 fn town_weekend(matches: [Text], officials: [Text]) -> Text {
   """
     \{
@@ -722,7 +722,8 @@ fn town_weekend(matches: [Text], officials: [Text]) -> Text {
         \{"name": "Canal Road", "location": \{"lat": 53.7, "lon": -1.5}}
       ],
       "clubs": [
-        \{"name": "Town", "teams": ["Town A", "Town B"]}, \{"name": "Rovers", "teams": ["Rovers A"]}
+        \{"name": "Town", "teams": ["Town A", "Town B"]}, \{"name": "Rovers", "teams": ["Rovers A"]},
+        \{"name": "Albion", "teams": ["Albion A"]}
       ],
       "matches": [{matches.join(", ")}],
       "officials": [{officials.join(", ")}]
@@ -752,12 +753,14 @@ fn write_old_folder(source: Str, first: Str, second: Str) {
 }
 
 // Bo has accepted Y1 and then Y2, both at Mill Park, and has a conflict with Rovers.
-fn with_bo_booked(scene: fn()) {
+fn with_bo_booked(scene: fn()) { with_booked(person("Bo", 1, `["Rovers"]`), scene) }
+
+fn with_booked(bo: Text, scene: fn()) {
   with_tool(() => {
     matches = [town_match("Y1", "09:00", "10:00"), town_match("Y2", "10:30", "11:30")]
     accepted = `"official": "Bo", "role": 0, "ending": {"outcome": "accepted", "at": `
     write_old_folder(
-      town_weekend(matches, [person("Bo", 1, `["Rovers"]`)]),
+      town_weekend(matches, [bo]),
       accepted + `"2027-01-04T19:00:00Z"}, "match": "Y1"`,
       accepted + `"2027-01-04T19:01:00Z"}, "match": "Y2"`,
     )
@@ -1098,5 +1101,139 @@ test "a damaged change is skipped or applied, and the next run has the same matc
 
     again = sitting([])
     expect again.exit_code == 0 and slate_in(again.stdout) == slate_in(result.stdout)
+  })
+}
+
+// Returns the report if Bo still has both of his matches, and they're between these teams.
+fn both_staffed(first: Str, second: Str = "Town A v Town B") -> Text {
+  """
+    SLATE (2 of 2 matches)
+    Y1, {first}, Sat 2027-01-09 09:00 to 10:00, Mill Park
+      referee: Bo
+    Y2, {second}, Sat 2027-01-09 10:30 to 11:30, Mill Park
+      referee: Bo
+
+    UNFILLED (0)
+
+    {bo_offers()}
+    """
+}
+
+const rovers_in_y1 = `teams {"name": "Y1", "away": "Rovers A"}`
+
+test "new teams keep their crew, need no message, and last to a later sitting" with scenarios {
+  with_booked(person("Bo"), () => {
+    expect sitting([rovers_in_y1])
+      == CommandResult { exit_code: 0, stdout: both_staffed("Town A v Rovers A") }
+
+    report = both_staffed("Town A v Rovers A", "Town B v Town A")
+    expect sitting([`teams {"name": "Y2", "home": "Town B", "away": "Town A"}`])
+      == CommandResult { exit_code: 0, stdout: report }
+
+    log = read_file("w/offers.json")
+    expect sitting([rovers_in_y1]) == CommandResult {
+      exit_code: 0,
+      stdout: report,
+      stderr: "slate: line 1: ignored, as Y1 already has those teams\n",
+    }
+
+    expect read_file("w/offers.json") == log and outbox("north").is_empty()
+  })
+}
+
+test "a wrong change of teams is skipped, and no part of it is made" with scenarios {
+  with_bo_booked(() => {
+    line = rovers_in_y1
+    expect_skipped(line.replace("Rovers A", "Town A"), "Y1: Town A can't play itself")
+    expect_skipped(line.replace("}", `, "home": "Rovers A"}`), "Y1: Rovers A can't play itself")
+    expect_skipped(line.replace("Y1", "Y9"), "there's no match named Y9")
+    expect_skipped(
+      `teams {"name": "Y1", "home": "Rovers A", "away": "Celtic A"}`,
+      "Y1: there's no team named Celtic A",
+    )
+    expect_skipped(line.replace("Rovers A", "Rovers"), "Y1: there's no team named Rovers")
+    expect_skipped(`teams {"name": "Y1"}`, "must have a home or an away team")
+    expect_skipped(line.replace("}", `, "home": null}`), "home")
+    expect_skipped(line.replace("}", `, "venue": "Canal Road"}`), "the name at column")
+
+    result = sitting([line.replace("Y1", "Y9"), `teams {"name": "Y2", "home": "Albion A"}`])
+    expect result.exit_code == 1
+    expect result.stdout == both_staffed("Town A v Town B", "Albion A v Town B")
+  })
+}
+
+test "a decline still counts after a change of teams, even one to a conflict and back"
+    with scenarios {
+  with_tool(() => {
+    bo = person("Bo", 1, `["Albion"]`)
+    write_file("town.json", town_weekend([town_match("Y1", "09:00", "10:00")], [bo]))
+    expect sitting(["decline 1 Bo", `teams {"name": "Y1", "home": "Albion A"}`]).exit_code == 0
+
+    result = sitting([`teams {"name": "Y1", "home": "Rovers A"}`])
+    expect result.exit_code == 0 and slate_in(result.stdout) == """
+      SLATE (0 of 1 match)
+
+      UNFILLED (1)
+      Y1, Rovers A v Town B, Sat 2027-01-09 09:00 to 10:00, Mill Park
+        referee: open, as nobody is free (1 declined)
+
+      """
+    expect sitting([]).stdout == result.stdout and outbox("north") == ["offer 1 Bo"]
+  })
+}
+
+test "an added or a moved match can change its teams, until it's called off" with scenarios {
+  with_booked(person("Bo"), () => {
+    result = sitting([
+      "add {town_match("E1", "19:00", "20:00")}",
+      `teams {"name": "E1", "home": "Albion A"}`,
+      `move {"name": "E1", "venue": "Canal Road"}`,
+      `teams {"name": "E1", "away": "Rovers A"}`,
+      "cancel E1",
+      `teams {"name": "E1", "away": "Town A"}`,
+    ])
+
+    called_off =
+      "CALLED OFF (1)\nE1, Albion A v Rovers A, Sat 2027-01-09 19:00 to 20:00, Canal Road"
+    expect result == CommandResult {
+      exit_code: 1,
+      stdout: both_staffed("Town A v Town B").replace("OFFERS", "{called_off}\n\nOFFERS"),
+      stderr: "slate: line 6: E1 was called off, so its teams can't change\n",
+    }
+
+    expect_skipped(`teams {"name": "E1", "away": "Rovers A"}`, "E1 was called off")
+  })
+}
+
+test "someone who has a conflict with a new team loses just that match, and is told"
+    with scenarios {
+  with_bo_booked(() => {
+    report = """
+      SLATE (1 of 2 matches)
+      Y2, Town A v Town B, Sat 2027-01-09 10:30 to 11:30, Mill Park
+        referee: Bo
+
+      UNFILLED (1)
+      Y1, Town A v Rovers A, Sat 2027-01-09 09:00 to 10:00, Mill Park
+        referee: open, as nobody is free (1 with a conflict)
+
+      {bo_offers(first: "accepted, but the match then changed teams, which made a conflict")}
+      """
+    expect sitting([rovers_in_y1]) == CommandResult { exit_code: 0, stdout: report }
+    expect sitting(["accept 1 Bo"]) == CommandResult {
+      exit_code: 0,
+      stdout: report,
+      stderr: "slate: line 1: ignored, as offer 1 is from before Y1 changed teams\n",
+    }
+
+    expect mail("north").map(it => "{it.kind} {it.offer} {it.to}: {it.text}") == [
+      "withdrawal 1 Bo: Offer 1, for Y1, is withdrawn: the official has a conflict with the new "
+        + "teams, Town A v Rovers A.",
+    ]
+
+    // With the old teams back, he has to accept again.
+    back = sitting([rovers_in_y1.replace("Rovers A", "Town B"), "accept 3 Bo"])
+    expect back.stderr == "" and slate_in(back.stdout) == slate_in(both_staffed("Town A v Town B"))
+    expect outbox("north") == ["withdrawal 1 Bo", "offer 3 Bo"]
   })
 }

@@ -11,7 +11,7 @@ pub fn hour(hours: Int, minutes: Int = 0) -> WallTime { WallTime { minute: hours
 
 pub fn field(at: Int) -> Venue { Venue { name: "Field {at}", location: spot(at) } }
 
-fn team_of(club: Str) -> Team { Team { name: "{club} U12", club } }
+pub fn team_of(club: Str) -> Team { Team { name: "{club} U12", club } }
 
 pub fn fixture(
   name: Str,

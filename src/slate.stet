@@ -1,6 +1,6 @@
 // Who holds each slot. Every change goes through this module, whose claims are the slate's rules.
 import ./travel
-import ./weekend { Fixture, MatchChange, Official, Weekend, is_changed, name_key }
+import ./weekend { Fixture, MatchChange, Name, Official, Weekend, is_changed, name_key }
 
 // A place in a crew. Both are positions: in the weekend's matches, and in that match's grades.
 pub data Slot { fixture: Size, role: Size }
@@ -206,6 +206,17 @@ fn has_conflict(official: Official, fixture: Fixture) -> Bool {
   })
 }
 
+// Returns the names of all who have a conflict with this match.
+pub fn Slate.conflicted(self, fixture: Size) -> List<Name> {
+  @roster.filter_map(member => {
+    if has_conflict(member.official, @weekend.fixtures[fixture]) {
+      member.official.name
+    } else {
+      none
+    }
+  })
+}
+
 // Returns true if one person can't work both of these matches.
 pub fn clash(weekend: Weekend, a: Size, b: Size) -> Bool {
   claim result == (a == b or not are_apart(weekend, weekend.fixtures[a], weekend.fixtures[b]))
@@ -353,8 +364,9 @@ pub fn Slate.remove_official(edit self, official: Size) {
   @roster[official].has_left = true
 }
 
-// Returns the position of the match that was changed. Every answer was for the match as it stood,
-// so all of its slots are then vacant, and its declines are forgotten.
+// Returns the position of the match that was changed. New teams take off only those who have a
+// conflict with them. After any other change no answer counts, so all of the match's slots are
+// vacant, and its declines are forgotten.
 pub fn Slate.change_match(edit self, change: MatchChange) -> Size {
   claim if fails { identical(self, old self) }
   claim identical(@roster, old @roster)
@@ -371,6 +383,11 @@ pub fn Slate.change_match(edit self, change: MatchChange) -> Size {
   }
 
   fixture = @weekend.change_match(change)
+  if change is :teams(_) {
+    @crews[fixture] = without_conflicts(@crews[fixture], @roster, @weekend.fixtures[fixture])
+    return fixture
+  }
+
   if change is :move(_) {
     for role, seat in @crews[fixture] {
       if seat is :accepted(official) { @released[Slot { fixture, role }] = official }
@@ -381,6 +398,13 @@ pub fn Slate.change_match(edit self, change: MatchChange) -> Size {
   if change is :add(_) { @crews.push(vacant) } else { @crews[fixture] = vacant }
   @declines.retain(pair => pair.1 != fixture)
   fixture
+}
+
+fn without_conflicts(crew: [Seat], roster: [Member], fixture: Fixture) -> List<Seat> {
+  crew.map(seat => {
+    is_barred = seat.holder() is some(o) and has_conflict(roster[o].official, fixture)
+    if is_barred { Seat.vacant } else { seat }
+  })
 }
 
 // Gives a slot to an official, or leaves it vacant if there's none.

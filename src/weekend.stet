@@ -54,9 +54,9 @@ pub data Fixture {
   is_called_off: Bool = false,
 }
 
-pub fn Fixture.description(self) -> Text {
-  "{@name}, {@home.name} v {@away.name}, {@when_and_where()}"
-}
+pub fn Fixture.description(self) -> Text { "{@name}, {@sides()}, {@when_and_where()}" }
+
+pub fn Fixture.sides(self) -> Text { "{@home.name} v {@away.name}" }
 
 pub fn Fixture.when_and_where(self) -> Text {
   until = if @end.is_same_day(@start) { @end.time_of_day() } else { "{@end.weekday()} {@end}" }
@@ -107,14 +107,20 @@ pub data MoveEntry { name: Name, start: WallTime? = none, venue: Name? = none }
 
 pub MoveEntry is Json { null_is_none = false }
 
+pub data TeamsEntry { name: Name, home: Name? = none, away: Name? = none }
+  where home is not none or away is not none, "must have a home or an away team"
+
+pub TeamsEntry is Json { null_is_none = false }
+
 // What the assignor has done to the matches, since the file itself stays as it is.
-pub type MatchChange = add(MatchEntry) | move(MoveEntry) | cancel(name: Text)
+pub type MatchChange = add(MatchEntry) | move(MoveEntry) | cancel(name: Text) | teams(TeamsEntry)
 
 pub spec fn MatchChange.match_name(self) -> Str {
   match self {
     :add(entry) => entry.name
     :move(entry) => entry.name
     :cancel(name) => name
+    :teams(entry) => entry.name
   }
 }
 
@@ -243,6 +249,10 @@ fn unknown(owner: Str, what: Str, name: Str) -> Invalid {
   Invalid { message: "{owner}: there's no {what} named {name}" }
 }
 
+fn plays_itself(match_name: Str, team: Str) -> Invalid {
+  Invalid { message: "{match_name}: {team} can't play itself" }
+}
+
 fn WeekendFile.fixtures(self) -> List<Fixture> {
   claim if succeeds {
     result.size == @matches.size
@@ -276,9 +286,7 @@ fn MatchEntry.resolve(self, venues: [Venue], teams: Map<Text, Team>) -> Fixture 
   venue = venues.first_where(it => it.name == @venue) else fail unknown(@name, "venue", @venue)
   home = teams.get(@home) else fail unknown(@name, "team", @home)
   away = teams.get(@away) else fail unknown(@name, "team", @away)
-  if @home == @away {
-    fail Invalid { message: "{@name}: {@home} can't play itself" }
-  }
+  if @home == @away { fail plays_itself(@name, @home) }
 
   var grades: List<Grade> = [@referee_grade]
   grades.extend(@assistant_grades)
@@ -313,6 +321,11 @@ pub fn Weekend.change_match(edit self, change: MatchChange) -> Size {
       @fixtures[at].is_called_off = true
       at
     }
+    :teams(entry) => {
+      at = @known_match(entry.name)
+      @fixtures[at] = entry.applied_to(@fixtures[at], @teams)
+      at
+    }
   }
 }
 
@@ -329,6 +342,7 @@ pub spec fn is_changed(before: Weekend, after: Weekend, change: MatchChange, at:
       :move(entry) => is_moved(before.fixtures[at], after.fixtures[at], entry, before.venues)
       :cancel(_) => not before.fixtures[at].is_called_off
         and identical(after.fixtures[at], Fixture { ..before.fixtures[at], is_called_off: true })
+      :teams(entry) => has_new_teams(before.fixtures[at], after.fixtures[at], entry, before.teams)
     }
 }
 
@@ -380,6 +394,44 @@ fn MoveEntry.applied_to(self, fixture: Fixture, venues: [Venue]) -> Fixture {
   }
 
   moved
+}
+
+spec fn has_new_teams(
+  was: Fixture,
+  now: Fixture,
+  entry: TeamsEntry,
+  teams: Map<Text, Team>,
+) -> Bool {
+  identical(now, Fixture { ..was, home: now.home, away: now.away })
+    and not was.is_called_off
+    and (now.home.name != was.home.name or now.away.name != was.away.name)
+    and now.home.name != now.away.name
+    and (if entry.home is some(name) { teams.get(name) == now.home } else { now.home == was.home })
+    and (if entry.away is some(name) { teams.get(name) == now.away } else { now.away == was.away })
+}
+
+fn TeamsEntry.applied_to(self, fixture: Fixture, teams: Map<Text, Team>) -> Fixture {
+  claim if succeeds { has_new_teams(fixture, result, self, teams) }
+
+  if fixture.is_called_off {
+    fail Invalid { message: "{@name} was called off, so its teams can't change" }
+  }
+
+  var changed = copy fixture
+  if @home is some(name) {
+    changed.home = teams.get(name) else fail unknown(@name, "team", name)
+  }
+
+  if @away is some(name) {
+    changed.away = teams.get(name) else fail unknown(@name, "team", name)
+  }
+
+  if changed.home.name == changed.away.name { fail plays_itself(@name, changed.home.name) }
+  if changed.home.name == fixture.home.name and changed.away.name == fixture.away.name {
+    fail Stale { message: "{@name} already has those teams" }
+  }
+
+  changed
 }
 
 fn Weekend.known_match(self, name: Str) -> Size {
