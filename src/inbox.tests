@@ -4,7 +4,7 @@ import ./audit
 import ./event { Event, Reply }
 import ./ledger { Message }
 import ./samples { fixture, hour, official, weekend_of }
-import ./weekend { Fixture, MatchChange, MoveEntry, Official, Weekend, role_name }
+import ./weekend { Fixture, MatchChange, MoveEntry, Official, TeamsEntry, Weekend, role_name }
 
 // `last_id` is that of the newest message that had been written when the event was applied.
 pub type Happening = delivered(Message) | applied(Event, last_id: Int)
@@ -13,7 +13,13 @@ pub type Happening = delivered(Message) | applied(Event, last_id: Int)
 data Stint { official: Official, after_id: Int, until_id: Int = Int.max_value() }
 
 // An offer that its official has read, and hasn't been told to forget.
-data Held { message: Message, fixture: Fixture, role: Size, is_accepted: Bool = false }
+data Held {
+  message: Message,
+  official: Official,
+  fixture: Fixture,
+  role: Size,
+  is_accepted: Bool = false,
+}
 
 data Refusal { official: Text, fixture: Text, offer_id: Int, after_id: Int }
 
@@ -45,15 +51,24 @@ pub fn expectations(weekend: Weekend, timeline: [Happening]) -> List<Text> {
 
   inboxes.held.map(it => {
     state = if it.is_accepted { "accepted" } else { "open" }
-    is_current = inboxes.first_news(it.fixture.name, it.message.id, Int.max_value()) is none
+    is_current = inboxes.first_bad_news(it, Int.max_value()) is none
     warning = if is_current { "" } else { " out of date" }
     "{it.message.to} {it.fixture.name} {role_name(it.role)} {state}{warning}"
   })
 }
 
-// Returns the first change to a match that came between two messages.
-fn Inboxes.first_news(self, name: Str, first_id: Int, second_id: Int) -> News? {
-  @news.first_where(it => it.fixture.name == name and first_id <= it.after_id < second_id)
+// Returns the changes to a match that came between two messages.
+fn Inboxes.news_between(self, name: Str, first_id: Int, second_id: Int) -> List<News> {
+  @news.filter(it => it.fixture.name == name and first_id <= it.after_id < second_id)
+}
+
+// Returns the first change before a message that cost an official this offer. New teams do that
+// only if they have a conflict with one.
+fn Inboxes.first_bad_news(self, held: Held, id: Int) -> News? {
+  @news_between(held.fixture.name, held.message.id, id).first_where(it => {
+    it.change is not :teams(_)
+      or audit.unfitness(held.official, it.fixture, held.role) == "conflict"
+  })
 }
 
 // Returns the weekend as it stood when a message was written.
@@ -93,7 +108,7 @@ fn Inboxes.receive_offer(edit self, weekend: Weekend, message: Message) {
     it.official == message.to
       and it.fixture == fixture.name
       and it.after_id < message.id
-      and @first_news(fixture.name, it.offer_id, message.id) is none
+      and @news_between(fixture.name, it.offer_id, message.id).all(news => news.change is :teams(_))
   }) {
     fail broken(message, "they declined that match")
   }
@@ -106,7 +121,7 @@ fn Inboxes.receive_offer(edit self, weekend: Weekend, message: Message) {
     if audit.tightness(weekend, other.fixture, fixture) is some(rule) { fail broken(message, rule) }
   }
 
-  @held.push(Held { message, fixture, role })
+  @held.push(Held { message, official: stint.official, fixture, role })
 }
 
 // Returns the match and the role that an offer's words ask for.
@@ -131,10 +146,12 @@ fn Inboxes.receive_withdrawal(edit self, message: Message) {
   }
 
   held = @held.first_where(it => it.message.offer == message.offer) else return
-  if @first_news(held.fixture.name, held.message.id, message.id) is some(news) {
+  if @first_bad_news(held, message.id) is some(news) {
     now = news.fixture
     words: List<Text> = if now.is_called_off {
       [now.name, "called off"]
+    } else if news.change is :teams(_) {
+      [now.name, "conflict", now.home.name, now.away.name]
     } else {
       [now.name, "{now.start}", now.venue.name]
     }
@@ -227,4 +244,19 @@ test "the check of the messages notices a move that someone isn't told of" {
   expect verdict([offer(1, "A"), accept, move]) == "Ann A referee accepted out of date"
   expect verdict([offer(1, "A"), move, withdrawal(2, 1, "A")]) == "message 2: it doesn't say why"
   expect verdict([move, offer(2, "A")]) == "message 2: it can't be understood"
+}
+
+test "the check of the messages lets new teams take off only someone who has a conflict" {
+  accept = Happening.applied(:reply(Reply { answer: :accept, offer: 1, official: "Ann" }), 1)
+  town = Happening.applied(:change(:teams(TeamsEntry { name: "A", away: "Town U12" })), 1)
+  swapped = TeamsEntry { name: "A", home: "Albion U12", away: "Rovers U12" }
+  swap = Happening.applied(:change(:teams(swapped)), 1)
+  told = withdrawal(2, 1, "A: a conflict, in Rovers U12 v Town U12")
+
+  expect verdict([offer(1, "A"), accept, swap]) == "Ann A referee accepted"
+  expect verdict([offer(1, "A"), accept, swap, told]) == "message 2: they had accepted"
+  expect verdict([offer(1, "A"), accept, town, told]) == ""
+  expect verdict([offer(1, "A"), accept, town]) == "Ann A referee accepted out of date"
+  expect verdict([offer(1, "A"), town, withdrawal(2, 1, "A")]) == "message 2: it doesn't say why"
+  expect verdict([swap, offer(2, "A")]) == "message 2: it can't be understood"
 }

@@ -1,7 +1,7 @@
 import random { Rng }
 import ./audit
 import ./samples { Sketch, crowded, entry_for, fixture, hour, official, weekend_of }
-import ./weekend { Fixture, MatchChange, MoveEntry, Official }
+import ./weekend { Fixture, MatchChange, MoveEntry, Official, TeamsEntry }
 
 fn drafted(weekend: Weekend) -> Slate {
   var slate = Slate.new(weekend)
@@ -118,6 +118,16 @@ test "a chain that reopens a slot asks whoever a move released from it" {
   expect slate.place(Slot { fixture: 0, role: 0 }, 0)
   Matcher.new(slate.weekend).rematch(edit slate)
   expect names(slate) == ["Cy", "Ann"]
+}
+
+test "a change of teams doesn't forget whom a move released" {
+  var slate =
+    Slate.new(weekend_of([fixture("A", hour(9))], [official("Ann"), official("Bo", home: 2)]))
+  book(edit slate, 0, 0, 1)
+  _ = slate.change_match(:move(MoveEntry { name: "A", start: hour(15) }))
+  _ = slate.change_match(:teams(TeamsEntry { name: "A", home: "Town U12" }))
+  Matcher.new(slate.weekend).rematch(edit slate)
+  expect names(slate) == ["Bo"]
 }
 
 test "a matcher that's told of each change is the same as a new one" (sketch: Sketch) {

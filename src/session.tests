@@ -7,10 +7,10 @@ import ./ledger { Ledger }
 import ./report
 import ./resume
 import ./samples {
-  Few, FixtureSketch, HalfHours, OfficialSketch, Sketch, crowded, entry_for, field, fixture, hour,
-  official, useful_official, weekend_of,
+  Few, FixtureSketch, HalfHours, OfficialSketch, Sketch, clubs, crowded, entry_for, field, fixture,
+  hour, official, useful_official, weekend_of,
 }
-import ./weekend { MoveEntry, Weekend, role_name }
+import ./weekend { MoveEntry, TeamsEntry, Weekend, role_name }
 
 // The disk and the mail. Each may fail in a simulation.
 shared type World {
@@ -47,6 +47,7 @@ type Action =
   | add(pick: u8, FixtureSketch)
   | move(pick: u8, start: HalfHours?, at: Few?)
   | cancel(pick: u8)
+  | teams(pick: u8, home: Few?, away: Few?)
 
 // The mail can be slow too. This blocks one region, or none, from then on.
 type Turn = act(Action) | block_north | block_south | unblock
@@ -70,6 +71,12 @@ fn Action.event(self) -> Event? {
       venue: at.map(it => field(it).name),
     }))
     :cancel(pick) => :change(:cancel("M{pick % 8}"))
+    :teams(_, none, none) => none
+    :teams(pick, home, away) => :change(:teams(TeamsEntry {
+      name: "M{pick % 8}",
+      home: home.map(it => "{clubs[it]} U12"),
+      away: away.map(it => "{clubs[it]} U12"),
+    }))
   }
 }
 
@@ -105,10 +112,11 @@ fn should_apply(weekend: Weekend, event: Event) -> Bool {
 }
 
 fn Desk.hear(edit self, event: Event) {
-  last_id = Book.copy_history().message_count
+  before = Book.copy_history()
+  last_id = before.message_count
   is_valid = should_apply(@slate.weekend, event)
   @apply(event) catch _ {
-    expect not is_valid
+    expect not is_valid and Book.copy_history() == before
     return
   }
 
@@ -249,6 +257,22 @@ test "the rules hold at each step of a crowded sitting whose matches change" (se
   expect_a_sound_sitting(weekend, List.filled_by(30, _ => likely_turn_with_changes(edit rng)))
 }
 
+fn likely_turn_with_new_teams(edit rng: Rng) -> Turn {
+  pick = u8(rng.below(6))
+  match rng.below(8) {
+    0 => :act(:teams(pick, rng.below(3), none))
+    1 => :act(:teams(pick, none, rng.below(3)))
+    2 => :act(:teams(pick, rng.below(3), rng.below(3)))
+    else => likely_turn_with_changes(edit rng)
+  }
+}
+
+test "the rules hold at each step of a crowded sitting whose teams change too" (seed: u64) {
+  var rng = random.new(seed)
+  weekend = crowded(edit rng, 5, 6).weekend()
+  expect_a_sound_sitting(weekend, List.filled_by(30, _ => likely_turn_with_new_teams(edit rng)))
+}
+
 fn busy_weekend() -> Weekend {
   weekend_of(
     [
@@ -294,6 +318,39 @@ test "everyone is told of a move or a call-off, when saves and sends fail or com
     :act(:reply(:accept, 0)),
   ]
   slate = always(() => keeps_the_rules(weekend), () => simulate(() => play(weekend, turns)))
+  expect_a_clean_close(weekend, slate)
+}
+
+fn change_teams_after_two_accept(edit desk: Desk) {
+  _ = changed.wait_until(1h, () => Book.is_settled())
+  desk.hear(:reply(Reply { answer: :accept, offer: 1, official: "O0" }))
+  desk.hear(:reply(Reply { answer: :accept, offer: 3, official: "O2" }))
+  desk.hear(:change(:teams(TeamsEntry { name: "M0", away: "Town U12" })))
+}
+
+test "new teams take off just those with a conflict, when saves and sends fail" {
+  officials = [
+    official("O0", conflict: "Town"),
+    official("O1", conflict: "Town U12", region: "south"),
+    official("O2"),
+    official("O3", region: "south"),
+    official("O4"),
+  ]
+  weekend = weekend_of([fixture("M0", hour(9), [1, 1, 1])], officials)
+
+  // This sitting outlasts a lost save, and a late request would then put that old log over a newer
+  // one. The program couldn't tell, and a real save can't do it, as it's over when it returns.
+  slate = always(
+    () => keeps_the_rules(weekend),
+    () => {
+      simulate(
+        except: [:late_request],
+        () => run(Slate.new(weekend), desk => change_teams_after_two_accept(edit desk)),
+      )
+    },
+  )
+
+  expect slate.crews == [[:offered(3), :offered(4), :accepted(2)]]
   expect_a_clean_close(weekend, slate)
 }
 
