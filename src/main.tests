@@ -1090,18 +1090,20 @@ test "after a kill, the changes are kept, and only offers from after them can be
   })
 }
 
+fn expect_skipped_or_kept(input: [u8]) {
+  result = run_command("town.json w", input: input)
+  complaints = result.stderr.lines().filter(it => not it.contains(": ignored, as "))
+  expect result.exit_code == if complaints.is_empty() { 0 } else { 1 }
+
+  again = sitting([])
+  expect again.exit_code == 0 and slate_in(again.stdout) == slate_in(result.stdout)
+}
+
 test "a damaged change is skipped or applied, and the next run has the same matches" (
   position: u16,
   new_byte: u8?,
 ) with scenarios {
-  with_bo_booked(() => {
-    result = run_command("town.json w", input: damaged(three_changes(), position, new_byte))
-    complaints = result.stderr.lines().filter(it => not it.contains(": ignored, as "))
-    expect result.exit_code == if complaints.is_empty() { 0 } else { 1 }
-
-    again = sitting([])
-    expect again.exit_code == 0 and slate_in(again.stdout) == slate_in(result.stdout)
-  })
+  with_bo_booked(() => expect_skipped_or_kept(damaged(three_changes(), position, new_byte)))
 }
 
 // Returns the report if Bo still has both of his matches, and they're between these teams.
@@ -1236,4 +1238,53 @@ test "someone who has a conflict with a new team loses just that match, and is t
     expect back.stderr == "" and slate_in(back.stdout) == slate_in(both_staffed("Town A v Town B"))
     expect outbox("north") == ["withdrawal 1 Bo", "offer 3 Bo"]
   })
+}
+
+fn new_teams_in_both() -> Text {
+  rovers_in_y1 + "\n" + `teams {"name": "Y2", "home": "Albion A"}` + "\n"
+}
+
+test "after a kill, new teams are kept, and so is the crew that has no conflict" with scenarios {
+  with_bo_booked(() => {
+    process = start_command("town.json w")
+    process.type_text(sign_up("Di") + new_teams_in_both())
+    wait(5s)
+    process.signal(:kill)
+    _ = process.wait_for_exit(1m)
+
+    result = sitting(["accept 3 Di"])
+    expect result.stderr == "" and slate_in(result.stdout) == """
+      SLATE (2 of 2 matches)
+      Y1, Town A v Rovers A, Sat 2027-01-09 09:00 to 10:00, Mill Park
+        referee: Di
+      Y2, Albion A v Town B, Sat 2027-01-09 10:30 to 11:30, Mill Park
+        referee: Bo
+
+      UNFILLED (0)
+
+      """
+    expect outbox("north") == ["withdrawal 1 Bo", "offer 3 Di"]
+  })
+}
+
+test "whatever fails, after one more run Bo is off a match and told, just if it has his conflict"
+    with scenarios {
+  with_bo_booked(() => {
+    _ = simulate(() => run_command("town.json w", input: new_teams_in_both()))
+    result = sitting([])
+    expect result.exit_code == 0
+
+    staffed = result.stdout.cut_text("UNFILLED").0
+    has_changed = result.stdout.contains("Y1, Town A v Rovers A")
+    expect staffed.contains("Y2") and staffed.contains("Y1") == not has_changed
+    expect outbox("north").has("withdrawal 1 Bo") == has_changed
+    expect outbox("north").all(it => it == "withdrawal 1 Bo")
+  })
+}
+
+test "a damaged change of teams is skipped or applied, and the next run has the same slate" (
+  position: u16,
+  new_byte: u8?,
+) with scenarios {
+  with_bo_booked(() => expect_skipped_or_kept(damaged(new_teams_in_both(), position, new_byte)))
 }

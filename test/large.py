@@ -82,6 +82,19 @@ def change_a_match():
     return "move " + json.dumps({key: match[key] for key in ("name", "start", "venue")})
 
 
+# Half the time it brings in a team that the official who has just answered has a conflict with.
+def change_teams(offer):
+    name = offer["text"].split(" for ")[1].split(",")[0]
+    match = matches.get(name) or matches[rng.choice(sorted(matches))]
+    conflicts = officials[offer["to"]]["conflicts"]
+    spare = sorted(set(club_of) - {match["home"], match["away"]})
+    awkward = [team for team in spare if team in conflicts or club_of[team] in conflicts]
+    side = rng.choice(["home", "away"])
+    match[side] = rng.choice(rng.choice([awkward or spare, spare]))
+    brought_in[match["name"]] |= {match[side], club_of[match[side]]}
+    return "teams " + json.dumps({key: match[key] for key in ("name", side)})
+
+
 def collect_mail():
     messages = []
     for path in sorted(pathlib.Path("w/outbox").glob("*/[0-9]*.jsonl")):
@@ -108,6 +121,7 @@ club_of = {team: club for club, teams in clubs.items() for team in teams}
 matches = {m["name"]: m for m in map(new_match, range(MATCH_COUNT))}
 officials = {o["name"]: o for o in map(new_official, range(OFFICIAL_COUNT))}
 gone, mail, called_off = set(), [], []
+brought_in = collections.defaultdict(set)
 pathlib.Path("weekend.json").write_text(json.dumps({
     "rest_minutes": REST, "travel_kmh": KMH, "regions": REGIONS,
     "venues": [{"name": name, "location": at} for name, at in venues.items()],
@@ -133,6 +147,8 @@ for round_number in itertools.count():
         print(answer(offer), file=program.stdin)
         if rng.random() < 0.05:
             print(change_a_match(), file=program.stdin)
+        if rng.random() < 0.05:
+            print(change_teams(offer), file=program.stdin)
 program.stdin.close()
 assert program.wait() == 0, pathlib.Path("err").read_text()
 assert "can't" not in pathlib.Path("err").read_text()
@@ -146,6 +162,10 @@ released = {offer["number"] for offer in accepted if "voided_by" in offer}
 asked = {m["offer"]: m["text"] for m in mail if m["kind"] == "offer"}
 assert set(asked) == set(outcomes)
 assert {m["offer"] for m in mail if m["kind"] == "withdrawal"} == withdrawn | released
+
+conflicted = [offer for offer in accepted if offer.get("voided_by") == "new_conflict"]
+assert conflicted
+assert all(brought_in[o["match"]] & set(officials[o["official"]]["conflicts"]) for o in conflicted)
 
 booked, crews = collections.defaultdict(list), collections.defaultdict(list)
 for offer in accepted:
