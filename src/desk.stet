@@ -5,10 +5,12 @@ import ./ledger { Book, Disruption, Offer, Outcome, Record, Withdrawal }
 import ./matcher { Matcher }
 import ./resume
 import ./slate {
-  Slate, Slot, is_enrolled, keeps_acceptances, only_changes, same_accepted, same_details,
+  Slate, Slot, is_enrolled, is_impartial, keeps_acceptances, names_the_conflicted, only_changes,
+  same_accepted, same_details,
 }
 import ./weekend {
-  Invalid, MatchChange, Official, Stale, is_as_given, is_changed, name_key, second_spelling,
+  Fixture, Invalid, MatchChange, Official, Stale, is_as_given, is_changed, name_key,
+  second_spelling,
 }
 
 // It holds offers, so it can't be dropped either. Every path has to end in `close`.
@@ -89,7 +91,7 @@ pub fn Desk.apply(edit self, event: Event) {
   }
 
   // An accepted slot changes only if this event is its own official's withdrawal, or it moves or
-  // calls off that very match.
+  // calls off that very match, or gives it a team that its official has a conflict with.
   claim every f, crew in old @slate.crews {
     every r, seat in crew {
       if seat is :accepted(o) {
@@ -97,16 +99,28 @@ pub fn Desk.apply(edit self, event: Event) {
           or (event is :withdraw(name) and name == (old @slate.roster)[o].official.name)
           or (event is :change(change)
             and change is not :add(_)
-            and change.match_name() == (old @slate.weekend.fixtures)[f].name)
+            and change.match_name() == (old @slate.weekend.fixtures)[f].name
+            and (change is not :teams(_)
+              or not is_impartial(@slate.roster[o].official, @slate.weekend.fixtures[f])))
       }
     }
   }
 
-  // Nobody is left booked for a match that isn't as it was when they accepted.
+  // New teams change no match's time, venue, grades or place in the list, and no decline.
+  claim if event is :change(:teams(_)) {
+    identical(@slate.declines, old @slate.declines)
+      and @slate.weekend.fixtures.size == (old @slate.weekend.fixtures).size
+      and every f, was in old @slate.weekend.fixtures {
+        is_same_but_for_teams(was, @slate.weekend.fixtures[f])
+      }
+  }
+
+  // Nobody is left booked for a match that isn't as it was when they accepted, but for new teams.
   claim every f, crew in @slate.crews {
     if any seat in crew { seat is :accepted(_) } {
       f < (old @slate.crews).size
-        and identical(@slate.weekend.fixtures[f], (old @slate.weekend.fixtures)[f])
+        and (event is :change(:teams(_))
+          or identical(@slate.weekend.fixtures[f], (old @slate.weekend.fixtures)[f]))
     }
   }
 
@@ -171,6 +185,10 @@ pub fn Desk.apply(edit self, event: Event) {
 
 spec fn is_open(record: Record) -> Bool { record.ending is none and record.voided_by is none }
 
+spec fn is_same_but_for_teams(was: Fixture, now: Fixture) -> Bool {
+  identical(now, Fixture { ..was, home: now.home, away: now.away })
+}
+
 // An acceptance fixes the slot with whoever was offered it. A decline rules them out of the match.
 spec fn is_answered(before: Slate, after: Slate, slot: Slot, answer: Answer) -> Bool {
   before.has(slot) and before.seat(slot) is :offered(official) and match answer {
@@ -204,6 +222,7 @@ spec fn has_changed(before: Slate, after: Slate, change: MatchChange) -> Bool {
 }
 
 fn Desk.apply_reply(edit self, reply: Reply) {
+  claim if fails { identical(@slate, old @slate) }
   claim if succeeds {
     (old @pending.by_number).get(reply.offer) is some(pending)
       and is_answered(old @slate, @slate, pending.slot, reply.answer)
@@ -242,6 +261,12 @@ fn check_reply(reply: Reply, found: Record?) {
 }
 
 fn Desk.sign_up(edit self, details: Official) {
+  claim if succeeds {
+    has_signed_up(old @slate, @slate, details)
+  } else {
+    identical(@slate, old @slate)
+  }
+
   // This isn't the slate's rule, since an older log may have two spellings, and has to open.
   if @slate.find_official(details.name) is none and @slate.find_alike(details.name) is some(known) {
     fail second_spelling(details.name, @slate.roster[known].official.name)
@@ -257,6 +282,12 @@ fn Desk.sign_up(edit self, details: Official) {
 }
 
 fn Desk.withdraw(edit self, name: Str) {
+  claim if succeeds {
+    has_withdrawn(old @slate, @slate, name)
+  } else {
+    identical(@slate, old @slate)
+  }
+
   official = @slate.find_official(name)
     else fail Invalid { message: "there's no official named {name}" }
   if @slate.roster[official].has_left { fail Stale { message: "{name} has already withdrawn" } }
@@ -268,12 +299,29 @@ fn Desk.withdraw(edit self, name: Str) {
 }
 
 fn Desk.change_match(edit self, change: MatchChange) {
+  claim if succeeds {
+    has_changed(old @slate, @slate, change)
+  } else {
+    identical(@slate, old @slate)
+  }
+
+  claim if succeeds {
+    Book.note_match_change called
+  } else {
+    Book.note_match_change never called and Book.make_offer never called and Book.end never called
+  }
+
+  claim before Book.note_match_change(_, fixture, conflicted) {
+    names_the_conflicted(conflicted, old @slate.roster, fixture)
+  }
+
   changed = @slate.change_match(change)
   @matcher.update(@slate.weekend, changed)
 
   why = Disruption.of(change).withdrawal
   @pending.withdraw_where(@slate, why, it => @slate.seat(it.slot) is :vacant)
-  Book.note_match_change(change, @slate.weekend.fixtures[changed], @slate.conflicted(changed))
+  fixture = @slate.weekend.fixtures[changed]
+  Book.note_match_change(change, fixture, @slate.conflicted(fixture))
   @rematch(if change is :move(_) { changed } else { none })
 }
 

@@ -288,9 +288,9 @@ fn Ledger.note_match_change(
 ) {
   claim identical(@history.match_changes, old @history.match_changes + [change])
 
-  // All of that match's offers are then over and void, and no other's is touched.
+  // The offers that it undoes are then over and void, and no other is touched.
   claim every at, before in old @history.offers {
-    if before.fixture == fixture.name {
+    if is_undone(before, change, fixture, conflicted) {
       before.ending is not none
         and @history.offers[at].voided_by == (before.voided_by else Disruption.of(change))
     } else {
@@ -307,8 +307,9 @@ fn Ledger.note_match_change(
     }
   }
 
-  claim @history.unsent.size - (old @history.unsent).size
-    == (old @history.offers).count(it => it.fixture == fixture.name and it.is_booked())
+  claim @history.unsent.size - (old @history.unsent).size == (old @history.offers).count(
+    it => is_undone(it, change, fixture, conflicted) and it.is_booked()
+  )
 
   disruption = Disruption.of(change)
   for at in 0..@history.offers.size {
@@ -329,6 +330,20 @@ fn Ledger.note_match_change(
 
   @history.match_changes.push(change)
   @touch()
+}
+
+// New teams undo only what a conflicted official still holds in that match. Any other change undoes
+// all of its offers.
+spec fn is_undone(
+  record: Record,
+  change: MatchChange,
+  fixture: Fixture,
+  conflicted: [Name],
+) -> Bool {
+  record.fixture == fixture.name
+    and if change is :teams(_) {
+      conflicted.has(record.official) and (record.ending is none or record.is_booked())
+    }
 }
 
 // Returns true if there's just one new message, which tells the offer's own official about it.

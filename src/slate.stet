@@ -91,7 +91,7 @@ pub spec fn same_details(before: [Member], after: [Member]) -> Bool {
   }
 }
 
-spec fn is_impartial(official: Official, fixture: Fixture) -> Bool {
+pub spec fn is_impartial(official: Official, fixture: Fixture) -> Bool {
   not official.conflicts.has(fixture.home.name)
     and not official.conflicts.has(fixture.home.club)
     and not official.conflicts.has(fixture.away.name)
@@ -207,14 +207,21 @@ fn has_conflict(official: Official, fixture: Fixture) -> Bool {
 }
 
 // Returns the names of all who have a conflict with this match.
-pub fn Slate.conflicted(self, fixture: Size) -> List<Name> {
-  @roster.filter_map(member => {
-    if has_conflict(member.official, @weekend.fixtures[fixture]) {
-      member.official.name
-    } else {
-      none
-    }
+pub fn Slate.conflicted(self, fixture: Fixture) -> List<Name> {
+  claim names_the_conflicted(result, @roster, fixture)
+
+  @roster.filter_map(it => if has_conflict(it.official, fixture) { it.official.name } else { none })
+}
+
+pub spec fn names_the_conflicted(names: [Name], roster: [Member], fixture: Fixture) -> Bool {
+  (every member in roster {
+    is_impartial(member.official, fixture) or names.has(member.official.name)
   })
+    and every name in names {
+      any member in roster {
+        member.official.name == name and not is_impartial(member.official, fixture)
+      }
+    }
 }
 
 // Returns true if one person can't work both of these matches.
@@ -372,14 +379,18 @@ pub fn Slate.change_match(edit self, change: MatchChange) -> Size {
   claim identical(@roster, old @roster)
   claim if succeeds {
     is_changed(old @weekend, @weekend, change, result)
-      and (every seat in @crews[result] { seat is :vacant })
       and every f, crew in old @crews { f == result or @crews[f] == crew }
   }
 
-  claim if succeeds {
-    every pair: (Size, Size) {
+  claim if succeeds and change is not :teams(_) {
+    (every seat in @crews[result] { seat is :vacant }) and every pair: (Size, Size) {
       @declines.has(pair) == ((old @declines).has(pair) and pair.1 != result)
     }
+  }
+
+  claim if succeeds and change is :teams(_) {
+    identical(self, Slate { ..old self, weekend: @weekend, crews: @crews })
+      and keeps_impartial((old @crews)[result], @crews[result], @roster, @weekend.fixtures[result])
   }
 
   fixture = @weekend.change_match(change)
@@ -400,7 +411,20 @@ pub fn Slate.change_match(edit self, change: MatchChange) -> Size {
   fixture
 }
 
+// Returns true if a crew has lost just those who have a conflict with the match.
+spec fn keeps_impartial(before: [Seat], after: [Seat], roster: [Member], fixture: Fixture) -> Bool {
+  after.size == before.size and every r, seat in before {
+    if seat.holder() is some(o) and is_impartial(roster[o].official, fixture) {
+      after[r] == seat
+    } else {
+      after[r] is :vacant
+    }
+  }
+}
+
 fn without_conflicts(crew: [Seat], roster: [Member], fixture: Fixture) -> List<Seat> {
+  claim keeps_impartial(crew, result, roster, fixture)
+
   crew.map(seat => {
     is_barred = seat.holder() is some(o) and has_conflict(roster[o].official, fixture)
     if is_barred { Seat.vacant } else { seat }
