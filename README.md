@@ -2,9 +2,9 @@
 
 Staffs a weekend of matches with referees and assistants. It drafts a slate by augmenting paths,
 sends tentative offers through an outbox for each region, and rematches as officials decline, sign up
-and withdraw, and as matches are added, moved and called off. When it stops, it withdraws the unanswered
-offers, and prints the slate, each unfilled match with its reason, any that are called off, and the log
-of offers.
+and withdraw, and as matches are added, moved, given new teams and called off. When it stops, it withdraws
+the unanswered offers, and prints the slate, each unfilled match with its reason, any that are called off,
+and the log of offers.
 
 ## Running it
 
@@ -21,6 +21,7 @@ is one of these:
     signup JSON          (an official as in the weekend file, on one line)
     add JSON             (a match as in the weekend file, on one line)
     move JSON            ("name", with "start", "venue" or both)
+    teams JSON           ("name", with "home", "away" or both)
     cancel MATCH
 
 Run it again with the same file and folder to carry on, even after a crash. Acceptances, declines, the
@@ -47,17 +48,24 @@ Leave the weekend file as it is, since a folder only opens with the file that it
 **spare venues and teams have to be listed in the file beforehand.**
 
     move {"name": "Y1", "start": "2027-01-09 11:00", "venue": "Canal Road"}
+    teams {"name": "Y1", "away": "Albion U12"}
     cancel Y2
 
 - An added match is checked as one in the file is. Its name has to be new, even among those called off.
 - A moved match keeps its length, teams and grades. Its open offers are withdrawn, its acceptances are
   released, and its declines no longer count. It's tried before any other match, and whoever had accepted
   a slot is asked for it first, whenever they're free. They have to accept again.
+- `teams` changes one side or both, and swapping them is a change. The match keeps its time, venue, grades,
+  place in the report, crew and declines. The report and later offers give the new teams, but the crew
+  isn't told. **Anyone in the crew who has a conflict with a new team loses their offer or acceptance,**
+  and the rematch tries to fill that slot.
+- A `teams` line is skipped if it has an unknown match, team or field, a `null`, or neither side, if a team
+  would play itself, or if the match is called off.
 - A match that's called off loses its offers and acceptances too, and can't be moved or offered again.
   The report lists it under `CALLED OFF`.
 - Each offer or acceptance that's lost sends its official a `withdrawal`, which says what happened.
-- These are ignored with a note: a move to where and when the match already is, calling it off again, and
-  a reply to an offer from before it moved or was called off.
+- These are ignored with a note: a move to where and when the match already is, the teams that it already
+  has, calling it off again, and a reply to an offer that was lost to a change.
 
 ### Officials' names
 Two names are alike if they differ only in case, or in whether an accented letter is typed as one
@@ -77,11 +85,11 @@ character or two. Accents count, so `Zoë` and `Zoe` are two people.
 ## What's certain
 **Proved**
 - The matches, their teams and clubs, and each official's grade, conflicts and hours are as the weekend
-  file or the sign-up gave them. Only `add`, `move` and `cancel` change a match, and each changes just the
-  one that it names, as it says. Nothing changes an official's details, except that they withdraw and
-  sign up again. This starts from the decoded JSON. Reading dates and lines of input, refusing a region,
-  venue, club, team or match that's listed twice, and rebuilding the roster and the changed matches for a
-  later sitting are only tested.
+  file or the sign-up gave them. Only `add`, `move`, `teams` and `cancel` change a match, and each
+  changes just the one that it names, as it says. Nothing changes an official's details, except that they
+  withdraw and sign up again. This starts from the decoded JSON. Reading dates and lines of input,
+  refusing a region, venue, club, team or match that's listed twice, and rebuilding the roster and the
+  changed matches for a later sitting are only tested.
 - No weekend file or new sign-up adds an official whose name is the same as another's, or like it. Which
   names count as alike, and that others aren't refused, are only tested.
 - A weekend file that's taken has no team against itself, and no region's name of over 255 characters.
@@ -92,12 +100,18 @@ character or two. Accents count, so `Zoë` and `Zoe` are two people.
   match that's called off.
 - Any two of an official's matches on the slate leave time for the trip and the rest. Working out a
   trip's length is only tested.
-- No path, rematch or event changes an accepted slot, except that official's own withdrawal, or moving
-  or calling off that very match. A rematch leaves no covered match uncovered. An event that's refused or
-  ignored leaves the matches, the roster and the slate as they were, logs nothing and queues no message.
+- No path, rematch or event changes an accepted slot, except that official's own withdrawal, moving or
+  calling off that very match, or giving it a team that they have a conflict with. A rematch leaves no
+  covered match uncovered. An event that's refused or ignored leaves the matches, the roster and the
+  slate as they were, logs nothing and queues no message.
 - When a match moves or is called off, none of its slots stays accepted. Logging that voids all of its
   offers so far, and no other match's, and queues a withdrawal for each acceptance that still stood. That
   its open offers have been withdrawn by then is checked on every change.
+- A change of teams changes no match's time, venue, grades or place in the list, and no decline. It never
+  sets a team against itself. Logging it voids just the acceptances that stood for that match from those
+  with a conflict, queues a withdrawal for each, and queues nothing else. That their open offers have been
+  withdrawn by then is checked on every change. That the rest keep their open offers, unless the rematch
+  moves them, and which lines are skipped or ignored, are only tested.
 - A reply counts only if the log has that offer as open and not void, and as made to its sender. That
   the slot which it then fixes or reopens is the one in the log is only tested. Nothing but a reply logs
   an answer.
@@ -135,4 +149,4 @@ which doesn't is never applied.
 
 A rematch takes about 30 ms with 600 matches and too few officials, and about 0.1 s with 1,000. It
 grows fastest when many share a kickoff: with just three kickoffs, 0.4 s with 1,200 and 3 s with 2,400.
-Adding, moving or calling off a match costs one rematch.
+Adding, moving or calling off a match costs one rematch, and so does changing its teams.
