@@ -83,56 +83,64 @@ character or two. Accents count, so `Zoë` and `Zoe` are two people.
 - `offers.json` is the log, which is kept up to date. `report.txt` is a copy of the final report.
 
 ## What's certain
-**Proved**
-- The matches, their teams and clubs, and each official's grade, conflicts and hours are as the weekend
-  file or the sign-up gave them. Only `add`, `move`, `teams` and `cancel` change a match, and each
-  changes just the one that it names, as it says. Nothing changes an official's details, except that they
-  withdraw and sign up again. This starts from the decoded JSON. Reading dates and lines of input,
-  refusing a region, venue, club, team or match that's listed twice, and rebuilding the roster and the
-  changed matches for a later sitting are only tested.
+Here the *slate* is the command's working record of who is offered, or has accepted, each slot. A match is
+*covered* when all its slots are offered or accepted. A *path* is a chain of reassignments that covers one more
+match, and a *sitting* is one run of the command.
+
+The proofs stop short of these jobs, which are only tested:
+- Reading JSON, dates and lines of input, and deciding which lines are skipped or ignored.
+- Keeping the slate and the log in step, as in a reply fixing the very slot that its offer named.
+- **Writing the report,** the wording of messages, and reading and writing the folder's files. REVIEWS.md has
+  a way to lose a saved log, by replacing the folder while a run is using it.
+
+**Proved of the slate**
+- Nobody is in a match with a team or club that they conflict with, above their grade, outside their hours,
+  or that's called off. Nor is such an offer ever made.
+- Nobody is in a match that they declined since it last moved, or in any while they're withdrawn.
+- Any two of an official's matches leave time for the trip and the rest, going by the times as written.
+  Working out a trip's length is only tested.
+- An accepted slot changes only if its official withdraws, or its match moves, is called off or gets a team
+  that they have a conflict with. A move or a call-off always releases it.
+- A rematch leaves every covered match covered. That doesn't protect a match that has just lost an official,
+  whose other open offers may then be withdrawn too.
+- A line that's skipped or ignored changes nothing, logs nothing and queues no message.
+
+**Proved of the matches and the officials**
+- The matches, their teams and clubs, and each official's grade, conflicts and hours are as the weekend file
+  or the sign-up gave them. An official's details change only if they withdraw and sign up again.
+- Only `add`, `move`, `teams` and `cancel` change a match, and each changes just the one that it names, as it
+  says. `teams` changes no time, venue, grades, place in the list or decline.
+- No team plays itself, and no region's name has over 255 characters. Refusing a region, venue, club, team or
+  match that's listed twice is only tested.
 - No weekend file or new sign-up adds an official whose name is the same as another's, or like it. Which
   names count as alike, and that others aren't refused, are only tested.
-- A weekend file that's taken has no team against itself, and no region's name of over 255 characters.
-  That a refused file leaves the folder alone is only tested.
-- The slate never has anyone in a match with a team or club that they conflict with, above their grade,
-  outside their hours, that's called off, or that they declined since it last moved, or anywhere while
-  they're withdrawn. Nor is an offer ever made that breaks the conflict, grade or hours rule, or for a
-  match that's called off.
-- Any two of an official's matches on the slate leave time for the trip and the rest. Working out a
-  trip's length is only tested.
-- No path, rematch or event changes an accepted slot, except that official's own withdrawal, moving or
-  calling off that very match, or giving it a team that they have a conflict with. A rematch leaves no
-  covered match uncovered. An event that's refused or ignored leaves the matches, the roster and the
-  slate as they were, logs nothing and queues no message.
-- When a match moves or is called off, none of its slots stays accepted. Logging that voids all of its
-  offers so far, and no other match's, and queues a withdrawal for each acceptance that still stood. That
-  its open offers have been withdrawn by then is checked on every change.
-- A change of teams changes no match's time, venue, grades or place in the list, and no decline. It never
-  sets a team against itself. Logging it voids just the acceptances that stood for that match from those
-  with a conflict, queues a withdrawal for each, and queues nothing else. That their open offers have been
-  withdrawn by then is checked on every change. That the rest keep their open offers, unless the rematch
-  moves them, and which lines are skipped or ignored, are only tested.
-- A reply counts only if the log has that offer as open and not void, and as made to its sender. That
-  the slot which it then fixes or reopens is the one in the log is only tested. Nothing but a reply logs
+
+**Proved of the log and the messages**
+- A reply counts only if the log has that offer as open, and as made to its sender. Nothing but a reply logs
   an answer.
-- While it runs, the log never loses an offer, or changes its official, match or role, or how it ended.
-  An acceptance is marked as given up when its own official withdraws while it stands, and at no other
-  time.
-- Each offer, and each withdrawal of one, queues one message to that official. A message goes out only
-  once the log has been saved up to its id, and stays queued until its region has been sent up to its id.
-  Its wording, and the files that a save or a send writes, are only tested.
-- A sitting ends with code 3 unless the log's latest version has been saved and no message is queued.
-  Which lines it then asks for again is only tested.
-- The slate that's rebuilt for a later sitting has all the log's open offers, and the declines and
-  acceptances that still stand, or the log is refused. Reading the log's file, and that a good log isn't
-  refused or added to, are only tested.
+- During a sitting, the log never loses an offer, or changes its official, match or role, or how it ended. An
+  acceptance is marked as given up when its own official withdraws while it stands, and at no other time.
+- Each offer, and each withdrawal of one, queues one message to that official. A message goes out only after
+  the log that has it is saved, and stays queued until it has been sent.
+- After a move or a call-off, no earlier offer or answer for that match counts, and a withdrawal is queued for
+  each acceptance that's lost. Logging the change touches no other match's offers.
+- Logging a change of teams releases only that match's acceptances, queues a withdrawal for each one that it
+  releases, and queues nothing else. That these are just the officials who conflict with the *new* teams, and
+  that the rest keep their open offers unless the rematch takes them, are only tested.
+- A sitting ends with code 3 unless the latest log has been saved and no message is queued. Which lines it
+  then asks for again is only tested.
+- A later sitting starts with all the log's open offers, and the declines and acceptances that still stand,
+  or it refuses the log. That it takes a good log, adds nothing to it, and rebuilds the roster and the changed
+  matches is only tested.
 
 **Checked by the compiler:** every offer is accepted, declined or withdrawn before the command returns.
 A kill, a power cut or a panic skips that, and after exit code 3 the saved log or the officials may not
 know of it. The next run then takes those offers over.
 
-**Checked on every path:** it covers exactly one more match and uncovers none. It's proved that a path
-which doesn't is never applied.
+**Checked as it runs**
+- Each path covers exactly one more match and uncovers none. It's proved that a path which doesn't is never
+  applied.
+- The open offers that a change to a match undoes are withdrawn before the change is logged.
 
 **Only tested**
 - That the open offers are just the slate's, so that nobody holds two that clash. In generated sittings,
@@ -141,7 +149,7 @@ which doesn't is never applied.
   and the report, down to the time and venue that each accepted.
 - That a valid line is applied, even just before a signal, and that a run after a crash finishes the job.
 - Who is asked first, that a moved match is tried first, and that withdrawals come before the new offers.
-- The reasons in the report, and the command line.
+- The reasons in the report, the command line, and that a refused weekend file leaves the folder alone.
 - That the search finds paths. Against a model that tries every chain, it finds one whenever a match is
   one official short and moving up to three, each out of at most one covered match, would cover it. It
   doesn't promise the most matches possible, which is NP-hard when officials work several. NOTES.md says
