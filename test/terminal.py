@@ -1,0 +1,135 @@
+#!/usr/bin/env python3
+# Pastes replies into a real terminal, and stops the built program, $PROGRAM, while it's busy.
+import fcntl, json, os, pathlib, pty, random, re, signal, subprocess, termios, time
+
+EXAMPLE = pathlib.Path(__file__).parent / "../example"
+
+
+# A run that has a terminal as its input.
+class Sitting:
+    def __init__(self, weekend, folder):
+        self.folder = pathlib.Path(folder)
+        self.keyboard, self.terminal = pty.openpty()
+        self.program = subprocess.Popen(
+            [os.environ["PROGRAM"], weekend, folder],
+            stdin=self.terminal, stdout=subprocess.PIPE, stderr=subprocess.PIPE, text=True,
+            start_new_session=True, preexec_fn=lambda: fcntl.ioctl(0, termios.TIOCSCTTY, 0),
+        )
+        deadline = time.monotonic() + 60
+        while not ((self.folder / "offers.json").exists() and offers(folder)):
+            assert time.monotonic() < deadline, "the offers were never saved"
+            time.sleep(0.02)
+
+    def type(self, text):
+        assert os.write(self.keyboard, text.encode()) == len(text)
+
+    def stop(self, how):
+        if how == "Ctrl-C":
+            self.type("\x03")
+        elif how == "hang-up":
+            os.close(self.keyboard)
+        else:
+            self.program.send_signal(signal.SIGINT)
+
+    # Returns the exit code, the report and standard error.
+    def finish(self):
+        out, err = self.program.communicate(timeout=60)
+        return self.program.returncode, out, err
+
+
+def offers(folder):
+    return json.loads(pathlib.Path(folder, "offers.json").read_text())["history"]["offers"]
+
+
+def accepted(folder):
+    return {it["number"] for it in offers(folder) if it["ending"]["outcome"] == "accepted"}
+
+
+# With so few kickoffs, each decline takes a long rematch.
+def write_slow_weekend(path, match_count):
+    day = "2027-01-09"
+    pathlib.Path(path).write_text(json.dumps({
+        "rest_minutes": 20, "travel_kmh": 40, "regions": ["north"],
+        "venues": [{"name": f"V{n}", "location": {"lat": 53.7 + n / 10, "lon": -1.5}} for n in (0, 1)],
+        "clubs": [{"name": "Town", "teams": ["Red", "Blue"]}],
+        "matches": [{
+            "name": f"M{i}", "start": f"{day} {9 + i % 3 * 3:02}:00", "end": f"{day} {10 + i % 3 * 3}:00",
+            "venue": f"V{i % 2}", "home": "Red", "away": "Blue",
+            "referee_grade": 1 + i // 3 % 3, "assistant_grades": [1, 1],
+        } for i in range(match_count)],
+        "officials": [{
+            "name": f"O{i}", "region": "north", "grade": 1 + i % 4, "home": {"lat": 53.7, "lon": -1.5},
+            "available": [{"from": f"{day} 08:00", "to": f"{day} 18:00"}], "conflicts": [],
+        } for i in range(match_count * 7 // 12)],
+    }))
+
+
+# Every tenth is a decline.
+def replies(folder, rng, count):
+    return [
+        f"{'decline' if at % 10 == 9 else 'accept'} {it['number']} {it['official']}\n"
+        for at, it in enumerate(rng.sample(offers(folder), count))
+    ]
+
+
+# Returns the acceptances that these lines give when they come through a pipe.
+def accepted_from_pipe(weekend, folder, lines):
+    subprocess.run(
+        [os.environ["PROGRAM"], weekend, folder],
+        input="".join(lines), text=True, capture_output=True, check=True,
+    )
+    return accepted(folder)
+
+
+def dropped(number):
+    return f"slate: line {number} and any after it: the terminal may have dropped them\n"
+
+
+def without_notes(err):
+    return re.sub(r"slate: (line \d+: ignored, as|can't send to north).*\n", "", err)
+
+
+# If it was still busy at a hang-up, it can't know that no more lines had been entered.
+def expect_all_heard(how, line_count, code, err):
+    endings = [(0, "")] + ([(1, dropped(line_count + 1))] if how == "hang-up" else [])
+    assert (code, without_notes(err)) in endings, (how, code, err)
+
+
+def test_a_large_weekend(how):
+    write_slow_weekend("large.json", 600)
+    sitting = Sitting("large.json", f"large {how}")
+    lines = replies(sitting.folder, random.Random(1), 100)
+    sitting.type("".join(lines))
+    time.sleep(1)
+    sitting.stop(how)
+    code, _, err = sitting.finish()
+
+    # On a slow machine the five seconds run out, as they do after any signal.
+    late = re.search(r"slate: line (\d+) and any after it: skipped, as there was no time left\n", err)
+    heard = lines[:int(late[1]) - 1] if late else lines
+    expected = accepted_from_pipe("large.json", f"piped {how}", heard)
+    assert accepted(sitting.folder) == expected, (how, len(accepted(sitting.folder)), len(expected))
+    if late:
+        assert (code, without_notes(err)) == (1, late[0]), (how, code, err)
+    else:
+        expect_all_heard(how, 100, code, err)
+
+
+def test_a_region_that_is_down(how):
+    blocker = pathlib.Path(f"down {how}/outbox/north")
+    blocker.parent.mkdir(parents=True)
+    blocker.touch()
+    sitting = Sitting(EXAMPLE / "weekend.json", f"down {how}")
+    time.sleep(2)
+    sitting.type((EXAMPLE / "replies.txt").read_text())
+    time.sleep(0.5)
+    sitting.stop(how)
+    blocker.unlink()
+    code, out, err = sitting.finish()
+    assert out.startswith("SLATE (3 of 4 matches)"), (how, out.splitlines()[0])
+    expect_all_heard(how, 7, code, err)
+
+
+for how in ["kill -INT", "Ctrl-C", "hang-up"]:
+    test_a_large_weekend(how)
+    test_a_region_that_is_down(how)
