@@ -1,17 +1,19 @@
 #!/usr/bin/env python3
 # Pastes replies into a real terminal, and stops the built program, $PROGRAM, while it's busy.
-import fcntl, json, os, pathlib, pty, random, re, signal, subprocess, termios, time
+import fcntl, functools, json, os, pathlib, pty, random, re, signal, subprocess, tempfile
+import termios, time
 
 EXAMPLE = pathlib.Path(__file__).parent / "../example"
 
 
 # A run that has a terminal as its input.
 class Sitting:
-    def __init__(self, weekend, folder):
+    def __init__(self, weekend, folder, shell=()):
         self.folder = pathlib.Path(folder)
         self.keyboard, self.terminal = pty.openpty()
+        self.modes = termios.tcgetattr(self.terminal)
         self.program = subprocess.Popen(
-            [os.environ["PROGRAM"], weekend, folder],
+            [*shell, os.environ["PROGRAM"], weekend, folder],
             stdin=self.terminal, stdout=subprocess.PIPE, stderr=subprocess.PIPE, text=True,
             start_new_session=True, preexec_fn=lambda: fcntl.ioctl(0, termios.TIOCSCTTY, 0),
         )
@@ -35,6 +37,12 @@ class Sitting:
     def finish(self):
         out, err = self.program.communicate(timeout=60)
         return self.program.returncode, out, err
+
+    # The shell has to find the terminal as it was, with none of our input in it.
+    def expect_a_clean_terminal(self):
+        assert termios.tcgetattr(self.terminal) == self.modes and os.get_blocking(self.terminal)
+        self.type("ls\n")
+        assert os.read(self.terminal, 4096) == b"ls\n"
 
 
 def offers(folder):
@@ -73,10 +81,12 @@ def replies(folder, rng, count):
 
 
 # Returns the acceptances that these lines give when they come through a pipe.
-def accepted_from_pipe(weekend, folder, lines):
+@functools.cache
+def accepted_from_pipe(weekend, text):
+    folder = tempfile.mkdtemp(dir=".")
     subprocess.run(
         [os.environ["PROGRAM"], weekend, folder],
-        input="".join(lines), text=True, capture_output=True, check=True,
+        input=text, text=True, capture_output=True, check=True,
     )
     return accepted(folder)
 
@@ -107,7 +117,7 @@ def test_a_large_weekend(how):
     # On a slow machine the five seconds run out, as they do after any signal.
     late = re.search(r"slate: line (\d+) and any after it: skipped, as there was no time left\n", err)
     heard = lines[:int(late[1]) - 1] if late else lines
-    expected = accepted_from_pipe("large.json", f"piped {how}", heard)
+    expected = accepted_from_pipe("large.json", "".join(heard))
     assert accepted(sitting.folder) == expected, (how, len(accepted(sitting.folder)), len(expected))
     if late:
         assert (code, without_notes(err)) == (1, late[0]), (how, code, err)
@@ -130,6 +140,65 @@ def test_a_region_that_is_down(how):
     expect_all_heard(how, 7, code, err)
 
 
-for how in ["kill -INT", "Ctrl-C", "hang-up"]:
+# However the lines are timed, and however it's stopped, they count as they do from a pipe.
+def test_a_drawn_sitting(how, count):
+    rng = random.Random(count)
+    write_slow_weekend("small.json", 150)
+    sitting = Sitting("small.json", f"drawn {count} {how}")
+    lines = replies(sitting.folder, rng, count)
+    cuts = sorted(rng.randint(0, len(lines)) for _ in range(2))
+    for paste in lines[:cuts[0]], lines[cuts[0]:cuts[1]]:
+        sitting.type("".join(paste))
+        time.sleep(rng.choice([0, 0.01, 0.3]))
+
+    # A line that was never entered doesn't count, and the key may come in the same write.
+    last = "".join(lines[cuts[1]:]) + rng.choice(["", "withdraw O1"])
+    if how == "Ctrl-C":
+        sitting.type(last + "\x03")
+    else:
+        sitting.type(last)
+        time.sleep(0.5 if how == "hang-up" else 0.01)
+        sitting.stop(how)
+
+    code, _, err = sitting.finish()
+    expected = accepted_from_pipe("small.json", "".join(lines))
+    assert accepted(sitting.folder) == expected, (how, count)
+    assert not any(it["is_given_up"] for it in offers(sitting.folder))
+    expect_all_heard(how, len(lines), code, err)
+    if how != "hang-up":
+        sitting.expect_a_clean_terminal()
+
+
+# The program is held still, so no way of reading could save the line.
+def test_a_line_that_is_dropped():
+    sitting = Sitting(EXAMPLE / "weekend.json", "dropped")
+
+    # Its notes on the repeats fill the pipe that we haven't read yet, which keeps it busy.
+    sitting.type("accept 1 Bo\n" * 2000)
+    time.sleep(1)
+    sitting.program.send_signal(signal.SIGSTOP)
+    os.waitpid(sitting.program.pid, os.WUNTRACED)
+    sitting.type("accept 2 Ann\n")
+    sitting.stop("hang-up")
+    sitting.program.send_signal(signal.SIGCONT)
+    time.sleep(0.5)
+    code, _, err = sitting.finish()
+    assert (code, without_notes(err), accepted("dropped")) == (1, dropped(2001), {1}), err[-200:]
+
+
+# A job in the background may not change the terminal's modes, and still has to send its offers.
+def test_a_job_in_the_background():
+    script = 'set -m; "$@" & until [ -e stop ]; do sleep 0.1; done; kill $!; wait $!'
+    sitting = Sitting(EXAMPLE / "weekend.json", "background", ["sh", "-c", script, "sh"])
+    time.sleep(0.5)
+    pathlib.Path("stop").touch()
+    assert sitting.finish()[0] == 0
+
+
+for how in ["Ctrl-C", "hang-up", "kill -INT"]:
+    for count in [0, 1, 5, 12, 60, 250]:
+        test_a_drawn_sitting(how, count)
     test_a_large_weekend(how)
     test_a_region_that_is_down(how)
+test_a_line_that_is_dropped()
+test_a_job_in_the_background()
