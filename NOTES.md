@@ -23,6 +23,7 @@
 13. Changing a match's teams never changes any match's time, venue or grades, or an acceptance for another
     match.
 14. A `teams` line that's skipped or ignored changes nothing.
+15. Short of a kill or a power cut, no acceptance that was entered is lost without a warning.
 
 ## Other rules
 - A match is covered if every slot, the referee's and each assistant's, is offered or accepted. So nobody
@@ -78,5 +79,8 @@
 - A folder belongs to one weekend file, byte for byte, and to one run at a time.
 - After a signal, the lines that are already waiting are applied, for up to 5 seconds. Any that are left
   then, and a last line with no line ending, are reported as skipped.
+- At a terminal, what was typed but not entered is dropped at a signal, with no warning. If it was started in
+  the background, or a shell has reset the terminal's modes after Ctrl-Z, a signal while it's busy gets the
+  same warning as a hang-up.
 - A failed save or send is retried each second, and for 30 seconds once the command is stopping.
 - A kill or a power cut can lose the lines that were heard since the last save. Those have to be given again.

@@ -24,11 +24,15 @@ is one of these:
     teams JSON           ("name", with "home", "away" or both)
     cancel MATCH
 
+At a terminal, the lines that were entered before Ctrl-C or a hang-up count too, however busy it was. If it
+was still busy at a hang-up, it can't know that it got them all. It then names the first line that it didn't
+get, and exits with 1. While it listens, it sets the terminal's `noflsh` mode, so that Ctrl-C drops nothing.
+
 Run it again with the same file and folder to carry on, even after a crash. Acceptances, declines, the
 roster and changes to the matches are kept, and the slots that are still empty are offered again.
 
-It exits with 0 even if some matches are unfilled, 1 if it had to skip a line, 2 if it couldn't start,
-and 3 if the log, a message or the report couldn't be written. If the saved log may lack some lines, it
+It exits with 0 even if some matches are unfilled, 1 if it had to skip a line or may have missed one, 2 if it
+couldn't start, and 3 if the log, a message or the report couldn't be written. If the saved log may lack some lines, it
 says which. Give those to the next run, or it will withdraw their offers as unanswered.
 
 ### The weekend file
@@ -147,7 +151,7 @@ know of it. The next run then takes those offers over.
   and in some where saves and sends fail, the rules are checked on the log at each step, and on the
   messages in the order that they arrive. At the end, what officials were told has to match the slate
   and the report, down to the time and venue that each accepted.
-- That a valid line is applied, even just before a signal, and that a run after a crash finishes the job.
+- That a valid line is applied, even just before a signal, Ctrl-C or a hang-up, and that a run after a crash finishes the job.
 - Who is asked first, that a moved match is tried first, and that withdrawals come before the new offers.
 - The reasons in the report, the command line, and that a refused weekend file leaves the folder alone.
 - That the search finds paths. Against a model that tries every chain, it finds one whenever a match is

@@ -4,21 +4,17 @@ import sockets
 import tasks
 import ./desk { Desk }
 import ./event
+import ./keyboard { Keyboard, Typed, catch_up_time, quiet_time }
 import ./ledger { Book }
 import ./session { Pacer }
 import ./weekend { Invalid, Stale }
-
-// After a signal, the lines that are waiting get this long, so that a flood can't keep it running.
-const catch_up_time = 5s
-
-// After a signal, a read that takes this long means that nothing more is waiting.
-const quiet_time = 20ms
 
 pub type Listener {
   input: io.Reader,
   is_terminal: Bool,
   line_count: Int = 0,
   applied: List<Applied> = [],
+  is_out_of_time: Bool = false,
   pub readonly has_skipped: Bool = false,  // A line was wrong, or couldn't be read.
 }
 
@@ -31,12 +27,26 @@ pub fn Listener.new() -> Listener {
 
 // Applies lines until the input ends, or until a signal has come and none are left waiting.
 pub fn Listener.listen(edit self, edit desk: Desk, signals: sockets.SignalQueue) {
-  {
-    has_ended = tasks.cancel_when(() => @follow(edit desk), () => _ = signals.next())
-    if not has_ended { @catch_up(edit desk) }
-  } catch e {
-    // That's how a terminal's input ends when it hangs up, just before or after the signal.
-    if not @is_terminal { @skip("can't read the replies: {e}") }
+  if not @is_terminal {
+    @hear_all(edit desk, signals) catch e { @skip("can't read the replies: {e}") }
+    return
+  }
+
+  // A terminal's input fails when it hangs up, just before or after the signal.
+  with Stdin = Keyboard {} {
+    @hear_all(edit desk, signals) catch _ {}
+  }
+
+  if not @is_out_of_time and Typed.may_lack_lines() {
+    @skip("line {@line_count + 1} and any after it: the terminal may have dropped them")
+  }
+}
+
+fn Listener.hear_all(edit self, edit desk: Desk, signals: sockets.SignalQueue) {
+  has_ended = tasks.cancel_when(() => @follow(edit desk), () => _ = signals.next())
+  if not has_ended {
+    Typed.stop()
+    @catch_up(edit desk)
   }
 }
 
@@ -57,6 +67,7 @@ fn Listener.catch_up(edit self, edit desk: Desk) {
     if not has_line and not @read_more() { break }
     if Clock.monotonic() - started >= catch_up_time {
       @skip("line {@line_count + 1} and any after it: skipped, as there was no time left")
+      @is_out_of_time = true
       return
     }
 
@@ -74,7 +85,10 @@ fn Listener.catch_up(edit self, edit desk: Desk) {
 // Returns false if no more input is waiting.
 fn Listener.read_more(edit self) -> Bool {
   had = @input.buffered().size
-  tasks.limit_waits(quiet_time, () => @input.fill(had + 1) > had) catch e {
+
+  // The keyboard's thread ends the input itself, once the terminal is quiet.
+  limit = if @is_terminal { forever } else { quiet_time }
+  tasks.limit_waits(limit, () => @input.fill(had + 1) > had) catch e {
     if e.reason is :busy | :canceled { false } else { fail e }
   }
 }

@@ -4,6 +4,7 @@ import io
 import sockets
 import ./desk { Desk }
 import ./folder { Folder }
+import ./keyboard { Backlog, Typed }
 import ./ledger { Book, Ledger }
 import ./listener { Listener }
 import ./report
@@ -81,10 +82,17 @@ fn start(options: Options) -> u8 {
 
   // If this run is killed, an earlier sitting's report mustn't pass for its own.
   io.remove(files.report_path())
-  with Book = Ledger.new(history), Archive, Outbox = copy files {
-    // A signal only ends the listening, so that open offers are still withdrawn.
-    sockets.receive_signals([:int, :term, :hup], signals => staff(slate, files, signals))
-  }
+
+  // A signal only ends the listening, so that open offers are still withdrawn.
+  sockets.receive_signals([:int, :term, :hup], signals => {
+    with Typed = Backlog.new() {
+      keyboard.read_during(() => {
+        with Book = Ledger.new(history), Archive, Outbox = copy files {
+          staff(slate, files, signals)
+        }
+      })
+    }
+  })
 }
 
 fn staff(slate: Slate, files: Folder, signals: sockets.SignalQueue) -> u8 {

@@ -147,6 +147,19 @@ test "however the lines are timed, a signal after them does what the end of the 
   })
 }
 
+test "lines that are typed at a terminal count as they do from a pipe" (script: Script)
+    with scenarios {
+  with_tool(() => {
+    expected = run_command("weekend.json other", input: input_of(script))
+    process = start_command("weekend.json w", has_piped_output: true, has_terminal: true)
+    wait(5s)
+    type_out(process, script)
+    process.signal(:int)
+    expect process.wait_for_exit(1m) == Int(expected.exit_code)
+    expect slate_in(process.stdout()) == slate_in(expected.stdout)
+  })
+}
+
 test "a line that a signal cuts short is reported and not applied" with scenarios {
   with_tool(() => {
     process = start_sitting()
