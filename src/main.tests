@@ -1301,3 +1301,49 @@ test "a damaged change of teams is skipped or applied, and the next run has the 
 ) with scenarios {
   with_bo_booked(() => expect_skipped_or_kept(damaged(new_teams_in_both(), position, new_byte)))
 }
+
+// Returns a match that a club's team plays against B's.
+fn club_match(name: Str, start: Str, end: Str, club: Str) -> Text {
+  town_match(name, start, end, "{club}1").replace("Town B", "B1")
+}
+
+// Returns a weekend whose clubs are A to F, each with one team. The officials are asked in order.
+fn club_weekend(matches: [Text], officials: [Text]) -> Text {
+  clubs = ["A", "B", "C", "D", "E", "F"].map(it => "\{\"name\": \"{it}\", \"teams\": [\"{it}1\"]}")
+  town_weekend(matches, officials).replace(`"clubs": [`, "\"clubs\": [{clubs.join(", ")},")
+}
+
+test "the next run keeps the offers that a failed or killed run's lines accept" with scenarios {
+  with_tool(() => {
+    matches = [
+      club_match("S1", "09:30", "11:30", "C"),
+      club_match("S2", "09:30", "11:30", "D"),
+      club_match("L", "11:00", "12:00", "E"),
+    ]
+    officials = [person("Ann", 1, `["D", "E"]`), person("Bo", 1, `["C"]`), person("Cy", 1, `["F"]`)]
+    write_file("clubs.json", club_weekend(matches, officials))
+    first = start_command("clubs.json w")
+    first.type_text("add {club_match("T", "09:00", "10:00", "F")}\naccept 1 Ann\n")
+    wait(5s)
+
+    lines = "accept 2 Bo\naccept 3 Cy\n"
+    scenarios.main_host().set_disk_fault(:full)
+    first.type_text(lines)
+    if each(false, true) {
+      first.signal(:kill)
+      _ = first.wait_for_exit(1m)
+    } else {
+      first.close_input()
+      expect first.wait_for_exit(2m) == 3 and first.stderr().contains("may lack line 3 and")
+    }
+
+    scenarios.main_host().set_disk_fault(:ok)
+    next = start_command("clubs.json w")
+    wait(1h)
+    next.type_text(lines)
+    next.close_input()
+    expect next.wait_for_exit(1m) == 0 and next.stderr() == ""
+    expect next.stdout().starts_with("SLATE (3 of 4 matches)")
+    expect outbox("north") == ["offer 1 Ann", "offer 2 Bo", "offer 3 Cy"]
+  })
+}
