@@ -5,8 +5,8 @@ import ./ledger { Book, Disruption, Offer, Outcome, Record, Withdrawal }
 import ./matcher { Matcher }
 import ./resume
 import ./slate {
-  Slate, Slot, is_enrolled, is_impartial, keeps_acceptances, names_the_conflicted, only_changes,
-  same_accepted, same_details,
+  Slate, Slot, is_enrolled, is_impartial, keeps_acceptances, keeps_holders, names_the_conflicted,
+  only_changes, same_accepted, same_details,
 }
 import ./weekend {
   Fixture, Invalid, MatchChange, Official, Stale, is_as_given, is_changed, name_key,
@@ -30,7 +30,10 @@ type Pending { offer: Offer, slot: Slot, official: Size }
 // The slate has to be the one that the log describes.
 pub fn Desk.open(take slate: Slate) -> Desk {
   claim only_rematched(slate, result.slate)
-  claim before Book.end(_, outcome) { outcome is :withdrawn(_) }
+
+  // The replies to those offers may be on their way, so none is ended, and each keeps its slot.
+  claim Book.end never called
+  claim keeps_holders(slate.crews, result.slate.crews)
 
   matcher = Matcher.new(slate.weekend)
   var desk = Desk { slate, matcher, pending: OpenOffers { by_number: Map() } }

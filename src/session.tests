@@ -273,6 +273,42 @@ test "the rules hold at each step of a crowded sitting whose teams change too" (
   expect_a_sound_sitting(weekend, List.filled_by(30, _ => likely_turn_with_new_teams(edit rng)))
 }
 
+// The replies here are to any offer, even one that the saved log doesn't have.
+fn expect_any_save_will_do(seed: u64) {
+  var rng = random.new(seed)
+  weekend = crowded(edit rng, 10, 7).weekend()
+  var desk = Desk.open(Slate.new(weekend)), saves = List<History>(), events = List<Event>()
+  for _ in 0..16 {
+    Outbox.delivered = Book.copy_history().unsent
+    :act(action) = likely_turn_with_new_teams(edit rng) else continue
+    event = action.event() else continue
+    saves.push(Book.copy_history())
+    events.push(event)
+    desk.apply(event) catch _ {}
+  }
+
+  messages = Book.copy_history().unsent
+  crews = desk.close().crews
+  for at, saved in saves {
+    with Book = Ledger.new(saved) {
+      var next = Desk.open(resume.restore(weekend, saved))
+      expect Book.copy_history() == saved
+      for event in events[at..] {
+        next.apply(event) catch _ {}
+      }
+
+      expect Book.copy_history().unsent == messages
+      expect next.close().crews == crews
+    }
+  }
+}
+
+test "whichever save was the last, the next run ends the same when it's given the other lines" (
+  seed: u64,
+) {
+  expect_any_save_will_do(seed)
+}
+
 fn busy_weekend() -> Weekend {
   weekend_of(
     [

@@ -501,3 +501,11 @@ pub spec fn same_accepted(before: [List<Seat>], after: [List<Seat>]) -> Bool {
     }
   }
 }
+
+// Returns true if only vacant slots have changed.
+pub spec fn keeps_holders(before: [List<Seat>], after: [List<Seat>]) -> Bool {
+  after.size == before.size and every f in 0..before.size {
+    after[f].size == before[f].size
+      and every r in 0..before[f].size { before[f][r] is :vacant or after[f][r] == before[f][r] }
+  }
+}
