@@ -24,6 +24,7 @@
     match.
 14. A `teams` line that's skipped or ignored changes nothing.
 15. Short of a kill or a power cut, no acceptance that was entered is lost without a warning.
+16. Starting a run withdraws none of the open offers that it takes over.
 
 ## Other rules
 - A match is covered if every slot, the referee's and each assistant's, is offered or accepted. So nobody

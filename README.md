@@ -29,7 +29,8 @@ was still busy at a hang-up, it can't know that it got them all. It then names t
 get, and exits with 1. While it listens, it sets the terminal's `noflsh` mode, so that Ctrl-C drops nothing.
 
 Run it again with the same file and folder to carry on, even after a crash. Acceptances, declines, the
-roster and changes to the matches are kept, and the slots that are still empty are offered again.
+roster and changes to the matches are kept, and the slots that are still empty are offered again. Any
+offers that the last run left open stay open, and nobody who holds one is moved to make room.
 
 It exits with 0 even if some matches are unfilled, 1 if it had to skip a line or may have missed one, 2 if it
 couldn't start, and 3 if the log, a message or the report couldn't be written. If the saved log may lack some lines, it
@@ -136,6 +137,8 @@ The proofs stop short of these jobs, which are only tested:
 - A later sitting starts with all the log's open offers, and the declines and acceptances that still stand,
   or it refuses the log. That it takes a good log, adds nothing to it, and rebuilds the roster and the changed
   matches is only tested.
+- Starting a sitting ends none of the open offers that it takes over, and leaves each in its slot. That the
+  lines which the log lacked then do just what they did before is only tested.
 
 **Checked by the compiler:** every offer is accepted, declined or withdrawn before the command returns.
 A kill, a power cut or a panic skips that, and after exit code 3 the saved log or the officials may not

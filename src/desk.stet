@@ -26,8 +26,8 @@ type OpenOffers { by_number: Map<Int, Pending> }
 
 type Pending { offer: Offer, slot: Slot, official: Size }
 
-// Takes over any offers that are open in the log, and makes offers for what can still be covered.
-// The slate has to be the one that the log describes.
+// Takes over any offers that are open in the log, and makes offers for what can be covered around
+// them. The slate has to be the one that the log describes.
 pub fn Desk.open(take slate: Slate) -> Desk {
   claim only_rematched(slate, result.slate)
 
@@ -43,7 +43,8 @@ pub fn Desk.open(take slate: Slate) -> Desk {
     desk.pending.hold(Pending { offer, slot, official })
   }
 
-  desk.rematch()
+  desk.matcher.fill_in(edit desk.slate)
+  desk.pending.make_missing(desk.slate)
   desk
 }
 

@@ -1329,6 +1329,7 @@ test "the next run keeps the offers that a failed or killed run's lines accept" 
     lines = "accept 2 Bo\naccept 3 Cy\n"
     scenarios.main_host().set_disk_fault(:full)
     first.type_text(lines)
+    wait(1s)
     if each(false, true) {
       first.signal(:kill)
       _ = first.wait_for_exit(1m)

@@ -3,7 +3,7 @@
 // An official can work several matches, so this isn't plain bipartite matching, and the best slate
 // is NP-hard to find. The search follows chains in which each official gives up at most one slot
 // that has to be refilled, and takes the shortest, so that few offers are withdrawn.
-import ./slate { AugmentingPath, Move, Seat, Slate, Slot, clash, same_accepted }
+import ./slate { AugmentingPath, Move, Seat, Slate, Slot, clash, keeps_holders, same_accepted }
 import ./travel
 import ./weekend { Weekend }
 
@@ -50,6 +50,22 @@ pub fn Matcher.rematch(self, edit slate: Slate, just_moved: Size? = none) {
       waiting.push_back(fixture)
       failures_in_a_row += 1
     }
+  }
+}
+
+// Covers what it can without moving anyone who holds a slot. After a rematch that's nothing, so a
+// sitting that's taken over carries on just as it would have.
+pub fn Matcher.fill_in(self, edit slate: Slate) {
+  claim identical(slate.weekend, old slate.weekend)
+  claim identical(slate.roster, old slate.roster) and identical(slate.declines, old slate.declines)
+  claim same_accepted(old slate.crews, slate.crews) and keeps_holders(old slate.crews, slate.crews)
+
+  var trial = copy slate
+  for slot in slate.offered_slots() { trial.accept(slot) }
+  @rematch(edit trial)
+  for slot in trial.offered_slots() {
+    :offered(official) = trial.seat(slot) else panic("the slot is on offer")
+    if not slate.place(slot, official) { panic("the trial differs only in who has accepted") }
   }
 }
 

@@ -59,6 +59,20 @@ test "what's left of a broken crew can go to another match, unless it has accept
   expect names(slate) == if has_accepted { ["Ann -", "-"] } else { ["- -", "Ann"] }
 }
 
+test "filling in covers a match that someone is free for, and not one that needs a chain" {
+  fixtures = [fixture("A", hour(9)), fixture("B", hour(9), [2]), fixture("C", hour(15))]
+  var slate = Slate.new(weekend_of(fixtures, [official("Ann", 2), official("Bo")]))
+  expect slate.place(Slot { fixture: 0, role: 0 }, 0)
+  Matcher.new(slate.weekend).fill_in(edit slate)
+  expect names(slate) == ["Ann", "-", "Ann"]
+}
+
+test "filling in an empty slate is a rematch" (sketch: Sketch) {
+  var slate = Slate.new(sketch.weekend())
+  Matcher.new(slate.weekend).fill_in(edit slate)
+  expect slate.crews == drafted(slate.weekend).crews
+}
+
 // Moves a match to this hour, and returns the crews after the rematch.
 fn after_move(edit slate: Slate, name: Str, to: Int) -> List<Text> {
   moved = slate.change_match(:move(MoveEntry { name, start: hour(to) }))

@@ -162,6 +162,10 @@ pub fn Slate.slots_by_official(self) -> List<List<Slot>> {
   held
 }
 
+pub fn Slate.offered_slots(self) -> List<Slot> {
+  @slots_by_official().flatten().filter(slot => @seat(slot) is :offered(_))
+}
+
 pub fn Slate.find_official(self, name: Str) -> Size? {
   @roster.find_where(member => member.official.name == name)
 }
