@@ -1348,3 +1348,34 @@ test "the next run keeps the offers that a failed or killed run's lines accept" 
     expect outbox("north") == ["offer 1 Ann", "offer 2 Bo", "offer 3 Cy"]
   })
 }
+
+fn rename(from: Path, to: Path) {
+  scenarios.main_host().run_function(() => io.rename(from, to) catch e { panic("{e}") })
+}
+
+// Returns the files at or below a path, with their contents.
+fn files_in(path: Str) -> Map<Text, List<u8>> {
+  var files = scenarios.main_host().edit_disk(disk => copy disk.files)
+  files.retain((name, _) => name == path or name.starts_with("{path}/"))
+  files
+}
+
+test "a run whose folder is set aside leaves the new one alone" with scenarios {
+  with_tool(() => {
+    first = start_sitting()
+    rename("w", "w.old")
+    expect run_command("weekend.json w", input: "accept 1 Bo\n").exit_code == 0
+    fresh = files_in("w")
+    expect fresh.has("w/offers.json")
+
+    first.close_input()
+    code = first.wait_for_exit(1m)
+    expect files_in("w") == fresh
+    expect code == 3 and first.stdout().starts_with("SLATE (0 of 4 matches)")
+    expect first.stderr().starts_with(
+      "slate: can't save the log, and will keep trying: the folder was moved, removed or replaced"
+    )
+
+    expect run_command("weekend.json w").stdout.starts_with("SLATE (1 of 4 matches)")
+  })
+}
