@@ -44,6 +44,11 @@ claim never uses Book.mark_saved except [session.keep_saving]
 claim never uses Outbox.send except [session.keep_sending]
 claim never uses Book.mark_sent except [session.keep_sending]
 
+// A path can come to name another folder, so files change only through the one that was opened.
+claim never uses files except [
+  files.read, folder.open, io.Folder.save, io.Folder.make_folders, io.Folder.remove,
+]
+
 // Staffs a weekend of matches. Sends offers to FOLDER/outbox, and reads these lines from standard
 // input until it ends, or until Ctrl-C: accept OFFER NAME, decline OFFER NAME, withdraw NAME,
 // signup JSON, add JSON, move JSON, teams JSON and cancel MATCH. Then withdraws the unanswered

@@ -1379,3 +1379,83 @@ test "a run whose folder is set aside leaves the new one alone" with scenarios {
     expect run_command("weekend.json w").stdout.starts_with("SLATE (1 of 4 matches)")
   })
 }
+
+// What may happen to a folder, or in it, while its run is listening.
+type Upset = line(Line) | set_aside | remove | start_afresh | put_a_file | put_back | clear_outbox
+
+type Upsets = List<(Upset, Pause)> where it.size <= 8
+type Whereabouts = in_place | aside | removed
+
+fn remove_tree(path: Path) {
+  scenarios.main_host().run_function(() => io.remove_tree(path) catch e { panic("{e}") })
+}
+
+test "whatever becomes of its folder, a run writes nothing in its place, and finishes if it's back" (
+  upsets: Upsets,
+  comes_back_late: Bool,
+) with scenarios {
+  with_tool(() => {
+    process = start_sitting()
+    var ours = Whereabouts.in_place, theirs = Map<Text, List<u8>>(), input = ""
+    for (upset, pause) in upsets {
+      match (upset, ours) {
+        (:line(line), _) => {
+          input.add("{line.words}\n")
+          process.type_text("{line.words}\n")
+        }
+        (:clear_outbox, :in_place) => {
+          wait(1s)
+          remove_tree("w/outbox/north")
+        }
+        (:set_aside, :in_place) => {
+          rename("w", "aside")
+          ours = :aside
+        }
+        (:remove, :in_place | :aside) => {
+          wait(1s)  // Removing a tree fails if a file is being saved in it.
+          remove_tree(if ours is :aside { "aside" } else { "w" })
+          ours = :removed
+        }
+        (:start_afresh, :aside | :removed) => {
+          remove_tree("w")
+          expect run_command("weekend.json w", input: "accept 1 Bo\n").exit_code == 0
+          theirs = files_in("w")
+        }
+        (:put_a_file, :aside | :removed) => {
+          remove_tree("w")
+          write_file("w", "not a folder")
+          theirs = files_in("w")
+        }
+        (:put_back, :aside) => {
+          remove_tree("w")
+          rename("aside", "w")
+          (ours, theirs) = (:in_place, Map())
+        }
+        else => {}
+      }
+
+      if pause is not :no_time { wait(pause.length) }
+      expect ours is :in_place or files_in("w") == theirs
+    }
+
+    process.close_input()
+    wait(25s)
+    expect ours is :in_place or files_in("w") == theirs
+    if ours is :aside and comes_back_late {
+      remove_tree("w")
+      rename("aside", "w")
+      ours = :in_place
+    }
+
+    code = process.wait_for_exit(7s)
+    expected = run_command("weekend.json other", input: input)
+    expect slate_in(process.stdout()) == slate_in(expected.stdout)
+    if ours is :in_place {
+      expect code == Int(expected.exit_code) and remembered("w") == remembered("other")
+      expect read_file("w/report.txt") == process.stdout()
+    } else {
+      expect code == 3 and files_in("w") == theirs
+      expect process.stderr().contains("the folder was moved, removed or replaced")
+    }
+  })
+}
