@@ -25,6 +25,7 @@
 14. A `teams` line that's skipped or ignored changes nothing.
 15. Short of a kill or a power cut, no acceptance that was entered is lost without a warning.
 16. Starting a run withdraws none of the open offers that it takes over.
+17. A run writes only to the folder that it opened.
 
 ## Other rules
 - A match is covered if every slot, the referee's and each assistant's, is offered or accepted. So nobody
@@ -77,7 +78,8 @@
 - If a folder's log already has two names that are alike, they stay two officials. Both still get offers,
   and each may withdraw and sign up again.
 - The log's times are in UTC.
-- A folder belongs to one weekend file, byte for byte, and to one run at a time.
+- A folder belongs to one weekend file, byte for byte, and to one run at a time. A copy that's put in its place
+  is another folder. A link inside it is followed only if it leads to something that's in it.
 - After a signal, the lines that are already waiting are applied, for up to 5 seconds. Any that are left
   then, and a last line with no line ending, are reported as skipped.
 - At a terminal, what was typed but not entered is dropped at a signal, with no warning. If it was started in

@@ -86,6 +86,9 @@ character or two. Accents count, so `Zoë` and `Zoe` are two people.
   line. Have your mailer send the files in order of name, and delete them. After a failure a message
   may come twice, with the same `id`.
 - `offers.json` is the log, which is kept up to date. `report.txt` is a copy of the final report.
+- A run writes only to the folder that it opened. While that's moved, removed or replaced, its saves fail, and
+  it says so and keeps trying. If the folder isn't back 30 seconds after it begins to stop, it prints the report
+  and exits with 3. Your mailer may still delete files and regions' folders from the outbox.
 
 ## What's certain
 Here the *slate* is the command's working record of who is offered, or has accepted, each slot. A match is
@@ -95,8 +98,7 @@ match, and a *sitting* is one run of the command.
 The proofs stop short of these jobs, which are only tested:
 - Reading JSON, dates and lines of input, and deciding which lines are skipped or ignored.
 - Keeping the slate and the log in step, as in a reply fixing the very slot that its offer named.
-- **Writing the report,** the wording of messages, and reading and writing the folder's files. REVIEWS.md has
-  a way to lose a saved log, by replacing the folder while a run is using it.
+- **Writing the report,** the wording of messages, and reading and writing the folder's files.
 
 **Proved of the slate**
 - Nobody is in a match with a team or club that they conflict with, above their grade, outside their hours,
@@ -140,9 +142,12 @@ The proofs stop short of these jobs, which are only tested:
 - Starting a sitting ends none of the open offers that it takes over, and leaves each in its slot. That the
   lines which the log lacked then do just what they did before is only tested.
 
-**Checked by the compiler:** every offer is accepted, declined or withdrawn before the command returns.
-A kill, a power cut or a panic skips that, and after exit code 3 the saved log or the officials may not
-know of it. The next run then takes those offers over.
+**Checked by the compiler**
+- Every offer is accepted, declined or withdrawn before the command returns. A kill, a power cut or a panic
+  skips that, and after exit code 3 the saved log or the officials may not know of it. The next run then takes
+  those offers over.
+- Once its folder is open, a run changes files only through that open folder, and never by a path. Noticing
+  that the folder has gone, and waiting for it, are only tested.
 
 **Checked as it runs**
 - Each path covers exactly one more match and uncovers none. It's proved that a path which doesn't is never

@@ -1,6 +1,7 @@
 // The folder that holds a weekend's log of offers, its outbox and its report.
 import codec
 import cores
+import file_details
 import io
 import json { Json }
 import sha256
@@ -8,7 +9,17 @@ import ./ledger { History, Message }
 import ./session { Archive, Outbox }
 import ./weekend { Invalid, Region }
 
-pub type Folder { path: Path, weekend_sha256: Text }
+const log_name = "offers.json"
+const report_name = "report.txt"
+
+pub data Away {}
+
+pub Away is Shown {
+  fn text(self) -> LogLine { "the folder was moved, removed or replaced" }
+}
+
+// Writes go through `opened`, so they can't reach whatever else comes to be at the path.
+pub type Folder { path: Path, opened: io.Folder, weekend_sha256: Text }
 
 // People accepted the matches as they were described, so a log belongs to one exact weekend file.
 data SavedLog { weekend_sha256: Text, history: History }
@@ -17,15 +28,19 @@ SavedLog is Json { is_saved = true }
 // Creates the folder if it's missing. The lock keeps other runs out until it's dropped.
 pub fn open(path: Path, weekend_source: [u8]) -> (Folder, io.Lock) {
   io.make_folders("{path}/outbox")
-  lock = io.lock("{path}/", 0s) catch io.Error { reason: :busy, .. } {
+  opened = io.Folder.open_to_edit(path)
+  lock = opened.lock(0s) catch io.Error { reason: :busy, .. } {
     fail Invalid { message: "another run is using that folder" }
   }
 
-  (Folder { path, weekend_sha256: codec.hex(sha256.sha256(weekend_source)) }, lock)
+  (Folder { path, opened, weekend_sha256: codec.hex(sha256.sha256(weekend_source)) }, lock)
 }
 
 pub fn Folder.read_history(self) -> History {
-  source = io.read(@log_path()) catch io.Error { reason: :missing, .. } { return History {} }
+  source = @opened.read(@locate(log_name)) catch io.Error { reason: :missing, .. } {
+    return History {}
+  }
+
   log = json.decode_strict<SavedLog>(source) catch e {
     fail Invalid { message: "the log of offers is damaged: {e}" }
   }
@@ -37,13 +52,25 @@ pub fn Folder.read_history(self) -> History {
   log.history
 }
 
-fn Folder.log_path(self) -> Path { "{@path}/offers.json" }
-pub fn Folder.report_path(self) -> Path { "{@path}/report.txt" }
+pub fn Folder.is_away(self) -> Bool {
+  not (io.stat(@path) is some(there) and @opened.stat() is some(ours) and there.is_same_file(ours))
+}
+
+// Returns where a name leads within the folder, since `opened` follows no links. Fails while the
+// folder is away, as the mailer and the next run wouldn't find what's written there.
+fn Folder.locate(self, name: Str, last: file_details.LastLink = :follow) -> Text {
+  if @is_away() { fail Away {} }
+  file_details.resolve_inside_text(@path, name, last)
+}
+
+pub fn Folder.report_path(self) -> Path { "{@path}/{report_name}" }
+pub fn Folder.save_report(self, text: Str) { @opened.save(@locate(report_name), text) }
+pub fn Folder.remove_report(self) { @opened.remove(@locate(report_name, :keep_link)) }
 
 pub Folder is Archive {
   fn save(self, history: History) -> Archive.save {
     log = SavedLog { weekend_sha256: @weekend_sha256, history }
-    io.save(@log_path(), json.encode(log)) catch e { return :failed("{e}") }
+    @opened.save(@locate(log_name), json.encode(log)) catch e { return :failed("{e}") }
     :saved
   }
 }
@@ -57,8 +84,8 @@ pub Folder is Outbox {
 
     // Calls on files would otherwise block every task, and regions would take turns.
     cores.without_blocking(() => {
-      io.make_folders("{@path}/outbox/{region}")
-      io.save("{@path}/outbox/{region}/{last.id.zero_pad(9)}.jsonl", lines)
+      @opened.make_folders(@locate("outbox/{region}"))
+      @opened.save(@locate("outbox/{region}/{last.id.zero_pad(9)}.jsonl"), lines)
     }) catch e {
       return :failed("{e}")
     }

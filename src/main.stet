@@ -2,8 +2,9 @@
 import cli
 import io
 import sockets
+import tasks
 import ./desk { Desk }
-import ./folder { Folder }
+import ./folder { Away, Folder }
 import ./keyboard { Backlog, Typed }
 import ./ledger { Book, Ledger }
 import ./listener { Listener }
@@ -46,7 +47,11 @@ claim never uses Book.mark_sent except [session.keep_sending]
 
 // A path can come to name another folder, so files change only through the one that was opened.
 claim never uses files except [
-  files.read, folder.open, io.Folder.save, io.Folder.make_folders, io.Folder.remove,
+  files.read,
+  folder.open,
+  io.Folder.save,
+  io.Folder.make_folders,
+  io.Folder.remove,
 ]
 
 // Staffs a weekend of matches. Sends offers to FOLDER/outbox, and reads these lines from standard
@@ -66,6 +71,7 @@ fn main() -> u8 {
     match e {
       Invalid(problem) => complain(problem.message)
       io.Error(problem) => complain("{problem}")
+      Away(problem) => complain("{problem}")
     }
 
     exit_not_started
@@ -86,15 +92,13 @@ fn start(options: Options) -> u8 {
   slate = resume.restore(plan, history)
 
   // If this run is killed, an earlier sitting's report mustn't pass for its own.
-  io.remove(files.report_path())
+  files.remove_report()
 
   // A signal only ends the listening, so that open offers are still withdrawn.
   sockets.receive_signals([:int, :term, :hup], signals => {
     with Typed = Backlog.new() {
       keyboard.read_during(() => {
-        with Book = Ledger.new(history), Archive, Outbox = copy files {
-          staff(slate, files, signals)
-        }
+        with Book = Ledger.new(history), Archive, Outbox = files { staff(slate, files, signals) }
       })
     }
   })
@@ -103,8 +107,11 @@ fn start(options: Options) -> u8 {
 fn staff(slate: Slate, files: Folder, signals: sockets.SignalQueue) -> u8 {
   claim result == exit_unfinished or last Book.is_settled returned true
 
-  var listener = Listener.new()
-  final_slate = session.run(slate, desk => listener.listen(edit desk, signals))
+  var listener = Listener.new(), stopped = Clock.monotonic()
+  final_slate = session.run(slate, desk => {
+    listener.listen(edit desk, signals)
+    stopped = Clock.monotonic()
+  })
 
   is_delivered = Book.is_settled()
   if not is_delivered {
@@ -115,15 +122,15 @@ fn staff(slate: Slate, files: Folder, signals: sockets.SignalQueue) -> u8 {
     complain("the saved log may lack line {number} and any after it, so give those to the next run")
   }
 
-  is_reported = publish(report.write(final_slate, Book.copy_history().offers), files)
+  is_reported = publish(report.write(final_slate, Book.copy_history().offers), files, stopped)
   if not (is_delivered and is_reported) { return exit_unfinished }
   if listener.has_skipped { exit_bad_input } else { 0 }
 }
 
 // Saves the report and prints it, and tries each even if the other fails.
-fn publish(text: Str, files: Folder) -> Bool {
+fn publish(text: Str, files: Folder, stopped: MonotonicTime) -> Bool {
   var is_complete = true
-  io.save(files.report_path(), text) catch e {
+  save_report(text, files, stopped) catch e {
     complain("can't save the report: {e}")
     is_complete = false
   }
@@ -134,4 +141,23 @@ fn publish(text: Str, files: Folder) -> Bool {
   }
 
   is_complete
+}
+
+// If the folder is away, this waits for it as long as a save of the log would.
+fn save_report(text: Str, files: Folder, stopped: MonotonicTime) {
+  var has_said_why = false
+  loop {
+    files.save_report(text) catch Away(why) {
+      if Clock.monotonic() - stopped >= session.closing_time { fail why }
+      if not has_said_why {
+        complain("can't save the report, and will keep trying: {why}")
+      }
+
+      has_said_why = true
+      _ = tasks.sleep(session.pause_before_retry)
+      continue
+    }
+
+    return
+  }
 }

@@ -1459,3 +1459,20 @@ test "whatever becomes of its folder, a run writes nothing in its place, and fin
     }
   })
 }
+
+test "with only the report left to save, it still waits for its folder" with scenarios {
+  with_bo_booked(() => {
+    process = start_command("town.json w")
+    wait(5s)
+    rename("w", "aside")
+    process.close_input()
+    wait(25s)
+    comes_back = each(true, false)
+    if comes_back { rename("aside", "w") }
+
+    expect process.wait_for_exit(7s) == if comes_back { 0 } else { 3 }
+    expect process.stdout() == both_staffed("Town A v Town B")
+    expect process.stderr().starts_with("slate: can't save the report, and will keep trying: ")
+    expect read_file("w/report.txt") == if comes_back { process.stdout() } else { none }
+  })
+}

@@ -9,13 +9,13 @@ import ./weekend { Region }
 
 // The whole log is written each time, so a burst of events shares one save.
 const pause_between_saves = 50ms
-const pause_before_retry = 1s
+pub const pause_before_retry = 1s
 
 // In a burst of events, the desk works this long, and then gives the other tasks up to as long.
 const turn_length = 1s
 
 // How long a closing session keeps trying to save the log and empty the outbox.
-const closing_time = 30s
+pub const closing_time = 30s
 
 pub port Archive {
   save(history: History) keeps within forever -> saved | failed(Text)
