@@ -1476,3 +1476,46 @@ test "with only the report left to save, it still waits for its folder" with sce
     expect read_file("w/report.txt") == if comes_back { process.stdout() } else { none }
   })
 }
+
+fn crew_of_two(name: Str, start: Str, end: Str, club: Str) -> Text {
+  club_match(name, start, end, club).replace(": 1}", `: 3, "assistant_grades": [1]}`)
+}
+
+test "a crew that loses someone is refilled before an earlier match can take the rest"
+    with scenarios {
+  with_tool(() => {
+    var matches: List<Text> = [
+      crew_of_two("B", "09:00", "12:00", "C"),
+      crew_of_two("A1", "09:30", "10:00", "A"),
+    ]
+    by_withdrawal = each(true, false)
+    if by_withdrawal { matches.push(crew_of_two("A2", "11:00", "11:30", "A")) }
+    officials = [
+      person("Ann", 3),
+      person("Bo", 3, `["A"]`),
+      person("Cy", 1, `["C", "E"]`),
+      person("Ed", 1, `["A"]`),
+      person("Di", 1, `["C"]`),
+    ]
+    write_file("clubs.json", club_weekend(matches, officials))
+    process = start_command("clubs.json w")
+    process.type_text("accept 2 Ed\ndecline 1 Bo\n")
+    wait(5s)
+    _ = collect_mail("north")
+
+    process.type_text(
+      if by_withdrawal { "withdraw Cy" } else { `teams {"name": "A1", "away": "E1"}` }
+    )
+    process.type_text("\n")
+    wait(5s)
+    expected: List<Text> = if by_withdrawal {
+      ["withdrawal 4 Cy", "withdrawal 6 Cy", "offer 7 Di", "offer 8 Di"]
+    } else {
+      ["withdrawal 4 Cy", "offer 5 Di"]
+    }
+
+    expect outbox("north") == expected
+    process.close_input()
+    expect process.wait_for_exit(1m) == 0 and process.stderr() == ""
+  })
+}
