@@ -1,6 +1,8 @@
 import random { Rng }
 import ./audit
-import ./samples { Sketch, crowded, entry_for, fixture, hour, official, weekend_of }
+import ./samples {
+  Sketch, clubs, crowded, entry_for, fixture, hour, official, useful_official, weekend_of,
+}
 import ./weekend { Fixture, MatchChange, MoveEntry, Official, TeamsEntry }
 
 fn drafted(weekend: Weekend) -> Slate {
@@ -279,6 +281,65 @@ test "at any times, no match is left one short if moving three officials would c
   var rng = random.new(seed)
   play(sketch, edit rng, expect_no_short_chain)
   play(crowded(edit rng, 10, 7), edit rng, expect_no_short_chain)
+}
+
+// Nobody may be taken from a match that could have been refilled instead. The one excuse is that
+// those who could have refilled it went to mend another crew.
+fn expect_no_crew_wasted(before: Slate, after: Slate) {
+  broken = List.filled_by(before.crews.size, at => Size(at)).filter(at => {
+    before.crews[at].has(:vacant) and before.crews[at].any(seat => seat is :offered(_))
+  })
+
+  has_mended_one = broken.any(at => after.is_covered(at))
+  for at in broken {
+    if after.is_covered(at) or after.crews[at] == before.crews[at] { continue }
+    vacant = slots_of(before, at).filter(it => before.seat(it) is :vacant)
+    busy = List.filled_by(before.roster.size, it => Size(it)).filter(it => {
+      before.is_busy(it, at) or (has_mended_one and after.is_busy(it, at))
+    })
+
+    expect not can_staff(before, vacant, busy)
+    expect has_mended_one or vacant.size > 1 or not can_cover(before, at, 2)
+  }
+}
+
+// Changes the slate as a line would, for a slot that's on offer. Returns a match that has moved.
+fn upset(edit slate: Slate, slot: Slot, edit rng: Rng) -> Size? {
+  name = copy slate.weekend.fixtures[slot.fixture].name
+  match rng.below(8) {
+    0..=2 => slate.decline(slot)
+    3 => slate.remove_official(slate.seat(slot).holder() else panic("it's on offer"))
+    4 => {
+      teams = TeamsEntry { name, away: "{clubs[rng.below(3)]} U12" }
+      _ = slate.change_match(:teams(teams)) catch _ { return none }
+    }
+    5 => {
+      move = MoveEntry { name, start: hour(9, 30 * rng.below(10)) }
+      return slate.change_match(:move(move)) catch _ { return none }
+    }
+    6 => _ = slate.sign_up(useful_official(edit rng).named(slate.roster.size))
+    else => slate.accept(slot)
+  }
+
+  none
+}
+
+test "however a match loses an official, nobody is taken from it if it could be refilled" (
+  seed: u64,
+) {
+  var rng = random.new(seed)
+  for _ in 0..10 {
+    var sketch = crowded(edit rng, 8, 10)
+    for edit it in sketch.fixtures { it.assistants = 1 + rng.below(2) }
+    var slate = drafted(sketch.weekend())
+    for _ in 0..12 {
+      slot = rng.choice(slate.offered_slots()) else break
+      just_moved = upset(edit slate, slot, edit rng)
+      before = copy slate
+      Matcher.new(slate.weekend).rematch(edit slate, just_moved)
+      expect_no_crew_wasted(before, slate)
+    }
+  }
 }
 
 test "the search finds chains of any length, for whole crews, on all but one of 300 weekends" {
