@@ -37,6 +37,9 @@
 - Match times have no zone, and the clocks are taken not to change between two matches.
 - A match that has just moved is tried first, then those that have part of a crew, and then the rest by
   kickoff. Youth and adult matches differ only in their grades and crews, and neither has priority.
+- That order gives way to one rule: a match that's short of an official, however that came about, is refilled
+  before anyone is taken from it, if the search finds a way. That holds even if it leaves fewer matches covered.
+  If two crews can be refilled only from each other, or only by the same official, the order decides.
 - Nobody is held back for a moved match. It's tried first only in the rematch after its move. In any other,
   as when a later sitting starts, a match with an earlier kickoff may ask its old crew first.
 - The last official whose acceptance of a slot a move released is asked for it, if they're free when it's

@@ -58,8 +58,8 @@ Leave the weekend file as it is, since a folder only opens with the file that it
 
 - An added match is checked as one in the file is. Its name has to be new, even among those called off.
 - A moved match keeps its length, teams and grades. Its open offers are withdrawn, its acceptances are
-  released, and its declines no longer count. It's tried before any other match, and whoever had accepted
-  a slot is asked for it first, whenever they're free. They have to accept again.
+  released, and its declines no longer count. It's tried before any other match, unless that would break up
+  a crew that can be refilled, and whoever had accepted a slot is asked for it first, whenever they're free. They have to accept again.
 - `teams` changes one side or both, and swapping them is a change. The match keeps its time, venue, grades,
   place in the report, crew and declines. The report and later offers give the new teams, but the crew
   isn't told. **Anyone in the crew who has a conflict with a new team loses their offer or acceptance,**
@@ -109,7 +109,7 @@ The proofs stop short of these jobs, which are only tested:
 - An accepted slot changes only if its official withdraws, or its match moves, is called off or gets a team
   that they have a conflict with. A move or a call-off always releases it.
 - A rematch leaves every covered match covered. That doesn't protect a match that has just lost an official,
-  whose other open offers may then be withdrawn too.
+  whose other open offers may then be withdrawn too. That it's refilled first, if it can be, is only tested.
 - A line that's skipped or ignored changes nothing, logs nothing and queues no message.
 
 **Proved of the matches and the officials**

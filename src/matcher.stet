@@ -30,27 +30,83 @@ pub fn Matcher.update(edit self, weekend: Weekend, changed: Size) {
 
 // Applies augmenting paths until it finds none for any match that's still uncovered.
 pub fn Matcher.rematch(self, edit slate: Slate, just_moved: Size? = none) {
-  claim identical(slate.weekend, old slate.weekend)
-  claim identical(slate.roster, old slate.roster) and identical(slate.declines, old slate.declines)
-  claim same_accepted(old slate.crews, slate.crews)
+  claim only_covers_more(old slate, slate)
 
-  // No match loses its crew, however many paths there are.
-  claim every f, crew in old slate.crews { crew.has(:vacant) or not slate.crews[f].has(:vacant) }
-
-  var waiting = uncovered(slate, just_moved), failures_in_a_row = 0
-  if waiting.is_empty() { return }
+  if uncovered(slate).is_empty() { return }
   candidates = Candidates.new(slate)
 
+  // One match may use up the officials who could refill a crew, and another then break that crew
+  // up. If the usual order would end so, the crew is refilled first, and the rest are tried again.
+  loop {
+    var trial = copy slate
+    @cover_in_order(edit trial, candidates, just_moved)
+    changed = uncovered(slate, just_moved).filter(at => trial.crews[at] != slate.crews[at])
+    broken_up = changed.filter(at => not trial.is_covered(at))
+    mended = changed.filter(at => trial.is_covered(at))
+    path = @next_path(slate, candidates, broken_up, spared: mended) else {
+      slate = trial
+      return
+    }
+
+    if not slate.augment(path) { panic("the search proposed a path that the slate refused") }
+  }
+}
+
+fn Matcher.cover_in_order(self, edit slate: Slate, candidates: Candidates, just_moved: Size?) {
+  claim only_covers_more(old slate, slate)
+
+  var waiting = uncovered(slate, just_moved), failures_in_a_row = 0
+
   // A path rearranges the slate, so a match that failed before it gets another try.
-  while failures_in_a_row < waiting.size and waiting.pop_front() is some(fixture) {
-    if @find_path(slate, candidates, fixture) is some(path) {
+  while failures_in_a_row < waiting.size {
+    if @next_path(slate, candidates, waiting[..1], []) is some(path) {
       if not slate.augment(path) { panic("the search proposed a path that the slate refused") }
+      waiting.retain(at => not slate.is_covered(at))
       failures_in_a_row = 0
     } else {
-      waiting.push_back(fixture)
+      failed = waiting.remove(0)
+      waiting.push(failed)
       failures_in_a_row += 1
     }
   }
+}
+
+// Only offers change, and no covered match loses its crew, however many paths there are.
+spec fn only_covers_more(before: Slate, after: Slate) -> Bool {
+  identical(after.weekend, before.weekend)
+    and identical(after.roster, before.roster)
+    and identical(after.declines, before.declines)
+    and same_accepted(before.crews, after.crews)
+    and every f, crew in before.crews { crew.has(:vacant) or not after.crews[f].has(:vacant) }
+}
+
+// Returns a path for the first of these matches that has one, and that moves nobody in the spared
+// matches. But if it would take someone from a crew that can be refilled, that crew's comes first.
+fn Matcher.next_path(
+  self,
+  slate: Slate,
+  candidates: Candidates,
+  fixtures: [Size],
+  spared: [Size],
+) -> AugmentingPath? {
+  var found: AugmentingPath? = none, to_try = copy fixtures, waiting = copy spared
+  while not to_try.is_empty() {
+    fixture = to_try.remove(0)
+    path = @find_path(slate, candidates, fixture, spared: waiting) else continue
+    waiting.push(fixture)
+    to_try = short_crews_in(path, slate).filter(at => at != fixture)
+    found = path
+  }
+
+  found
+}
+
+// Returns the uncovered matches that a path changes, by kickoff.
+fn short_crews_in(path: AugmentingPath, slate: Slate) -> List<Size> {
+  changed = Set.of(path.moves.map(it => it.slot.fixture)).keys()
+  changed
+    .filter(at => not slate.is_covered(at))
+    .sorted_by(at => slate.weekend.fixtures[at].start.minute)
 }
 
 // Covers what it can without moving anyone who holds a slot. After a rematch that's nothing, so a
@@ -71,7 +127,7 @@ pub fn Matcher.fill_in(self, edit slate: Slate) {
 
 // A match that has just moved comes first, and then those that have part of a crew, before another
 // match can take that crew.
-fn uncovered(slate: Slate, just_moved: Size? = none) -> Deque<Size> {
+fn uncovered(slate: Slate, just_moved: Size? = none) -> List<Size> {
   var fixtures = List.filled_by(slate.crews.size, at => Size(at))
   fixtures.retain(at => not slate.is_covered(at) and not slate.weekend.fixtures[at].is_called_off)
   fixtures.sort_by(at => {
@@ -79,9 +135,7 @@ fn uncovered(slate: Slate, just_moved: Size? = none) -> Deque<Size> {
     (just_moved != at, has_nobody, slate.weekend.fixtures[at].start.minute)
   })
 
-  var queue = Deque<Size>()
-  for at in fixtures { queue.push_back(at) }
-  queue
+  fixtures
 }
 
 // The officials who may work each slot that can still change. Someone whom a move released from it
@@ -113,8 +167,14 @@ fn nearest_first(slate: Slate, venue: travel.Location) -> List<Size> {
 }
 
 // A crew takes one chain for each of its vacant slots, and the path is all of them together.
-fn Matcher.find_path(self, slate: Slate, candidates: Candidates, fixture: Size) -> AugmentingPath? {
-  var draft = Draft.new(slate, fixture)
+fn Matcher.find_path(
+  self,
+  slate: Slate,
+  candidates: Candidates,
+  fixture: Size,
+  spared: [Size],
+) -> AugmentingPath? {
+  var draft = Draft.new(slate, fixture, spared)
   draft.bring_back_crew(self, slate, fixture)
   for role in 0..slate.crews[fixture].size {
     if draft.crews[fixture][role] is :vacant {
@@ -132,9 +192,18 @@ type Draft {
   needs_crew: List<Bool>,  // True for the covered matches, and for the one that's being covered.
 }
 
-fn Draft.new(slate: Slate, target: Size) -> Draft {
+fn Draft.new(slate: Slate, target: Size, spared: [Size]) -> Draft {
   needs_crew = List.filled_by(slate.crews.size, at => at == target or slate.is_covered(at))
-  Draft { crews: slate.crews, held: slate.slots_by_official(), needs_crew }
+  var crews = copy slate.crews
+
+  // No chain moves someone who has accepted, so that's how those in the spared matches count here.
+  for at in spared {
+    for edit seat in crews[at] {
+      if seat is :offered(official) { seat = :accepted(official) }
+    }
+  }
+
+  Draft { crews, held: slate.slots_by_official(), needs_crew }
 }
 
 // Gives vacant slots back to those whom a move released, if they're free. That comes before the
@@ -163,7 +232,7 @@ data Opener { parent: Size, official: Size }
 // What it takes for an official to work a slot.
 type Price =
   | nothing
-  | leaves_uncovered  // They only leave matches that are short of a crew anyway.
+  | leaves_uncovered  // They only leave matches that are short of a crew.
   | refill(Slot)
   | too_high
 
@@ -246,7 +315,9 @@ fn Draft.path_from(self, slate: Slate) -> AugmentingPath {
   for fixture, crew in @crews {
     for role, seat in crew {
       slot = Slot { fixture, role }
-      if seat != slate.seat(slot) { moves.push(Move { slot, official: seat.holder() }) }
+      if seat.holder() != slate.seat(slot).holder() {
+        moves.push(Move { slot, official: seat.holder() })
+      }
     }
   }
 

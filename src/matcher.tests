@@ -61,6 +61,56 @@ test "what's left of a broken crew can go to another match, unless it has accept
   expect names(slate) == if has_accepted { ["Ann -", "-"] } else { ["- -", "Ann"] }
 }
 
+// Offers slots, each as a match, a role and an official, and returns the crews after a rematch.
+fn rematched(
+  fixtures: [Fixture],
+  officials: [Official],
+  offers: [(Size, Size, Size)],
+) -> List<Text> {
+  var slate = Slate.new(weekend_of(fixtures, officials))
+  for (at, role, who) in offers { expect slate.place(Slot { fixture: at, role }, who) }
+  Matcher.new(slate.weekend).rematch(edit slate)
+  names(slate)
+}
+
+test "a crew that can be refilled keeps its officials, even from a match that has just moved" {
+  fixtures = [fixture("A", hour(9), [2, 1]), fixture("B", hour(15), [2])]
+  var slate = Slate.new(weekend_of(fixtures, [official("Ann", 2), official("Di")]))
+  expect slate.place(Slot { fixture: 0, role: 0 }, 0)
+  expect after_move(edit slate, "B", 9) == ["Ann Di", "-"]
+}
+
+test "a later crew goes first only if it would otherwise be broken up" {
+  var fixtures: List<Fixture> = [fixture("A", hour(9), [1, 1]), fixture("B", hour(9, 30), [2, 1])]
+  officials = [official("Ed"), official("Ann", 2), official("Di")]
+  offers: List<(Size, Size, Size)> = [(0, 0, 0), (1, 0, 1)]
+  expect rematched(fixtures, officials, offers) == ["Ed Di", "Ann -"]
+
+  fixtures.push(fixture("C", hour(10), [2]))
+  expect rematched(fixtures, officials, offers) == ["Ed -", "Ann Di", "-"]
+}
+
+test "a crew is refilled from one that can't be, before anyone is taken from it" {
+  fixtures = [
+    fixture("A", hour(9), [1, 2], home: "Town"),
+    fixture("B", hour(9, 30), [2, 1]),
+    fixture("C", hour(9, 30), [1, 3]),
+  ]
+  officials = [
+    official("Ed", conflict: "Rovers"),
+    official("Ann", 2),
+    official("Di", conflict: "Town"),
+  ]
+  expect rematched(fixtures, officials, [(0, 0, 0), (1, 0, 1), (2, 0, 2)])
+    == ["Ed -", "Ann Di", "- -"]
+}
+
+test "if two crews can only be refilled from each other, the earlier one is" {
+  fixtures = [fixture("A", hour(9, 30), [1, 1]), fixture("B", hour(9), [1, 1])]
+  officials = [official("Ann"), official("Bo")]
+  expect rematched(fixtures, officials, [(0, 0, 0), (1, 0, 1)]) == ["- -", "Bo Ann"]
+}
+
 test "filling in covers a match that someone is free for, and not one that needs a chain" {
   fixtures = [fixture("A", hour(9)), fixture("B", hour(9), [2]), fixture("C", hour(15))]
   var slate = Slate.new(weekend_of(fixtures, [official("Ann", 2), official("Bo")]))
@@ -317,7 +367,10 @@ fn upset(edit slate: Slate, slot: Slot, edit rng: Rng) -> Size? {
       move = MoveEntry { name, start: hour(9, 30 * rng.below(10)) }
       return slate.change_match(:move(move)) catch _ { return none }
     }
-    6 => _ = slate.sign_up(useful_official(edit rng).named(slate.roster.size))
+    6 => {
+      details = useful_official(edit rng).named(slate.roster.size)
+      _ = slate.sign_up(slate.weekend.admit(details) catch _ { panic("a sketch is valid") })
+    }
     else => slate.accept(slot)
   }
 
