@@ -1519,3 +1519,45 @@ test "a crew that loses someone is refilled before an earlier match can take the
     expect process.wait_for_exit(1m) == 0 and process.stderr() == ""
   })
 }
+
+// Bo has accepted Y1 and Y12, and has a conflict with Albion.
+fn with_y12(scene: fn()) {
+  with_tool(() => {
+    matches = [town_match("Y1", "09:00", "10:00"), town_match("Y12", "10:30", "11:30")]
+    write_file("town.json", town_weekend(matches, [person("Bo", 1, `["Albion"]`)]))
+    expect sitting(["accept 1 Bo", "accept 2 Bo"]).stdout.starts_with("SLATE (2 of 2 matches)")
+    scene()
+  })
+}
+
+test "a last cancel or withdraw with no line ending is skipped, even if it looks whole"
+    with scenarios {
+  with_y12(() => {
+    report = sitting([]).stdout
+    expect run_command("town.json w", input: each("cancel Y1", "withdraw Bo")) == CommandResult {
+      exit_code: 1,
+      stdout: report,
+      stderr: "slate: line 1: skipped, as it was cut short\n",
+    }
+
+    result = run_command("town.json w", input: "cancel Y12\ncancel Y1")
+    expect result.exit_code == 1 and result.stdout.starts_with("SLATE (1 of 1 match)\nY1, ")
+    expect result.stderr == "slate: line 2: skipped, as it was cut short\n"
+  })
+}
+
+test "any other last line needs no ending, and CR LF is one" with scenarios {
+  with_y12(() => {
+    teams = run_command("town.json w", input: rovers_in_y1)
+    expect teams.exit_code == 0
+    expect teams.stdout.starts_with("SLATE (2 of 2 matches)\nY1, Town A v Rovers A, ")
+    expect run_command("town.json w", input: "accept 1 Bo") == CommandResult {
+      exit_code: 0,
+      stdout: teams.stdout,
+      stderr: "slate: line 1: ignored, as offer 1 was already accepted\n",
+    }
+
+    cancel = run_command("town.json w", input: "cancel Y1\r\n")
+    expect cancel.exit_code == 0 and cancel.stdout.starts_with("SLATE (1 of 1 match)\nY12, ")
+  })
+}
