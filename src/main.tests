@@ -1561,3 +1561,44 @@ test "any other last line needs no ending, and CR LF is one" with scenarios {
     expect cancel.exit_code == 0 and cancel.stdout.starts_with("SLATE (1 of 1 match)\nY12, ")
   })
 }
+
+test "wherever the input is cut, only whole lines call off a match or withdraw an official"
+    with scenarios {
+  with_y12(() => {
+    expect sitting([sign_up("Bo\u{eb}"), sign_up("Bob")]).exit_code == 0
+    log = read_file("w/offers.json") else ""
+    input = "\u{feff}cancel Y12\r\n  withdraw Bo\u{eb} \nwithdraw  Bob\n".bytes
+    for size in 0..=input.size {
+      given = input[..size]
+      whole_size = given.find_last('\n').map(at => at + 1) else 0
+      write_file("w/offers.json", log)
+      expected = run_command("town.json w", input: given[..whole_size])
+      write_file("w/offers.json", log)
+      result = run_command("town.json w", input: given)
+      expect slate_in(result.stdout) == slate_in(expected.stdout)
+      expect remembered("w").1.count(it => it is :withdrew(_))
+        == max(given.count(it => it == '\n') - 1, 0)
+
+      rest = given[whole_size..]
+      if rest.contains("cancel") or rest.contains("withdraw") {
+        number = given.count(it => it == '\n') + 1
+        expect result.exit_code == 1
+        expect result.stderr == "slate: line {number}: skipped, as it was cut short\n"
+      }
+    }
+  })
+}
+
+test "no last line without an ending counts if a signal comes with the end of the input"
+    with scenarios {
+  with_tool(() => {
+    process = start_sitting()
+    process.type_text("accept 1 Bo\naccept 2 Ann")
+    if each(true, false) { wait(1s) }
+    process.signal(:int)
+    process.close_input()
+    expect process.wait_for_exit(1m) == 1
+    expect process.stderr() == "slate: line 2: skipped, as it was cut short\n"
+    expect process.stdout().starts_with("SLATE (1 of 4 matches)")
+  })
+}
