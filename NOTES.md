@@ -26,6 +26,7 @@
 15. Short of a kill or a power cut, no acceptance that was entered is lost without a warning.
 16. Starting a run withdraws none of the open offers that it takes over.
 17. A run writes only to the folder that it opened.
+18. A line that may be cut short never calls off a match or withdraws an official.
 
 ## Other rules
 - A match is covered if every slot, the referee's and each assistant's, is offered or accepted. So nobody

@@ -24,6 +24,10 @@ is one of these:
     teams JSON           ("name", with "home", "away" or both)
     cancel MATCH
 
+**A `cancel` or `withdraw` line needs its line ending.** If the input ends without one, that line is skipped
+as cut short, even if it looks whole, since `cancel Y1` may be the start of `cancel Y12`. Any other last line
+counts without an ending, unless a signal came.
+
 At a terminal, the lines that were entered before Ctrl-C or a hang-up count too, however busy it was. If it
 was still busy at a hang-up, it can't know that it got them all. It then names the first line that it didn't
 get, and exits with 1. While it listens, it sets the terminal's `noflsh` mode, so that Ctrl-C drops nothing.
@@ -96,7 +100,8 @@ Here the *slate* is the command's working record of who is offered, or has accep
 match, and a *sitting* is one run of the command.
 
 The proofs stop short of these jobs, which are only tested:
-- Reading JSON, dates and lines of input, and deciding which lines are skipped or ignored.
+- Reading JSON, dates and lines of input, and deciding which lines are skipped or ignored, as when
+  one is cut short.
 - Keeping the slate and the log in step, as in a reply fixing the very slot that its offer named.
 - **Writing the report,** the wording of messages, and reading and writing the folder's files.
 

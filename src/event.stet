@@ -26,6 +26,13 @@ pub fn parse(line: [u8]) -> Event {
   }
 }
 
+// Returns true if the line can't be undone, and would name another match or official if it were cut
+// short. It may have been cut inside a character.
+pub fn needs_ending(line: [u8]) -> Bool {
+  verb = line.trim().cut(' ').0
+  verb == "cancel".bytes or verb == "withdraw".bytes
+}
+
 fn decode<T: json.Json + Owned>(text: Str) -> T {
   json.decode_strict<T>(text) catch e { fail Invalid { message: "{e}" } }
 }

@@ -34,7 +34,7 @@ pub fn Listener.listen(edit self, edit desk: Desk, signals: sockets.SignalQueue)
 
   // A terminal's input fails when it hangs up, just before or after the signal.
   with Stdin = Keyboard {} {
-    @hear_all(edit desk, signals) catch _ {}
+    @hear_all(edit desk, signals) catch _ { @skip_rest() }
   }
 
   if not @is_out_of_time and Typed.may_lack_lines() {
@@ -43,21 +43,40 @@ pub fn Listener.listen(edit self, edit desk: Desk, signals: sockets.SignalQueue)
 }
 
 fn Listener.hear_all(edit self, edit desk: Desk, signals: sockets.SignalQueue) {
-  has_ended = tasks.cancel_when(() => @follow(edit desk), () => _ = signals.next())
+  has_ended = tasks.cancel_when(() => @follow(edit desk, signals), () => _ = signals.next())
   if not has_ended {
     Typed.stop()
     @catch_up(edit desk)
   }
 }
 
-// Returns true at the end of the input, or false if it's canceled first.
-fn Listener.follow(edit self, edit desk: Desk) -> Bool {
+// Returns true at the end of the input, or false if a signal comes first.
+fn Listener.follow(edit self, edit desk: Desk, signals: sockets.SignalQueue) -> Bool {
   var pacer = Pacer.new()
   loop {
-    next = @input.read_line() catch io.Error { reason: :canceled, .. } { return false }
-    @hear(edit desk, next else return true)
+    has_line = @wait_for_line() catch io.Error { reason: :canceled, .. } { return false }
+    if not has_line { break }
+    @hear(edit desk, @input.read_line() else panic("a line is in the buffer"))
     if not pacer.give_way() { return false }
   }
+
+  // A signal that stops the writer too may be seen only after the end of the input.
+  if signals.next(wait: 0s) is not none or tasks.is_canceled() { return false }
+
+  last = @input.read_line() else return true
+  if event.needs_ending(last) { @skip_as_cut_short() } else { @hear(edit desk, last) }
+  true
+}
+
+// Returns true once a line and its ending are in the buffer, or false if the input ends first.
+fn Listener.wait_for_line(edit self) -> Bool {
+  var searched = 0
+  while not @input.buffered()[searched..].has('\n') {
+    searched = @input.buffered().size
+    if @input.fill(searched + 1) == searched { return false }
+  }
+
+  true
 }
 
 fn Listener.catch_up(edit self, edit desk: Desk) {
@@ -76,10 +95,16 @@ fn Listener.catch_up(edit self, edit desk: Desk) {
     }
   }
 
-  // The signal may have stopped the writer too, and part of a name can be someone else's.
-  if not @input.buffered().trim().is_empty() {
-    @skip("line {@line_count + 1}: skipped, as it was cut short")
-  }
+  @skip_rest()
+}
+
+// A signal or a hang-up may have stopped the writer too, and part of a name can be someone else's.
+fn Listener.skip_rest(edit self) {
+  if not @input.buffered().trim().is_empty() { @skip_as_cut_short() }
+}
+
+fn Listener.skip_as_cut_short(edit self) {
+  @skip("line {@line_count + 1}: skipped, as it was cut short")
 }
 
 // Returns false if no more input is waiting.
