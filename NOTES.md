@@ -1,9 +1,13 @@
 # Notes
 
 ## Open questions about the spec
-- **What if someone in the crew has a conflict with a match's new team?** The `teams` ticket keeps the crew
-  and sends no message, but rule 2 outranks it. So the change is made, and that official alone loses their
-  offer or acceptance, and is told. Should the line be skipped instead?
+- **Should every hang-up get a warning?** One that finds the command waiting for input exits with 0. But a line
+  that's entered in the very instant of the hang-up can be dropped before it's read, and nothing can tell. That's
+  a gap in rule 15, which only a warning at every hang-up would close.
+- **Should a line that's given twice do nothing?** After a kill, or a save that failed only in its last sync, the
+  log may already have lines that are given again. A repeated reply is harmless. But repeating `withdraw` and
+  `signup`, or a `move` there and back, releases the acceptances that followed, with only a note that their
+  replies were ignored.
 
 ## Rules that must always hold
 1. Every offer ends as accepted, declined or withdrawn. None is left dangling when the command stops.
@@ -40,7 +44,8 @@
   kickoff. Youth and adult matches differ only in their grades and crews, and neither has priority.
 - That order gives way to one rule: a match that's short of an official, however that came about, is refilled
   before anyone is taken from it, if the search finds a way. That holds even if it leaves fewer matches covered.
-  If two crews can be refilled only from each other, or only by the same official, the order decides.
+  If two crews can be refilled only from each other, the order decides. If both need the same official, the
+  first gets them, unless the second would then be broken up.
 - Nobody is held back for a moved match. It's tried first only in the rematch after its move. In any other,
   as when a later sitting starts, a match with an earlier kickoff may ask its old crew first.
 - The last official whose acceptance of a slot a move released is asked for it, if they're free when it's
@@ -65,6 +70,8 @@
   slots. Those offers stay in the log as accepted, marked as given up. Nothing else frees an accepted slot,
   except that its own match moves, is called off, or gets a team that its official has a conflict with.
 - Moving a match back is one more move, and brings back no acceptance or decline.
+- A `teams` line is carried out even if someone in the crew has a conflict with a new team. That official alone
+  is released, and is told.
 - A change of teams isn't a move: the match isn't tried first, and nor is anyone whom it released. Changing
   the teams back brings back no acceptance, though that official may be asked again.
 - A `teams` line for a match that's called off is skipped, even if it gives the teams that the match has.
@@ -89,5 +96,6 @@
 - At a terminal, what was typed but not entered is dropped at a signal, with no warning. If it was started in
   the background, or a shell has reset the terminal's modes after Ctrl-Z, a signal while it's busy gets the
   same warning as a hang-up.
-- A failed save or send is retried each second, and for 30 seconds once the command is stopping.
+- A failed save or send is retried each second, and for 30 seconds once the command is stopping. The report
+  is tried again only while its folder is away.
 - A kill or a power cut can lose the lines that were heard since the last save. Those have to be given again.

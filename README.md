@@ -37,8 +37,8 @@ roster and changes to the matches are kept, and the slots that are still empty a
 offers that the last run left open stay open, and nobody who holds one is moved to make room.
 
 It exits with 0 even if some matches are unfilled, 1 if it had to skip a line or may have missed one, 2 if it
-couldn't start, and 3 if the log, a message or the report couldn't be written. If the saved log may lack some lines, it
-says which. Give those to the next run, or it will withdraw their offers as unanswered.
+couldn't start, and 3 if the log, a message or the report couldn't be written. If the saved log may lack
+some lines, it says which. Give those to the next run, or it will withdraw their offers as unanswered.
 
 ### The weekend file
 [example/weekend.json](example/weekend.json) has every field.
@@ -63,7 +63,8 @@ Leave the weekend file as it is, since a folder only opens with the file that it
 - An added match is checked as one in the file is. Its name has to be new, even among those called off.
 - A moved match keeps its length, teams and grades. Its open offers are withdrawn, its acceptances are
   released, and its declines no longer count. It's tried before any other match, unless that would break up
-  a crew that can be refilled, and whoever had accepted a slot is asked for it first, whenever they're free. They have to accept again.
+  a crew that can be refilled, and whoever had accepted a slot is asked for it first, whenever they're free.
+  They have to accept again.
 - `teams` changes one side or both, and swapping them is a change. The match keeps its time, venue, grades,
   place in the report, crew and declines. The report and later offers give the new teams, but the crew
   isn't told. **Anyone in the crew who has a conflict with a new team loses their offer or acceptance,**
@@ -100,8 +101,8 @@ Here the *slate* is the command's working record of who is offered, or has accep
 match, and a *sitting* is one run of the command.
 
 The proofs stop short of these jobs, which are only tested:
-- Reading JSON, dates and lines of input, and deciding which lines are skipped or ignored, as when
-  one is cut short.
+- Reading JSON, dates and lines of input, and deciding which lines are skipped or ignored, as when one is
+  cut short.
 - Keeping the slate and the log in step, as in a reply fixing the very slot that its offer named.
 - **Writing the report,** the wording of messages, and reading and writing the folder's files.
 
@@ -164,14 +165,15 @@ The proofs stop short of these jobs, which are only tested:
   and in some where saves and sends fail, the rules are checked on the log at each step, and on the
   messages in the order that they arrive. At the end, what officials were told has to match the slate
   and the report, down to the time and venue that each accepted.
-- That a valid line is applied, even just before a signal, Ctrl-C or a hang-up, and that a run after a crash finishes the job.
+- That a valid line is applied, even just before a signal, Ctrl-C or a hang-up, and that a run after a crash
+  finishes the job.
 - Who is asked first, that a moved match is tried first, and that withdrawals come before the new offers.
 - The reasons in the report, the command line, and that a refused weekend file leaves the folder alone.
-- That the search finds paths. Against a model that tries every chain, it finds one whenever a match is
-  one official short and moving up to three, each out of at most one covered match, would cover it. It
-  doesn't promise the most matches possible, which is NP-hard when officials work several. NOTES.md says
-  what it can miss.
+- That the search finds paths. In generated weekends it's compared with a model that tries every chain, and
+  it can miss even a short one. It doesn't promise the most matches possible, which is NP-hard when officials
+  work several. NOTES.md says what it can miss.
 
 A rematch takes about 30 ms with 600 matches and too few officials, and about 0.1 s with 1,000. It
-grows fastest when many share a kickoff: with just three kickoffs, 0.4 s with 1,200 and 3 s with 2,400.
+grows fastest when many share a kickoff: with just three kickoffs and crews of three, it can take 0.4 s
+with 600 and 4 s with 1,200.
 Adding, moving or calling off a match costs one rematch, and so does changing its teams.
