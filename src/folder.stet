@@ -37,7 +37,7 @@ pub fn open(path: Path, weekend_source: [u8]) -> (Folder, io.Lock) {
 }
 
 pub fn Folder.read_history(self) -> History {
-  source = @opened.read(@locate(log_name)) catch io.Error { reason: :missing, .. } {
+  source = @at(log_name, it => @opened.read(it)) catch io.Error { reason: :missing, .. } {
     return History {}
   }
 
@@ -52,25 +52,35 @@ pub fn Folder.read_history(self) -> History {
   log.history
 }
 
-pub fn Folder.is_away(self) -> Bool {
+fn Folder.is_away(self) -> Bool {
   not (io.stat(@path) is some(there) and @opened.stat() is some(ours) and there.is_same_file(ours))
 }
 
-// Returns where a name leads within the folder, since `opened` follows no links. Fails while the
-// folder is away, as the mailer and the next run wouldn't find what's written there.
-fn Folder.locate(self, name: Str, last: file_details.LastLink = :follow) -> Text {
+// Calls `act` with where a name leads within the folder, since `opened` follows no links. Fails
+// while the folder is away, as the mailer and the next run wouldn't find what's written there.
+fn Folder.at<R: Owned>(
+  self,
+  name: Str,
+  act: fn(Str) -> R fails io.Error,
+  last: file_details.LastLink = :follow,
+) -> R {
   if @is_away() { fail Away {} }
-  file_details.resolve_inside_text(@path, name, last)
+  act(file_details.resolve_inside_text(@path, name, last)) catch e {
+    if @is_away() { fail Away {} }
+    fail e
+  }
 }
 
+fn Folder.write(self, name: Str, data: [u8]) { @at(name, it => @opened.save(it, data)) }
+
 pub fn Folder.report_path(self) -> Path { "{@path}/{report_name}" }
-pub fn Folder.save_report(self, text: Str) { @opened.save(@locate(report_name), text) }
-pub fn Folder.remove_report(self) { @opened.remove(@locate(report_name, :keep_link)) }
+pub fn Folder.save_report(self, text: Str) { @write(report_name, text) }
+pub fn Folder.remove_report(self) { @at(report_name, it => @opened.remove(it), :keep_link) }
 
 pub Folder is Archive {
   fn save(self, history: History) -> Archive.save {
     log = SavedLog { weekend_sha256: @weekend_sha256, history }
-    @opened.save(@locate(log_name), json.encode(log)) catch e { return :failed("{e}") }
+    @write(log_name, json.encode(log)) catch e { return :failed("{e}") }
     :saved
   }
 }
@@ -84,8 +94,8 @@ pub Folder is Outbox {
 
     // Calls on files would otherwise block every task, and regions would take turns.
     cores.without_blocking(() => {
-      @opened.make_folders(@locate("outbox/{region}"))
-      @opened.save(@locate("outbox/{region}/{last.id.zero_pad(9)}.jsonl"), lines)
+      @at("outbox/{region}", it => @opened.make_folders(it))
+      @write("outbox/{region}/{last.id.zero_pad(9)}.jsonl", lines)
     }) catch e {
       return :failed("{e}")
     }

@@ -1602,3 +1602,19 @@ test "no last line without an ending counts if a signal comes with the end of th
     expect process.stdout().starts_with("SLATE (1 of 4 matches)")
   })
 }
+
+test "a save that the folder's removal interrupts gives that as its reason" with scenarios {
+  with_tool(() => {
+    process = start_sitting()
+    scenarios.main_host().set_disk_fault(:slow(1s))
+    process.type_text("accept 1 Bo\n")
+    wait(500ms)
+    scenarios.main_host().set_disk_fault(:ok)
+    remove_tree("w")
+    process.close_input()
+    expect process.wait_for_exit(1m) == 3
+    expect process.stderr().starts_with(
+      "slate: can't save the log, and will keep trying: the folder was moved, removed or replaced"
+    )
+  })
+}
