@@ -160,6 +160,21 @@ test "lines that are typed at a terminal count as they do from a pipe" (script: 
   })
 }
 
+// A read runs out of time, though there's input, if the program is held up as it begins. For a
+// pipe, test/stalls.py shows that.
+test "after a signal, one read that runs out of time doesn't lose what's waiting" with scenarios {
+  with_tool(() => {
+    process = start_command("weekend.json w", has_piped_output: true, has_terminal: true)
+    wait(5s)
+    Stdin.read.answer_next(:timed_out)
+    process.signal(:term)
+    wait(1ms)
+    process.type_text("accept 1 Bo\n")
+    expect process.wait_for_exit(1m) == 0
+    expect process.stdout().starts_with("SLATE (1 of 4 matches)")
+  })
+}
+
 test "a line that a signal cuts short is reported and not applied" with scenarios {
   with_tool(() => {
     process = start_sitting()
