@@ -11,7 +11,9 @@ import ./weekend { Invalid }
 // After a signal, the lines that are waiting get this long, so that a flood can't keep it running.
 pub const catch_up_time = 5s
 
-// After a signal, a read that takes this long means that nothing more is waiting.
+// After a signal, nothing more is waiting once this many reads in a row have each taken this long.
+// One isn't enough, since a read that's held up as it begins times out even if there's input.
+pub const quiet_reads = 3
 pub const quiet_time = 20ms
 
 // A terminal holds no more than this, so one read takes all of a line.
@@ -136,16 +138,22 @@ fn read_ahead() {
   Typed.end(ending else :closed, is_whole)
 }
 
-// Returns none if it's canceled, or if nothing comes for that long.
+// Returns none if it's canceled, or if the terminal is quiet. The limit is for each read.
 fn read_until_quiet(limit: Duration) -> Ending? {
-  loop {
+  var misses = 0
+  while misses < quiet_reads {
     match tasks.limit_waits(limit, () => Stdin.read(terminal_bytes)) {
-      :ok(chunk) => Typed.add(chunk)
+      :ok(chunk) => {
+        Typed.add(chunk)
+        misses = 0
+      }
       :closed => return :closed
       :failed(reason) => return :failed(reason)
-      :timed_out | :canceled | :malformed => return none
+      :timed_out | :canceled | :malformed => misses += 1
     }
   }
+
+  none
 }
 
 // The terminal, and whether it kept its input at Ctrl-C before we asked it to.

@@ -4,7 +4,7 @@ import sockets
 import tasks
 import ./desk { Desk }
 import ./event
-import ./keyboard { Keyboard, Typed, catch_up_time, quiet_time }
+import ./keyboard { Keyboard, Typed, catch_up_time, quiet_reads, quiet_time }
 import ./ledger { Book }
 import ./session { Pacer }
 import ./weekend { Invalid, Stale }
@@ -113,9 +113,16 @@ fn Listener.read_more(edit self) -> Bool {
 
   // The keyboard's thread ends the input itself, once the terminal is quiet.
   limit = if @is_terminal { forever } else { quiet_time }
-  tasks.limit_waits(limit, () => @input.fill(had + 1) > had) catch e {
-    if e.reason is :busy | :canceled { false } else { fail e }
+  for _ in 0..quiet_reads {
+    size = tasks.limit_waits(limit, () => @input.fill(had + 1)) catch e {
+      if e.reason is :busy | :canceled { continue }
+      fail e
+    }
+
+    return size > had
   }
+
+  false
 }
 
 fn Listener.hear(edit self, edit desk: Desk, line: [u8]) {
