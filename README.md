@@ -43,8 +43,6 @@ some lines, it says which. Give those to the next run, or it will withdraw their
 ### The weekend file
 [example/weekend.json](example/weekend.json) has every field.
 - Times are local, as in `2027-01-09 14:30`. A higher grade is more senior.
-- **If the clocks change between two matches, the gap is off by that hour,** since times have no zone. In
-  spring it's an hour shorter than it looks, which can cut into the trip or the rest.
 - A match gives the lowest grade for its referee, and one for each assistant that it needs.
 - A match with the same team at home and away is refused. Two teams of one club may play each other.
 - A region's name is its folder's in the outbox, so it may have up to 255 letters, digits, `-` and `_`.
@@ -83,8 +81,6 @@ character or two. Accents count, so `Zoë` and `Zoe` are two people.
 - A weekend file with two officials whose names are alike is refused.
 - A sign-up under a new name that's like a known one is skipped, even if that official has withdrawn, or
   signed up in an earlier sitting. Replies, withdrawals and signing up again need the exact name.
-- It can't tell that `Bo` and `Robert` are one person. Someone who signs up as both can be booked twice
-  at once, or with a club that they named only once.
 
 ### The folder
 - `outbox/REGION/*.jsonl` has the offers and withdrawals for that region's officials, one on each
@@ -94,6 +90,47 @@ character or two. Accents count, so `Zoë` and `Zoe` are two people.
 - A run writes only to the folder that it opened. While that's moved, removed or replaced, its saves fail, and
   it says so and keeps trying. If the folder isn't back 30 seconds after it begins to stop, it prints the report
   and exits with 3. Your mailer may still delete files and regions' folders from the outbox.
+
+## Limits
+
+**Replies and sittings**
+- A reply that comes between sittings doesn't count, since its offer was withdrawn when the last one closed.
+  Each run offers the empty slots again, so no run just shows the slate.
+- A line that's given twice is judged afresh. A repeated reply is harmless. But repeating `withdraw` and `signup`,
+  or a `move` there and back, releases the acceptances that followed, with only a note that their replies were
+  ignored. After a kill, or a save that failed only in its last sync, the log may already have lines that you
+  give again.
+- A kill or a power cut can lose the lines that were heard since the last save. Those have to be given again.
+- A hang-up that finds the program idle gets no warning, so a line that's entered in that instant can be lost.
+- Someone who accepted a match that ends up unfilled keeps their slot, and gets no message. It's for you to tell
+  them.
+
+**The folder**
+- Starting afresh, with a new folder or without `offers.json`, uses offer numbers and message ids again. So an
+  old reply can book someone for a new time, and a mailer that skips repeated ids can drop the new offers.
+- Any `report.txt` in the folder is replaced, even if it's your own.
+
+**Names and times**
+- The program can't tell that `Bo` and `Robert` are one person. Nor can it if the names differ in their spaces,
+  or as the Turkish `Işık` and `IŞIK` do. Someone who signs up under both can be booked twice at once, or with a
+  club that they named only once.
+- A club that's listed under two spellings is two clubs, since the names of clubs and teams are compared exactly.
+  Someone who has a conflict with `Rovers` can be placed with a team of `rovers`.
+- Times have no zone, so if the clocks change between two matches, the gap is off by that hour. In spring it's an
+  hour shorter than it looks, which can cut into the trip or the rest.
+
+**The search**
+- It doesn't promise the most matches possible, which is NP-hard when officials work several. Nor does it spread
+  the work evenly.
+- A chain never forks, so the search doesn't take someone off two covered matches to cover one. If Ann holds
+  offers for two youth matches and is the only one with the grade for an adult match, that stays unfilled,
+  though Bo is free to take both of hers.
+- It can also miss a chain, even a short one, as it fills a crew's slots one at a time, and tries only the
+  shortest way to reopen a slot. In all, about 1 in 13 small, crowded weekends has, at some point, a match that
+  a rearrangement could cover.
+- Every line that counts, other than an acceptance, costs one rematch. That takes about 30 ms with 600 matches and
+  too few officials, and about 0.1 s with 1,000. It grows fastest when many matches share a kickoff. With just
+  three kickoffs and crews of three, it can take 0.4 s with 600 matches and 4 s with 1,200.
 
 ## What's certain
 Here the *slate* is the command's working record of who is offered, or has accepted, each slot. A match is
@@ -170,10 +207,4 @@ The proofs stop short of these jobs, which are only tested:
 - Who is asked first, that a moved match is tried first, and that withdrawals come before the new offers.
 - The reasons in the report, the command line, and that a refused weekend file leaves the folder alone.
 - That the search finds paths. In generated weekends it's compared with a model that tries every chain, and
-  it can miss even a short one. It doesn't promise the most matches possible, which is NP-hard when officials
-  work several. NOTES.md says what it can miss.
-
-A rematch takes about 30 ms with 600 matches and too few officials, and about 0.1 s with 1,000. It
-grows fastest when many share a kickoff: with just three kickoffs and crews of three, it can take 0.4 s
-with 600 and 4 s with 1,200.
-Adding, moving or calling off a match costs one rematch, and so does changing its teams.
+  it can miss even a short one.

@@ -405,11 +405,11 @@ test "the search finds chains of any length, for whole crews, on all but one of 
   }
 
   // A crew's slots are filled one at a time. Here the referee's chain gives someone a second match,
-  // and the assistant's would have to take them off both (NOTES.md).
+  // and the assistant's would have to take them off both (README.md).
   expect missed.keys() == [219]
 }
 
-// This shows the other limit that NOTES.md describes, and that the model can see more than the
+// This shows the other limit that README.md describes, and that the model can see more than the
 // search. Cy and Bo could work A, if Ann took B as well as C. But the shortest way to free Cy puts
 // Ann in A.
 test "the search can miss a chain if a shorter way to one of its slots uses the same official" {
@@ -426,7 +426,7 @@ test "the search can miss a chain if a shorter way to one of its slots uses the 
   expect can_cover(slate, 0, 3) and names(slate) == ["- -", "Cy", "Ann"]
 }
 
-// Ann could work A, if Bo took both of her matches. The model has this limit too (NOTES.md).
+// Ann could work A, if Bo took both of her matches. The model has this limit too (README.md).
 test "the search doesn't take someone off two covered matches to cover one" {
   fixtures = [
     fixture("A", hour(9), [2], minutes: 180),

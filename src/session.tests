@@ -95,7 +95,7 @@ fn expect_it_restores(filed: Weekend, slate: Slate) {
   expect restored.roster == slate.roster and restored.declines == slate.declines
 }
 
-// Returns true if NOTES.md says that the event counts.
+// Returns true if the rules say that the event counts.
 fn should_apply(weekend: Weekend, event: Event) -> Bool {
   var names = Set.of(weekend.officials.map(it => Text(it.name)))
   for happening in Outbox.timeline {
