@@ -5,44 +5,19 @@ import server/scenarios {
   CommandResult, HostProcess, read_file, run_command, start_command, wait, write_file,
 }
 import sha256
-import ./ledger { History, Message, RosterChange }
-
-const example: [u8] = embed "../example/weekend.json"
-const example_replies: [u8] = embed "../example/replies.txt"
-
-fn with_tool(scene: fn()) {
-  scenarios.run(main, autostart: false, files: [("weekend.json", example)], scene)
+import ./command/harness {
+  collect_mail, damaged, example, example_replies, kill, mail, outbox, refusal, remembered,
+  saved_history, slate_in, start_sitting, with_example,
 }
+import ./ledger { History, Message }
 
-fn mail(region: Str) -> List<Message> {
-  // No test here sends as many as 40 messages.
-  text =
-    List.filled_by(40, id => read_file("w/outbox/{region}/{id.zero_pad(9)}.jsonl") else "").join("")
-  text.lines().map(line => json.decode<Message>(line))
-}
-
-fn outbox(region: Str) -> List<Text> { mail(region).map(it => "{it.kind} {it.offer} {it.to}") }
-
-// Reads the files and deletes them, as a mailer does.
-fn collect_mail(region: Str) -> List<Message> {
-  messages = mail(region)
-  for message in messages {
-    path = "w/outbox/{region}/{message.id.zero_pad(9)}.jsonl"
-    if read_file(path) is not none { scenarios.remove_file(path) }
-  }
-
-  messages
-}
-
-// Starts the command, and waits for its first offers to go out.
-fn start_sitting() -> HostProcess {
-  process = start_command("weekend.json w")
-  wait(5s)
-  process
+// Runs the scene on a simulated machine that has the real main, and this as its weekend.json.
+pub fn with_weekend_file(source: [u8], scene: fn()) {
+  scenarios.run(main, autostart: false, files: [("weekend.json", source)], scene)
 }
 
 test "the example weekend" with scenarios {
-  with_tool(() => {
+  with_example(() => {
     result = run_command("weekend.json w", input: example_replies)
     expect result.exit_code == 0 and result.stderr == ""
     expect result.stdout.cut_text("OFFERS (6)").0 == """
@@ -70,7 +45,7 @@ test "the example weekend" with scenarios {
 }
 
 test "offers go out while it waits, and a signal withdraws the open ones" with scenarios {
-  with_tool(() => {
+  with_example(() => {
     process = start_sitting()
     expect outbox("north") == ["offer 2 Ann", "offer 5 Ann"]
     process.type_text("accept 2 Ann\n")
@@ -83,7 +58,7 @@ test "offers go out while it waits, and a signal withdraws the open ones" with s
 }
 
 test "lines that came just before a signal still count" with scenarios {
-  with_tool(() => {
+  with_example(() => {
     process = start_sitting()
     process.type_text("accept 1 Bo\naccept 2 Ann\nwithdraw Bo\n")
     wait(1ms)
@@ -130,13 +105,10 @@ fn type_out(process: HostProcess, script: Script) {
 
 fn input_of(lines: [(Line, Pause)]) -> Text { lines.map(it => "{it.0.words}\n").join("") }
 
-// The log of offers is left out, since it has times.
-fn slate_in(text: Str) -> Text { text.cut_text("\nOFFERS (").0 }
-
 test "however the lines are timed, a signal after them does what the end of the input would" (
   script: Script,
 ) with scenarios {
-  with_tool(() => {
+  with_example(() => {
     expected = run_command("weekend.json other", input: input_of(script))
     process = start_sitting()
     type_out(process, script)
@@ -149,7 +121,7 @@ test "however the lines are timed, a signal after them does what the end of the 
 
 test "lines that are typed at a terminal count as they do from a pipe" (script: Script)
     with scenarios {
-  with_tool(() => {
+  with_example(() => {
     expected = run_command("weekend.json other", input: input_of(script))
     process = start_command("weekend.json w", has_piped_output: true, has_terminal: true)
     wait(5s)
@@ -163,7 +135,7 @@ test "lines that are typed at a terminal count as they do from a pipe" (script: 
 // A read runs out of time, though there's input, if the program is held up as it begins. For a
 // pipe, test/stalls.py shows that.
 test "after a signal, one read that runs out of time doesn't lose what's waiting" with scenarios {
-  with_tool(() => {
+  with_example(() => {
     process = start_command("weekend.json w", has_piped_output: true, has_terminal: true)
     wait(5s)
     Stdin.read.answer_next(:timed_out)
@@ -176,7 +148,7 @@ test "after a signal, one read that runs out of time doesn't lose what's waiting
 }
 
 test "a line that a signal cuts short is reported and not applied" with scenarios {
-  with_tool(() => {
+  with_example(() => {
     process = start_sitting()
     process.type_text("accept 1 Bo\nwithdraw Bo")
     process.signal(:int)
@@ -187,7 +159,7 @@ test "a line that a signal cuts short is reported and not applied" with scenario
 }
 
 test "a bad line is reported and skipped, and a stale one isn't an error" with scenarios {
-  with_tool(() => {
+  with_example(() => {
     bad = run_command("weekend.json a", input: "accept one Bo\n\naccept 1 Bo\n")
     expect bad.exit_code == 1 and bad.stderr == "slate: line 1: expected accept OFFER NAME\n"
     expect bad.stdout.starts_with("SLATE (1 of 4 matches)")
@@ -198,12 +170,8 @@ test "a bad line is reported and skipped, and a stale one isn't an error" with s
   })
 }
 
-fn refusal(message: Str) -> CommandResult {
-  CommandResult { exit_code: 2, stderr: "slate: {message}\n" }
-}
-
 test "it doesn't start without a usable weekend file" with scenarios {
-  with_tool(() => {
+  with_example(() => {
     expect run_command("x w") == refusal(`"x": no such file or folder`)
     write_file("typo.json", example.replace(`["Rovers"]`, `["Rover"]`))
     expect run_command("typo.json w") == refusal("Bo: there's no club or team named Rover")
@@ -214,7 +182,7 @@ test "it doesn't start without a usable weekend file" with scenarios {
 }
 
 test "two runs can't share a folder" with scenarios {
-  with_tool(() => {
+  with_example(() => {
     first = start_sitting()
     expect run_command("weekend.json w") == refusal("another run is using that folder")
     first.close_input()
@@ -224,7 +192,7 @@ test "two runs can't share a folder" with scenarios {
 
 test "a second sitting keeps acceptances, declines and sign-ups, and asks again for the rest"
     with scenarios {
-  with_tool(() => {
+  with_example(() => {
     first = example_replies.cut_bytes("accept 6").0
     expect run_command("weekend.json w", input: first).stdout.starts_with("SLATE (2 of 4 matches)")
     second = run_command("weekend.json w", input: "accept 7 Di\naccept 8 Ann\n")
@@ -234,25 +202,22 @@ test "a second sitting keeps acceptances, declines and sign-ups, and asks again 
 }
 
 test "offers that a killed run left open can still be answered, or are withdrawn" with scenarios {
-  with_tool(() => {
+  with_example(() => {
     process = start_sitting()
-    process.signal(:kill)
-    _ = process.wait_for_exit(1m)
+    kill(process)
     result = run_command("weekend.json w", input: "accept 2 Ann\n")
     expect result.exit_code == 0 and result.stdout.starts_with("SLATE (1 of 4 matches)")
     expect outbox("north") == ["offer 2 Ann", "offer 5 Ann", "withdrawal 5 Ann"]
   })
 }
 
-data SavedOffers is json.Json { history: History }
-
 test "whatever fails, after one more run every offer has ended and its official knows"
     with scenarios {
-  with_tool(() => {
+  with_example(() => {
     _ = simulate(() => run_command("weekend.json w", input: "accept 1 Bo\nwithdraw Cy\n"))
     expect run_command("weekend.json w").exit_code == 0
 
-    history = json.decode<SavedOffers>(read_file("w/offers.json") else "").history
+    history = saved_history()
     var expected = Set<Text>()
     for record in history.offers {
       ending = record.ending else panic("offer {record.number} is dangling")
@@ -288,7 +253,7 @@ fn two_at_once() -> Text {
 
 test "whatever fails, a mailer that skips repeats never gives anyone two offers that clash"
     with scenarios {
-  with_tool(() => {
+  with_example(() => {
     write_file("two.json", two_at_once())
     simulate(() => {
       process = start_command("two.json w")
@@ -326,7 +291,7 @@ test "whatever fails, a mailer that skips repeats never gives anyone two offers 
 }
 
 test "a log that's damaged, or is for another weekend, is refused and left alone" with scenarios {
-  with_tool(() => {
+  with_example(() => {
     _ = run_command("weekend.json w", input: example_replies)
     write_file("moved.json", example.replace("09:30", "09:45"))
     expect run_command("moved.json w")
@@ -345,7 +310,7 @@ test "a log that's damaged, or is for another weekend, is refused and left alone
 }
 
 test "a log whose count of messages is too low is refused, so no id is used twice" with scenarios {
-  with_tool(() => {
+  with_example(() => {
     _ = run_command("weekend.json w", input: "accept 1 Bo\n")
     log = read_file("w/offers.json") else ""
     write_file("w/offers.json", log.replace(`"message_count":9`, `"message_count":1`))
@@ -355,7 +320,7 @@ test "a log whose count of messages is too low is refused, so no id is used twic
 }
 
 test "messages that can't be sent give exit code 3, and the next run sends them" with scenarios {
-  with_tool(() => {
+  with_example(() => {
     write_file("w/outbox/north", "a file where the folder should be")
     blocked = run_command("weekend.json w", input: example_replies)
     expect blocked.exit_code == 3 and blocked.stderr.starts_with("slate: can't send to north")
@@ -368,7 +333,7 @@ test "messages that can't be sent give exit code 3, and the next run sends them"
 }
 
 test "if the log can't be saved, it says which lines have to be given again" with scenarios {
-  with_tool(() => {
+  with_example(() => {
     process = start_sitting()
     process.type_text("accept 1 Bo\n")
     wait(5s)
@@ -386,19 +351,11 @@ test "if the log can't be saved, it says which lines have to be given again" wit
   })
 }
 
-// Returns all that the saved log remembers of what officials have said.
-fn remembered(path: Str) -> (List<Text>, List<RosterChange>) {
-  history = json.decode<SavedOffers>(read_file("{path}/offers.json") else "").history
-  answered = history.offers.filter(it => it.ending?.outcome is some(:accepted | :declined))
-  answers = answered.map(it => "{it.number} {it.official} {it.ending?.outcome == :accepted}")
-  (answers, history.roster_changes)
-}
-
 test "whenever the disk fills, doing what the command asks loses nothing that anyone said" (
   before: Script,
   after: Script,
 ) with scenarios {
-  with_tool(() => {
+  with_example(() => {
     lines = before + after
     _ = run_command("weekend.json other", input: input_of(lines))
 
@@ -424,21 +381,13 @@ test "whenever the disk fills, doing what the command asks loses nothing that an
 }
 
 test "the report is saved even if it can't be printed" with scenarios {
-  with_tool(() => {
+  with_example(() => {
     process = start_sitting()
     process.close_output()
     process.close_input()
     expect process.wait_for_exit(1m) == 3
     expect read_file("w/report.txt")?.starts_with("SLATE") == true
   })
-}
-
-// Changes one byte of a valid input, or cuts the input there.
-fn damaged(input: [u8], position: u16, new_byte: u8?) -> List<u8> {
-  var bytes = copy input
-  index = Int(position) % bytes.size
-  if new_byte is some(byte) { bytes[index] = byte } else { bytes.truncate(index) }
-  bytes
 }
 
 test "a damaged weekend file is refused or staffed" (position: u16, new_byte: u8?) {
@@ -453,7 +402,7 @@ test "a damaged line is skipped or applied, and the next run can read the log" (
   position: u16,
   new_byte: u8?,
 ) with scenarios {
-  with_tool(() => {
+  with_example(() => {
     result = run_command("weekend.json w", input: damaged(example_replies, position, new_byte))
     complaints = result.stderr.lines().filter(it => not it.contains(": ignored, as "))
     expect result.exit_code == if complaints.is_empty() { 0 } else { 1 }
@@ -471,8 +420,7 @@ fn interrupted_log() -> Text {
   }
 
   wait(10s)
-  process.signal(:kill)
-  _ = process.wait_for_exit(1m)
+  kill(process)
   scenarios.remove_file("w/outbox/north")
   _ = collect_mail("south")
   read_file("w/offers.json") else ""
@@ -496,20 +444,17 @@ fn expect_refused_or_finished(original: History, log: [u8]) {
 
 test "a log with any byte damaged is refused or finished" (position: u16, new_byte: u8?)
     with scenarios {
-  with_tool(() => {
+  with_example(() => {
     log = interrupted_log()
-    expect_refused_or_finished(
-      json.decode<SavedOffers>(log).history,
-      damaged(log, position, new_byte),
-    )
+    expect_refused_or_finished(saved_history(), damaged(log, position, new_byte))
   })
 }
 
 // Random damage mostly breaks the JSON, and this doesn't.
 test "a log with any number or region changed is refused or finished" with scenarios {
-  with_tool(() => {
+  with_example(() => {
     log = interrupted_log()
-    original = json.decode<SavedOffers>(log).history
+    original = saved_history()
     for at, byte in log.bytes {
       is_number = byte.is_digit() and at > 0 and log[at - 1] == ':'
       is_region = log.bytes[..at].ends_with(`"region":"`)
@@ -575,7 +520,7 @@ fn only_bo() -> List<u8> {
 }
 
 test "a second spelling can't book someone twice at once, or hide their conflict" with scenarios {
-  with_tool(() => {
+  with_example(() => {
     write_file("bo.json", only_bo())
     result = run_command("bo.json w", input: "accept 1 Bo\n{sign_up("bo")}accept 2 bo\n")
     expect result.stdout.starts_with("SLATE (1 of 4 matches)")
@@ -602,7 +547,7 @@ fn expect_refused(source: [u8], message: Str) {
 }
 
 test "a weekend file with two spellings of a name is refused" with scenarios {
-  with_tool(() => {
+  with_example(() => {
     expect_refused(
       one_match(["Ann Lee", "Bo", "ann lee"]),
       "ann lee is another spelling of Ann Lee",
@@ -611,7 +556,7 @@ test "a weekend file with two spellings of a name is refused" with scenarios {
 }
 
 test "a sign-up under a second spelling is skipped, even after a withdrawal" with scenarios {
-  with_tool(() => {
+  with_example(() => {
     write_file("one.json", one_match(["Bo"]))
     expect run_command("one.json a", input: sign_up("bo", 3))
       == unfilled("1 below the grade", "line 1: bo is another spelling of Bo")
@@ -623,7 +568,7 @@ test "a sign-up under a second spelling is skipped, even after a withdrawal" wit
 }
 
 test "an accent counts, but not how it's typed, even in a later sitting" with scenarios {
-  with_tool(() => {
+  with_example(() => {
     write_file("one.json", one_match(["Bo"]))
     expect run_command("one.json w", input: sign_up("Zo\u{eb}") + sign_up("Zoe"))
       == unfilled("3 below the grade")
@@ -633,7 +578,7 @@ test "an accent counts, but not how it's typed, even in a later sitting" with sc
 }
 
 test "replies and withdrawals need the exact name" with scenarios {
-  with_tool(() => {
+  with_example(() => {
     expect run_command("weekend.json w", input: "accept 1 bo\nwithdraw BO\n").stderr == """
       slate: line 1: offer 1 wasn't made to bo
       slate: line 2: there's no official named BO
@@ -643,7 +588,7 @@ test "replies and withdrawals need the exact name" with scenarios {
 }
 
 test "a log that already has a second spelling still opens" with scenarios {
-  with_tool(() => {
+  with_example(() => {
     source = one_match(["Bo"])
     write_file("one.json", source)
     write_file(
@@ -661,7 +606,7 @@ test "a log that already has a second spelling still opens" with scenarios {
 
 test "two spellings in a log keep their offers, and each may withdraw and come back"
     with scenarios {
-  with_tool(() => {
+  with_example(() => {
     write_file("bo.json", only_bo())
     first = run_command("bo.json w", input: "accept 1 Bo\n{sign_up("Xy")}accept 2 Xy\n")
     expect first.stdout.starts_with("SLATE (2 of 4 matches)")
@@ -675,14 +620,14 @@ test "two spellings in a log keep their offers, and each may withdraw and come b
 }
 
 test "a slip that lists a team against itself can't hide a conflict" with scenarios {
-  with_tool(() => {
+  with_example(() => {
     source = example.replace(`"home": "Rovers U12"`, `"home": "Albion U12"`)
     expect_refused(source, "Y2: Albion U12 can't play itself")
   })
 }
 
 test "two teams of one club may play each other, but neither may play itself" with scenarios {
-  with_tool(() => {
+  with_example(() => {
     source = one_match(["Bo"])
     write_file("one.json", source)
     expect run_command("one.json derby") == unfilled("1 below the grade")
@@ -701,7 +646,7 @@ fn too_long(region: Str) -> Text {
 }
 
 test "a region whose name is too long for a folder is refused" with scenarios {
-  with_tool(() => {
+  with_example(() => {
     region = "n".repeat(300)
     expect_refused(with_north_as(region), too_long(region))
   })
@@ -709,7 +654,7 @@ test "a region whose name is too long for a folder is refused" with scenarios {
 
 test "a region's name may have 255 characters and no more, even if nobody lives there"
     with scenarios {
-  with_tool(() => {
+  with_example(() => {
     (longest, over) = ("n".repeat(255), "n".repeat(256))
     source = one_match(["Bo"])
     write_file("one.json", source.replace(`["north"]`, "[\"north\", \"{longest}\"]"))
@@ -724,7 +669,7 @@ test "whatever a region is called, it's refused at the start or its offers go ou
   start: Text,
   length: NameLength,
 ) with scenarios {
-  with_tool(() => {
+  with_example(() => {
     region = start.pad_end(length, 'n')
     write_file("renamed.json", with_north_as(region))
     result = run_command("renamed.json w")
@@ -784,7 +729,7 @@ fn write_old_folder(source: Str, first: Str, second: Str) {
 fn with_bo_booked(scene: fn()) { with_booked(person("Bo", 1, `["Rovers"]`), scene) }
 
 fn with_booked(bo: Text, scene: fn()) {
-  with_tool(() => {
+  with_example(() => {
     matches = [town_match("Y1", "09:00", "10:00"), town_match("Y2", "10:30", "11:30")]
     accepted = `"official": "Bo", "role": 0, "ending": {"outcome": "accepted", "at": `
     write_old_folder(
@@ -1021,7 +966,7 @@ test "a wrong move is skipped, and no part of it is made" with scenarios {
 
 test "someone who declined is free for a moved match, but isn't asked without a whole crew"
     with scenarios {
-  with_tool(() => {
+  with_example(() => {
     adults = town_match("A1", "14:00", "15:45").replace("1}", `3, "assistant_grades": [1]}`)
     officials = [person("Ann", 3), person("Cy").replace("09 18:00", "10 18:00")]
     write_old_folder(
@@ -1096,8 +1041,7 @@ test "after a kill, the changes are kept, and only offers from after them can be
     process = start_command("town.json w")
     process.type_text(three_changes())
     wait(5s)
-    process.signal(:kill)
-    _ = process.wait_for_exit(1m)
+    kill(process)
 
     result = sitting(["accept 1 Bo", "accept 3 Bo", "accept 4 Bo"])
     expect result.stderr == "slate: line 1: ignored, as offer 1 is from before Y1 moved\n"
@@ -1194,7 +1138,7 @@ test "a wrong change of teams is skipped, and no part of it is made" with scenar
 
 test "a decline still counts after a change of teams, even one to a conflict and back"
     with scenarios {
-  with_tool(() => {
+  with_example(() => {
     bo = person("Bo", 1, `["Albion"]`)
     write_file("town.json", town_weekend([town_match("Y1", "09:00", "10:00")], [bo]))
     expect sitting(["decline 1 Bo", `teams {"name": "Y1", "home": "Albion A"}`]).exit_code == 0
@@ -1277,8 +1221,7 @@ test "after a kill, new teams are kept, and so is the crew that has no conflict"
     process = start_command("town.json w")
     process.type_text(sign_up("Di") + new_teams_in_both())
     wait(5s)
-    process.signal(:kill)
-    _ = process.wait_for_exit(1m)
+    kill(process)
 
     result = sitting(["accept 3 Di"])
     expect result.stderr == "" and slate_in(result.stdout) == """
@@ -1329,7 +1272,7 @@ fn club_weekend(matches: [Text], officials: [Text]) -> Text {
 }
 
 test "the next run keeps the offers that a failed or killed run's lines accept" with scenarios {
-  with_tool(() => {
+  with_example(() => {
     matches = [
       club_match("S1", "09:30", "11:30", "C"),
       club_match("S2", "09:30", "11:30", "D"),
@@ -1346,8 +1289,7 @@ test "the next run keeps the offers that a failed or killed run's lines accept" 
     first.type_text(lines)
     wait(1s)
     if each(false, true) {
-      first.signal(:kill)
-      _ = first.wait_for_exit(1m)
+      kill(first)
     } else {
       first.close_input()
       expect first.wait_for_exit(2m) == 3 and first.stderr().contains("may lack line 3 and")
@@ -1376,7 +1318,7 @@ fn files_in(path: Str) -> Map<Text, List<u8>> {
 }
 
 test "a run whose folder is set aside leaves the new one alone" with scenarios {
-  with_tool(() => {
+  with_example(() => {
     first = start_sitting()
     rename("w", "w.old")
     expect run_command("weekend.json w", input: "accept 1 Bo\n").exit_code == 0
@@ -1409,7 +1351,7 @@ test "whatever becomes of its folder, a run writes nothing in its place, and fin
   upsets: Upsets,
   comes_back_late: Bool,
 ) with scenarios {
-  with_tool(() => {
+  with_example(() => {
     process = start_sitting()
     var ours = Whereabouts.in_place, theirs = Map<Text, List<u8>>(), input = ""
     for (upset, pause) in upsets {
@@ -1498,7 +1440,7 @@ fn crew_of_two(name: Str, start: Str, end: Str, club: Str) -> Text {
 
 test "a crew that loses someone is refilled before an earlier match can take the rest"
     with scenarios {
-  with_tool(() => {
+  with_example(() => {
     var matches: List<Text> = [
       crew_of_two("B", "09:00", "12:00", "C"),
       crew_of_two("A1", "09:30", "10:00", "A"),
@@ -1537,7 +1479,7 @@ test "a crew that loses someone is refilled before an earlier match can take the
 
 // Bo has accepted Y1 and Y12, and has a conflict with Albion.
 fn with_y12(scene: fn()) {
-  with_tool(() => {
+  with_example(() => {
     matches = [town_match("Y1", "09:00", "10:00"), town_match("Y12", "10:30", "11:30")]
     write_file("town.json", town_weekend(matches, [person("Bo", 1, `["Albion"]`)]))
     expect sitting(["accept 1 Bo", "accept 2 Bo"]).stdout.starts_with("SLATE (2 of 2 matches)")
@@ -1606,7 +1548,7 @@ test "wherever the input is cut, only whole lines call off a match or withdraw a
 
 test "no last line without an ending counts if a signal comes with the end of the input"
     with scenarios {
-  with_tool(() => {
+  with_example(() => {
     process = start_sitting()
     process.type_text("accept 1 Bo\naccept 2 Ann")
     if each(true, false) { wait(1s) }
@@ -1619,7 +1561,7 @@ test "no last line without an ending counts if a signal comes with the end of th
 }
 
 test "a save that the folder's removal interrupts gives that as its reason" with scenarios {
-  with_tool(() => {
+  with_example(() => {
     process = start_sitting()
     scenarios.main_host().set_disk_fault(:slow(1s))
     process.type_text("accept 1 Bo\n")
