@@ -7,7 +7,11 @@ import server/scenarios {
 import sha256
 import ./command/harness {
   collect_mail, damaged, example, example_replies, kill, mail, outbox, refusal, remembered,
-  saved_history, slate_in, start_sitting, with_example,
+  saved_history, sitting, slate_in, start_sitting, with_example,
+}
+import ./command/weekends {
+  Match, WeekendFile, add, fixture, mill_park, offer, person, saturday, sign_up, sunday,
+  with_bo_booked, with_weekend, write_log,
 }
 import ./ledger { History, Message }
 
@@ -466,18 +470,6 @@ test "a log with any number or region changed is refused or finished" with scena
   })
 }
 
-// Returns the details of someone who is free all Saturday.
-fn person(name: Str, grade: Int = 1, conflicts: Str = "[]") -> Text {
-  home = `{"lat": 53.8, "lon": -1.5}`
-  hours = `[{"from": "2027-01-09 08:00", "to": "2027-01-09 18:00"}]`
-  "\{\"name\": \"{name}\", \"region\": \"north\", \"home\": {home}, \"grade\": {grade}, "
-    + "\"available\": {hours}, \"conflicts\": {conflicts}}"
-}
-
-fn sign_up(name: Str, grade: Int = 1, conflicts: Str = "[]") -> Text {
-  "signup {person(name, grade, conflicts)}\n"
-}
-
 // Returns a weekend with one match, for which these officials don't have the grade.
 fn one_match(names: [Str]) -> Text {
   """
@@ -489,7 +481,7 @@ fn one_match(names: [Str]) -> Text {
         \{"name": "Y1", "start": "2027-01-09 09:00", "end": "2027-01-09 10:00",
          "venue": "Mill Park", "home": "Rovers A", "away": "Rovers B", "referee_grade": 3}
       ],
-      "officials": [{names.map(name => person(name)).join(", ")}]
+      "officials": [{names.map(name => json.encode(person(name))).join(", ")}]
     }
     """
 }
@@ -515,14 +507,14 @@ fn unfilled(reasons: Str, skipped: Str? = none) -> CommandResult {
 
 // The example, with Bo as its only official. He has a conflict with Rovers, who play in Y2.
 fn only_bo() -> List<u8> {
-  bo = person("Bo", 4, `["Rovers"]`)
+  bo = json.encode(person("Bo", 4, ["Rovers"]))
   concat([example.cut_bytes(`"officials"`).0, "\"officials\": [{bo}]}"])
 }
 
 test "a second spelling can't book someone twice at once, or hide their conflict" with scenarios {
   with_example(() => {
     write_file("bo.json", only_bo())
-    result = run_command("bo.json w", input: "accept 1 Bo\n{sign_up("bo")}accept 2 bo\n")
+    result = run_command("bo.json w", input: "accept 1 Bo\n{sign_up(person("bo"))}\naccept 2 bo\n")
     expect result.stdout.starts_with("SLATE (1 of 4 matches)")
     expect result.exit_code == 1 and outbox("north") == ["offer 1 Bo"]
     expect result.stderr == """
@@ -558,10 +550,10 @@ test "a weekend file with two spellings of a name is refused" with scenarios {
 test "a sign-up under a second spelling is skipped, even after a withdrawal" with scenarios {
   with_example(() => {
     write_file("one.json", one_match(["Bo"]))
-    expect run_command("one.json a", input: sign_up("bo", 3))
+    expect run_command("one.json a", input: sign_up(person("bo", 3)))
       == unfilled("1 below the grade", "line 1: bo is another spelling of Bo")
 
-    lines = "withdraw Bo\n" + sign_up("BO", 3) + sign_up("Bo", 3, `["Rovers"]`)
+    lines = "withdraw Bo\n{sign_up(person("BO", 3))}\n{sign_up(person("Bo", 3, ["Rovers"]))}"
     expect run_command("one.json b", input: lines)
       == unfilled("1 with a conflict", "line 2: BO is another spelling of Bo")
   })
@@ -570,9 +562,11 @@ test "a sign-up under a second spelling is skipped, even after a withdrawal" wit
 test "an accent counts, but not how it's typed, even in a later sitting" with scenarios {
   with_example(() => {
     write_file("one.json", one_match(["Bo"]))
-    expect run_command("one.json w", input: sign_up("Zo\u{eb}") + sign_up("Zoe"))
-      == unfilled("3 below the grade")
-    expect run_command("one.json w", input: sign_up("Zoe\u{308}", 3))
+    expect run_command(
+      "one.json w",
+      input: sign_up(person("Zo\u{eb}")) + "\n" + sign_up(person("Zoe")),
+    ) == unfilled("3 below the grade")
+    expect run_command("one.json w", input: sign_up(person("Zoe\u{308}", 3)))
       == unfilled("3 below the grade", "line 1: Zoe\u{308} is another spelling of Zo\u{eb}")
   })
 }
@@ -595,7 +589,7 @@ test "a log that already has a second spelling still opens" with scenarios {
       "w/offers.json",
       """
         \{"weekend_sha256": "{codec.hex(sha256.sha256(source))}", "history": \{
-          "offers": [], "roster_changes": [\{"signed_up": {person("bo", 3, `["Rovers"]`)}}],
+          "offers": [], "roster_changes": [\{"signed_up": {json.encode(person("bo", 3, ["Rovers"]))}}],
           "message_count": 0, "unsent": []
         }}
         """,
@@ -608,14 +602,15 @@ test "two spellings in a log keep their offers, and each may withdraw and come b
     with scenarios {
   with_example(() => {
     write_file("bo.json", only_bo())
-    first = run_command("bo.json w", input: "accept 1 Bo\n{sign_up("Xy")}accept 2 Xy\n")
+    first = run_command("bo.json w", input: "accept 1 Bo\n{sign_up(person("Xy"))}\naccept 2 Xy\n")
     expect first.stdout.starts_with("SLATE (2 of 4 matches)")
     write_file("w/offers.json", (read_file("w/offers.json") else "").replace("Xy", "bo"))
     expect run_command("bo.json w")
       == CommandResult { exit_code: 0, stdout: first.stdout.replace("Xy", "bo") }
 
     name = each("Bo", "bo")
-    expect run_command("bo.json w", input: "withdraw {name}\n{sign_up(name)}").exit_code == 0
+    expect run_command("bo.json w", input: "withdraw {name}\n{sign_up(person(name))}\n").exit_code
+      == 0
   })
 }
 
@@ -685,63 +680,6 @@ test "whatever a region is called, it's refused at the start or its offers go ou
   })
 }
 
-// A weekend with these matches and officials, a spare venue and two spare teams.
-fn town_weekend(matches: [Text], officials: [Text]) -> Text {
-  """
-    \{
-      "rest_minutes": 20, "travel_kmh": 40, "regions": ["north"],
-      "venues": [
-        \{"name": "Mill Park", "location": \{"lat": 53.85, "lon": -1.55}},
-        \{"name": "Canal Road", "location": \{"lat": 53.7, "lon": -1.5}}
-      ],
-      "clubs": [
-        \{"name": "Town", "teams": ["Town A", "Town B"]}, \{"name": "Rovers", "teams": ["Rovers A"]},
-        \{"name": "Albion", "teams": ["Albion A"]}
-      ],
-      "matches": [{matches.join(", ")}],
-      "officials": [{officials.join(", ")}]
-    }
-    """
-}
-
-// Returns a match on Saturday at Mill Park.
-fn town_match(name: Str, start: Str, end: Str, home: Str = "Town A") -> Text {
-  "\{\"name\": \"{name}\", \"start\": \"2027-01-09 {start}\", \"end\": \"2027-01-09 {end}\", "
-    + "\"venue\": \"Mill Park\", \"home\": \"{home}\", \"away\": \"Town B\", \"referee_grade\": 1}"
-}
-
-// Writes the weekend file, and a log with these two offers as it was before matches could change.
-fn write_old_folder(source: Str, first: Str, second: Str) {
-  times = `"region": "north", "offered_at": "2027-01-04T18:00:00Z", "is_given_up": false`
-  write_file("town.json", source)
-  write_file(
-    "w/offers.json",
-    """
-      \{"weekend_sha256": "{codec.hex(sha256.sha256(source))}", "history": \{
-        "offers": [\{"number": 1, {times}, {first}}, \{"number": 2, {times}, {second}}],
-        "roster_changes": [], "message_count": 2, "unsent": []
-      }}
-      """,
-  )
-}
-
-// Bo has accepted Y1 and then Y2, both at Mill Park, and has a conflict with Rovers.
-fn with_bo_booked(scene: fn()) { with_booked(person("Bo", 1, `["Rovers"]`), scene) }
-
-fn with_booked(bo: Text, scene: fn()) {
-  with_example(() => {
-    matches = [town_match("Y1", "09:00", "10:00"), town_match("Y2", "10:30", "11:30")]
-    accepted = `"official": "Bo", "role": 0, "ending": {"outcome": "accepted", "at": `
-    write_old_folder(
-      town_weekend(matches, [bo]),
-      accepted + `"2027-01-04T19:00:00Z"}, "match": "Y1"`,
-      accepted + `"2027-01-04T19:01:00Z"}, "match": "Y2"`,
-    )
-
-    scene()
-  })
-}
-
 fn bo_offers(first: Str = "accepted", second: Str = "accepted") -> Text {
   """
     OFFERS (2)
@@ -752,17 +690,13 @@ fn bo_offers(first: Str = "accepted", second: Str = "accepted") -> Text {
     """
 }
 
-fn sitting(lines: [Str]) -> CommandResult {
-  run_command("town.json w", input: lines.map(line => "{line}\n").join(""))
-}
-
 test "an added match is offered, and is kept for a later sitting" with scenarios {
   with_bo_booked(() => {
-    first = sitting(["add {town_match("Y3", "14:00", "15:00")}"])
+    first = sitting([add(fixture("Y3", "14:00", "15:00"))])
     expect first.exit_code == 0 and first.stdout.starts_with("SLATE (2 of 3 matches)")
     expect sitting(["accept 4 Bo"]).stdout.starts_with("SLATE (3 of 3 matches)")
     expect outbox("north") == ["offer 3 Bo", "withdrawal 3 Bo", "offer 4 Bo"]
-    expect sitting(["add {town_match("Y3", "16:00", "17:00")}"]).stderr
+    expect sitting([add(fixture("Y3", "16:00", "17:00"))]).stderr
       == "slate: line 1: there's already a match named Y3\n"
   })
 }
@@ -778,14 +712,18 @@ fn expect_skipped(line: Str, complaint: Str) {
 
 test "a match that the file couldn't have isn't added" with scenarios {
   with_bo_booked(() => {
-    line = "add {town_match("Y3", "14:00", "15:00")}"
-    expect_skipped(line.replace("Y3", "Y1"), "there's already a match named Y1")
-    expect_skipped(line.replace("Y3", " Y3"), "no space at either end")
-    expect_skipped(line.replace("Town B", "Town A"), "Y3: Town A can't play itself")
-    expect_skipped(line.replace("Town B", "Town"), "Y3: there's no team named Town")
-    expect_skipped(line.replace("Mill Park", "Moor Lane"), "Y3: there's no venue named Moor Lane")
-    expect_skipped(line.replace("15:00", "13:00"), "must end after it starts")
-    expect_skipped(line.replace("}", `, "pitch": 2}`), "the name at column")
+    y3 = fixture("Y3", "14:00", "15:00")
+    expect_skipped(add(Match { ..y3, name: "Y1" }), "there's already a match named Y1")
+    expect_skipped(add(Match { ..y3, name: " Y3" }), "no space at either end")
+    expect_skipped(add(Match { ..y3, away: "Town A" }), "Y3: Town A can't play itself")
+    expect_skipped(add(Match { ..y3, away: "Town" }), "Y3: there's no team named Town")
+    expect_skipped(add(Match { ..y3, venue: "Moor Lane" }), "Y3: there's no venue named Moor Lane")
+    expect_skipped(add(Match { ..y3, end: saturday("13:00") }), "must end after it starts")
+    expect_skipped(
+      `add {"name": "Y3", "start": "2027-01-09 14:00", "end": "2027-01-09 15:00", `
+        + `"venue": "Mill Park", "home": "Town A", "away": "Town B", "referee_grade": 1, "pitch": 2}`,
+      "the name at column",
+    )
     expect sitting([]).stdout == """
       SLATE (2 of 2 matches)
       Y1, Town A v Town B, Sat 2027-01-09 09:00 to 10:00, Mill Park
@@ -828,7 +766,7 @@ test "a match that's called off leaves the slate, and its official is told once"
     expect outbox("north") == ["withdrawal 2 Bo"]
     expect_skipped("cancel Y9", "there's no match named Y9")
     expect_skipped("decline 2 Cy", "offer 2 wasn't made to Cy")
-    expect_skipped("add {town_match("Y2", "14:00", "15:00")}", "there's already a match named Y2")
+    expect_skipped(add(fixture("Y2", "14:00", "15:00")), "there's already a match named Y2")
   })
 }
 
@@ -873,7 +811,7 @@ test "a match that's called off can't move, and a withdrawal that came first sta
     expect sitting(["cancel Y2"]).exit_code == 0
     expect sitting([
       `move {"name": "Y2", "start": "2027-01-09 14:00"}`,
-      "add {town_match("Y2", "14:00", "15:00")}",
+      add(fixture("Y2", "14:00", "15:00")),
       "withdraw Bo",
       "cancel Y1",
     ])
@@ -909,8 +847,8 @@ test "added matches keep their order and their length as they move or are called
     with scenarios {
   with_bo_booked(() => {
     first = sitting([
-      "add {town_match("Cup tie", "14:00", "15:45", "Rovers A")}",
-      "add {town_match("Y0", "08:00", "08:45")}",
+      add(fixture("Cup tie", "14:00", "15:45", "Rovers A")),
+      add(fixture("Y0", "08:00", "08:45")),
       `move {"name": "Cup tie", "start": "2027-01-09 16:00", "venue": "Canal Road"}`,
     ])
 
@@ -952,31 +890,32 @@ test "added matches keep their order and their length as they move or are called
 
 test "a wrong move is skipped, and no part of it is made" with scenarios {
   with_bo_booked(() => {
-    line = `move {"name": "Y1", "start": "2027-01-09 14:00"}`
     expect_skipped(`move {"name": "Y1"}`, "must have a start or a venue")
-    expect_skipped(line.replace("Y1", "Y9"), "there's no match named Y9")
-    expect_skipped(line.replace("}", `, "venue": "Moor Lane"}`), "there's no venue named Moor Lane")
-    expect_skipped(line.replace("}", `, "venue": null}`), "venue")
-    expect_skipped(line.replace("}", `, "end": "2027-01-09 15:00"}`), "the name at column")
-    expect_skipped(line.replace("2027-01-09 14:00", "9999-12-31 23:00"), "after the year 9999")
-    expect sitting([line.replace("2027-01-09 14:00", "9999-12-31 22:59")]).exit_code == 0
+    expect_skipped(`move {"name": "Y9", "start": "2027-01-09 14:00"}`, "there's no match named Y9")
+    expect_skipped(
+      `move {"name": "Y1", "start": "2027-01-09 14:00", "venue": "Moor Lane"}`,
+      "there's no venue named Moor Lane",
+    )
+    expect_skipped(`move {"name": "Y1", "start": "2027-01-09 14:00", "venue": null}`, "venue")
+    expect_skipped(
+      `move {"name": "Y1", "start": "2027-01-09 14:00", "end": "2027-01-09 15:00"}`,
+      "the name at column",
+    )
+    expect_skipped(`move {"name": "Y1", "start": "9999-12-31 23:00"}`, "after the year 9999")
+    expect sitting([`move {"name": "Y1", "start": "9999-12-31 22:59"}`]).exit_code == 0
     expect sitting([]).stdout.contains("Fri 9999-12-31 22:59 to 23:59, Mill Park")
   })
 }
 
 test "someone who declined is free for a moved match, but isn't asked without a whole crew"
     with scenarios {
-  with_example(() => {
-    adults = town_match("A1", "14:00", "15:45").replace("1}", `3, "assistant_grades": [1]}`)
-    officials = [person("Ann", 3), person("Cy").replace("09 18:00", "10 18:00")]
-    write_old_folder(
-      town_weekend([adults], officials),
-      `"official": "Ann", "match": "A1", "role": 0, `
-        + `"ending": {"outcome": "accepted", "at": "2027-01-04T19:00:00Z"}`,
-      `"official": "Cy", "match": "A1", "role": 1, `
-        + `"ending": {"outcome": "declined", "at": "2027-01-04T19:01:00Z"}`,
-    )
+  file = WeekendFile {
+    matches: [fixture("A1", "14:00", "15:45", grades: [3, 1])],
+    officials: [person("Ann", 3), person("Cy", to: sunday("18:00"))],
+  }
 
+  with_weekend(file, () => {
+    write_log([offer(1, "Ann", "A1", :accepted), offer(2, "Cy", "A1", :declined, 1, "19:01")])
     result = sitting([`move {"name": "A1", "start": "2027-01-10 11:00"}`, "accept 2 Cy"])
     expect result.exit_code == 0 and result.stdout == """
       SLATE (0 of 1 match)
@@ -998,8 +937,7 @@ test "someone who declined is free for a moved match, but isn't asked without a 
 
 test "whoever a move released is asked first in later sittings too" with scenarios {
   with_bo_booked(() => {
-    // Di lives at Mill Park, and Bo doesn't.
-    di = sign_up("Di").replace(`53.8, "lon": -1.5`, `53.85, "lon": -1.55`)
+    di = sign_up(person("Di", home: mill_park))  // Bo lives further away.
     expect sitting([di, `move {"name": "Y1", "start": "2027-01-09 14:00"}`]).exit_code == 0
     expect sitting(["decline 4 Bo"]).exit_code == 0
     expect outbox("north") == [
@@ -1030,7 +968,7 @@ test "whatever fails, after one more run Bo has lost just the matches that he's 
 }
 
 fn three_changes() -> Text {
-  "add {town_match("Y3", "16:00", "17:00")}\n"
+  "{add(fixture("Y3", "16:00", "17:00"))}\n"
     + `move {"name": "Y1", "start": "2027-01-09 14:00", "venue": "Canal Road"}`
     + "\ncancel Y2\n"
 }
@@ -1038,7 +976,7 @@ fn three_changes() -> Text {
 test "after a kill, the changes are kept, and only offers from after them can be answered"
     with scenarios {
   with_bo_booked(() => {
-    process = start_command("town.json w")
+    process = start_command("weekend.json w")
     process.type_text(three_changes())
     wait(5s)
     kill(process)
@@ -1063,7 +1001,7 @@ test "after a kill, the changes are kept, and only offers from after them can be
 }
 
 fn expect_skipped_or_kept(input: [u8]) {
-  result = run_command("town.json w", input: input)
+  result = run_command("weekend.json w", input: input)
   complaints = result.stderr.lines().filter(it => not it.contains(": ignored, as "))
   expect result.exit_code == if complaints.is_empty() { 0 } else { 1 }
 
@@ -1096,7 +1034,7 @@ fn both_staffed(first: Str, second: Str = "Town A v Town B") -> Text {
 const rovers_in_y1 = `teams {"name": "Y1", "away": "Rovers A"}`
 
 test "new teams keep their crew, need no message, and last to a later sitting" with scenarios {
-  with_booked(person("Bo"), () => {
+  with_bo_booked(conflicts: [], () => {
     expect sitting([rovers_in_y1])
       == CommandResult { exit_code: 0, stdout: both_staffed("Town A v Rovers A") }
 
@@ -1117,20 +1055,26 @@ test "new teams keep their crew, need no message, and last to a later sitting" w
 
 test "a wrong change of teams is skipped, and no part of it is made" with scenarios {
   with_bo_booked(() => {
-    line = rovers_in_y1
-    expect_skipped(line.replace("Rovers A", "Town A"), "Y1: Town A can't play itself")
-    expect_skipped(line.replace("}", `, "home": "Rovers A"}`), "Y1: Rovers A can't play itself")
-    expect_skipped(line.replace("Y1", "Y9"), "there's no match named Y9")
+    expect_skipped(`teams {"name": "Y1", "away": "Town A"}`, "Y1: Town A can't play itself")
+    expect_skipped(
+      `teams {"name": "Y1", "away": "Rovers A", "home": "Rovers A"}`,
+      "Y1: Rovers A can't play itself",
+    )
+    unknown_match = `teams {"name": "Y9", "away": "Rovers A"}`
+    expect_skipped(unknown_match, "there's no match named Y9")
     expect_skipped(
       `teams {"name": "Y1", "home": "Rovers A", "away": "Celtic A"}`,
       "Y1: there's no team named Celtic A",
     )
-    expect_skipped(line.replace("Rovers A", "Rovers"), "Y1: there's no team named Rovers")
+    expect_skipped(`teams {"name": "Y1", "away": "Rovers"}`, "Y1: there's no team named Rovers")
     expect_skipped(`teams {"name": "Y1"}`, "must have a home or an away team")
-    expect_skipped(line.replace("}", `, "home": null}`), "home")
-    expect_skipped(line.replace("}", `, "venue": "Canal Road"}`), "the name at column")
+    expect_skipped(`teams {"name": "Y1", "away": "Rovers A", "home": null}`, "home")
+    expect_skipped(
+      `teams {"name": "Y1", "away": "Rovers A", "venue": "Canal Road"}`,
+      "the name at column",
+    )
 
-    result = sitting([line.replace("Y1", "Y9"), `teams {"name": "Y2", "home": "Albion A"}`])
+    result = sitting([unknown_match, `teams {"name": "Y2", "home": "Albion A"}`])
     expect result.exit_code == 1
     expect result.stdout == both_staffed("Town A v Town B", "Albion A v Town B")
   })
@@ -1138,9 +1082,12 @@ test "a wrong change of teams is skipped, and no part of it is made" with scenar
 
 test "a decline still counts after a change of teams, even one to a conflict and back"
     with scenarios {
-  with_example(() => {
-    bo = person("Bo", 1, `["Albion"]`)
-    write_file("town.json", town_weekend([town_match("Y1", "09:00", "10:00")], [bo]))
+  file = WeekendFile {
+    matches: [fixture("Y1", "09:00", "10:00")],
+    officials: [person("Bo", 1, ["Albion"])],
+  }
+
+  with_weekend(file, () => {
     expect sitting(["decline 1 Bo", `teams {"name": "Y1", "home": "Albion A"}`]).exit_code == 0
 
     result = sitting([`teams {"name": "Y1", "home": "Rovers A"}`])
@@ -1157,9 +1104,9 @@ test "a decline still counts after a change of teams, even one to a conflict and
 }
 
 test "an added or a moved match can change its teams, until it's called off" with scenarios {
-  with_booked(person("Bo"), () => {
+  with_bo_booked(conflicts: [], () => {
     result = sitting([
-      "add {town_match("E1", "19:00", "20:00")}",
+      add(fixture("E1", "19:00", "20:00")),
       `teams {"name": "E1", "home": "Albion A"}`,
       `move {"name": "E1", "venue": "Canal Road"}`,
       `teams {"name": "E1", "away": "Rovers A"}`,
@@ -1206,7 +1153,7 @@ test "someone who has a conflict with a new team loses just that match, and is t
     ]
 
     // With the old teams back, he has to accept again.
-    back = sitting([rovers_in_y1.replace("Rovers A", "Town B"), "accept 3 Bo"])
+    back = sitting([`teams {"name": "Y1", "away": "Town B"}`, "accept 3 Bo"])
     expect back.stderr == "" and slate_in(back.stdout) == slate_in(both_staffed("Town A v Town B"))
     expect outbox("north") == ["withdrawal 1 Bo", "offer 3 Bo"]
   })
@@ -1218,8 +1165,8 @@ fn new_teams_in_both() -> Text {
 
 test "after a kill, new teams are kept, and so is the crew that has no conflict" with scenarios {
   with_bo_booked(() => {
-    process = start_command("town.json w")
-    process.type_text(sign_up("Di") + new_teams_in_both())
+    process = start_command("weekend.json w")
+    process.type_text("{sign_up(person("Di"))}\n{new_teams_in_both()}")
     wait(5s)
     kill(process)
 
@@ -1241,7 +1188,7 @@ test "after a kill, new teams are kept, and so is the crew that has no conflict"
 test "whatever fails, after one more run Bo is off a match and told, just if it has his conflict"
     with scenarios {
   with_bo_booked(() => {
-    _ = simulate(() => run_command("town.json w", input: new_teams_in_both()))
+    _ = simulate(() => run_command("weekend.json w", input: new_teams_in_both()))
     result = sitting([])
     expect result.exit_code == 0
 
@@ -1260,28 +1207,19 @@ test "a damaged change of teams is skipped or applied, and the next run has the 
   with_bo_booked(() => expect_skipped_or_kept(damaged(new_teams_in_both(), position, new_byte)))
 }
 
-// Returns a match that a club's team plays against B's.
-fn club_match(name: Str, start: Str, end: Str, club: Str) -> Text {
-  town_match(name, start, end, "{club}1").replace("Town B", "B1")
-}
-
-// Returns a weekend whose clubs are A to F, each with one team. The officials are asked in order.
-fn club_weekend(matches: [Text], officials: [Text]) -> Text {
-  clubs = ["A", "B", "C", "D", "E", "F"].map(it => "\{\"name\": \"{it}\", \"teams\": [\"{it}1\"]}")
-  town_weekend(matches, officials).replace(`"clubs": [`, "\"clubs\": [{clubs.join(", ")},")
-}
-
 test "the next run keeps the offers that a failed or killed run's lines accept" with scenarios {
-  with_example(() => {
-    matches = [
-      club_match("S1", "09:30", "11:30", "C"),
-      club_match("S2", "09:30", "11:30", "D"),
-      club_match("L", "11:00", "12:00", "E"),
-    ]
-    officials = [person("Ann", 1, `["D", "E"]`), person("Bo", 1, `["C"]`), person("Cy", 1, `["F"]`)]
-    write_file("clubs.json", club_weekend(matches, officials))
-    first = start_command("clubs.json w")
-    first.type_text("add {club_match("T", "09:00", "10:00", "F")}\naccept 1 Ann\n")
+  file = WeekendFile {
+    matches: [
+      fixture("S1", "09:30", "11:30", "C1", "B1"),
+      fixture("S2", "09:30", "11:30", "D1", "B1"),
+      fixture("L", "11:00", "12:00", "E1", "B1"),
+    ],
+    officials: [person("Ann", 1, ["D", "E"]), person("Bo", 1, ["C"]), person("Cy", 1, ["F"])],
+  }
+
+  with_weekend(file, () => {
+    first = start_command("weekend.json w")
+    first.type_text("{add(fixture("T", "09:00", "10:00", "F1", "B1"))}\naccept 1 Ann\n")
     wait(5s)
 
     lines = "accept 2 Bo\naccept 3 Cy\n"
@@ -1296,7 +1234,7 @@ test "the next run keeps the offers that a failed or killed run's lines accept" 
     }
 
     scenarios.main_host().set_disk_fault(:ok)
-    next = start_command("clubs.json w")
+    next = start_command("weekend.json w")
     wait(1h)
     next.type_text(lines)
     next.close_input()
@@ -1419,7 +1357,7 @@ test "whatever becomes of its folder, a run writes nothing in its place, and fin
 
 test "with only the report left to save, it still waits for its folder" with scenarios {
   with_bo_booked(() => {
-    process = start_command("town.json w")
+    process = start_command("weekend.json w")
     wait(5s)
     rename("w", "aside")
     process.close_input()
@@ -1434,28 +1372,29 @@ test "with only the report left to save, it still waits for its folder" with sce
   })
 }
 
-fn crew_of_two(name: Str, start: Str, end: Str, club: Str) -> Text {
-  club_match(name, start, end, club).replace(": 1}", `: 3, "assistant_grades": [1]}`)
-}
-
 test "a crew that loses someone is refilled before an earlier match can take the rest"
     with scenarios {
-  with_example(() => {
-    var matches: List<Text> = [
-      crew_of_two("B", "09:00", "12:00", "C"),
-      crew_of_two("A1", "09:30", "10:00", "A"),
-    ]
-    by_withdrawal = each(true, false)
-    if by_withdrawal { matches.push(crew_of_two("A2", "11:00", "11:30", "A")) }
-    officials = [
+  var file = WeekendFile {
+    matches: [
+      fixture("B", "09:00", "12:00", "C1", "B1", [3, 1]),
+      fixture("A1", "09:30", "10:00", "A1", "B1", [3, 1]),
+    ],
+    officials: [
       person("Ann", 3),
-      person("Bo", 3, `["A"]`),
-      person("Cy", 1, `["C", "E"]`),
-      person("Ed", 1, `["A"]`),
-      person("Di", 1, `["C"]`),
-    ]
-    write_file("clubs.json", club_weekend(matches, officials))
-    process = start_command("clubs.json w")
+      person("Bo", 3, ["A"]),
+      person("Cy", 1, ["C", "E"]),
+      person("Ed", 1, ["A"]),
+      person("Di", 1, ["C"]),
+    ],
+  }
+
+  by_withdrawal = each(true, false)
+  if by_withdrawal {
+    file.matches.push(fixture("A2", "11:00", "11:30", "A1", "B1", [3, 1]))
+  }
+
+  with_weekend(file, () => {
+    process = start_command("weekend.json w")
     process.type_text("accept 2 Ed\ndecline 1 Bo\n")
     wait(5s)
     _ = collect_mail("north")
@@ -1477,61 +1416,51 @@ test "a crew that loses someone is refilled before an earlier match can take the
   })
 }
 
-// Bo has accepted Y1 and Y12, and has a conflict with Albion.
-fn with_y12(scene: fn()) {
-  with_example(() => {
-    matches = [town_match("Y1", "09:00", "10:00"), town_match("Y12", "10:30", "11:30")]
-    write_file("town.json", town_weekend(matches, [person("Bo", 1, `["Albion"]`)]))
-    expect sitting(["accept 1 Bo", "accept 2 Bo"]).stdout.starts_with("SLATE (2 of 2 matches)")
-    scene()
-  })
-}
-
 test "a last cancel or withdraw with no line ending is skipped, even if it looks whole"
     with scenarios {
-  with_y12(() => {
+  with_bo_booked(conflicts: ["Albion"], second: "Y12", () => {
     report = sitting([]).stdout
-    expect run_command("town.json w", input: each("cancel Y1", "withdraw Bo")) == CommandResult {
+    expect run_command("weekend.json w", input: each("cancel Y1", "withdraw Bo")) == CommandResult {
       exit_code: 1,
       stdout: report,
       stderr: "slate: line 1: skipped, as it was cut short\n",
     }
 
-    result = run_command("town.json w", input: "cancel Y12\ncancel Y1")
+    result = run_command("weekend.json w", input: "cancel Y12\ncancel Y1")
     expect result.exit_code == 1 and result.stdout.starts_with("SLATE (1 of 1 match)\nY1, ")
     expect result.stderr == "slate: line 2: skipped, as it was cut short\n"
   })
 }
 
 test "any other last line needs no ending, and CR LF is one" with scenarios {
-  with_y12(() => {
-    teams = run_command("town.json w", input: rovers_in_y1)
+  with_bo_booked(conflicts: ["Albion"], second: "Y12", () => {
+    teams = run_command("weekend.json w", input: rovers_in_y1)
     expect teams.exit_code == 0
     expect teams.stdout.starts_with("SLATE (2 of 2 matches)\nY1, Town A v Rovers A, ")
-    expect run_command("town.json w", input: "accept 1 Bo") == CommandResult {
+    expect run_command("weekend.json w", input: "accept 1 Bo") == CommandResult {
       exit_code: 0,
       stdout: teams.stdout,
       stderr: "slate: line 1: ignored, as offer 1 was already accepted\n",
     }
 
-    cancel = run_command("town.json w", input: "cancel Y1\r\n")
+    cancel = run_command("weekend.json w", input: "cancel Y1\r\n")
     expect cancel.exit_code == 0 and cancel.stdout.starts_with("SLATE (1 of 1 match)\nY12, ")
   })
 }
 
 test "wherever the input is cut, only whole lines call off a match or withdraw an official"
     with scenarios {
-  with_y12(() => {
-    expect sitting([sign_up("Bo\u{eb}"), sign_up("Bob")]).exit_code == 0
+  with_bo_booked(conflicts: ["Albion"], second: "Y12", () => {
+    expect sitting([sign_up(person("Bo\u{eb}")), sign_up(person("Bob"))]).exit_code == 0
     log = read_file("w/offers.json") else ""
     input = "\u{feff}cancel Y12\r\n  withdraw Bo\u{eb} \nwithdraw  Bob\n".bytes
     for size in 0..=input.size {
       given = input[..size]
       whole_size = given.find_last('\n').map(at => at + 1) else 0
       write_file("w/offers.json", log)
-      expected = run_command("town.json w", input: given[..whole_size])
+      expected = run_command("weekend.json w", input: given[..whole_size])
       write_file("w/offers.json", log)
-      result = run_command("town.json w", input: given)
+      result = run_command("weekend.json w", input: given)
       expect slate_in(result.stdout) == slate_in(expected.stdout)
       expect remembered("w").1.count(it => it is :withdrew(_))
         == max(given.count(it => it == '\n') - 1, 0)

@@ -1,7 +1,7 @@
 // Runs the real main on a simulated machine, and reads what it leaves there. The other files in
 // this folder each test one subject that way.
 import json
-import server/scenarios { CommandResult, HostProcess, read_file, start_command, wait }
+import server/scenarios { CommandResult, HostProcess, read_file, run_command, start_command, wait }
 import ../ledger { History, Message, RosterChange }
 import ../main { with_weekend_file }
 
@@ -9,6 +9,11 @@ pub const example: [u8] = embed "../../example/weekend.json"
 pub const example_replies: [u8] = embed "../../example/replies.txt"
 
 pub fn with_example(scene: fn()) { with_weekend_file(example, scene) }
+
+// Runs the command to its end on these lines.
+pub fn sitting(lines: [Str], folder: Str = "w") -> CommandResult {
+  run_command("weekend.json {folder}", input: lines.map(line => "{line}\n").join(""))
+}
 
 // Starts the command, and waits for its first offers to go out.
 pub fn start_sitting() -> HostProcess {
