@@ -1,17 +1,14 @@
 // These tests run the real main on a simulated machine.
-import codec
-import json
 import server/scenarios {
   CommandResult, HostProcess, read_file, run_command, start_command, wait, write_file,
 }
-import sha256
 import ./command/harness {
   collect_mail, damaged, example, example_replies, kill, mail, outbox, refusal, remembered,
   saved_history, sitting, slate_in, start_sitting, with_example,
 }
 import ./command/weekends {
-  Match, WeekendFile, add, fixture, mill_park, offer, person, saturday, sign_up, sunday,
-  with_bo_booked, with_weekend, write_log,
+  Match, WeekendFile, add, example_file, fixture, mill_park, offer, person, saturday, sign_up,
+  sunday, with_bo_booked, with_weekend, write_log, write_weekend,
 }
 import ./ledger { History, Message }
 
@@ -177,7 +174,9 @@ test "a bad line is reported and skipped, and a stale one isn't an error" with s
 test "it doesn't start without a usable weekend file" with scenarios {
   with_example(() => {
     expect run_command("x w") == refusal(`"x": no such file or folder`)
-    write_file("typo.json", example.replace(`["Rovers"]`, `["Rover"]`))
+    var typo = example_file()
+    typo.officials[1].conflicts = ["Rover"]
+    write_weekend("typo.json", typo)
     expect run_command("typo.json w") == refusal("Bo: there's no club or team named Rover")
     write_file("w/report.txt", example)
     expect run_command("w/report.txt w") == refusal("the report would replace the weekend file")
@@ -235,32 +234,20 @@ test "whatever fails, after one more run every offer has ended and its official 
   })
 }
 
-// Ann is offered A, and then moved to B, at the same time, when Bo declines that.
-fn two_at_once() -> Text {
-  place = `{"lat": 0, "lon": 0}`
-  times = `"start": "2027-01-09 09:00", "end": "2027-01-09 10:00", "venue": "Park"`
-  hours = `[{"from": "2027-01-09 09:00", "to": "2027-01-09 10:00"}]`
-  details = "\"region\": \"north\", \"home\": {place}, \"available\": {hours}, \"conflicts\": []"
-  """
-    \{
-      "rest_minutes": 0, "travel_kmh": 40, "regions": ["north"],
-      "venues": [\{"name": "Park", "location": {place}}],
-      "clubs": [\{"name": "Town", "teams": ["Red", "Blue"]}],
-      "matches": [
-        \{"name": "A", {times}, "home": "Red", "away": "Blue", "referee_grade": 1},
-        \{"name": "B", {times}, "home": "Blue", "away": "Red", "referee_grade": 1}
-      ],
-      "officials": [\{"name": "Ann", "grade": 1, {details}}, \{"name": "Bo", "grade": 1, {details}}]
-    }
-    """
-}
-
 test "whatever fails, a mailer that skips repeats never gives anyone two offers that clash"
     with scenarios {
-  with_example(() => {
-    write_file("two.json", two_at_once())
+  // Ann is offered A, and then moved to B, at the same time, when Bo declines that.
+  file = WeekendFile {
+    rest_minutes: 0,
+    matches: ["A", "B"].map(name => fixture(name, "09:00", "10:00")),
+    officials: ["Ann", "Bo"].map(
+      name => person(name, from: saturday("09:00"), to: saturday("10:00"))
+    ),
+  }
+
+  with_weekend(file, () => {
     simulate(() => {
-      process = start_command("two.json w")
+      process = start_command("weekend.json w")
       wait(5s)
       process.type_text("decline 2 Bo\n")
       wait(5s)
@@ -269,7 +256,7 @@ test "whatever fails, a mailer that skips repeats never gives anyone two offers 
     })
 
     early = collect_mail("north")
-    expect run_command("two.json w").exit_code == 0
+    expect run_command("weekend.json w").exit_code == 0
 
     var sent = List<Message>(), held = Map<Text, Int>()
     for message in early + collect_mail("north") {
@@ -297,7 +284,9 @@ test "whatever fails, a mailer that skips repeats never gives anyone two offers 
 test "a log that's damaged, or is for another weekend, is refused and left alone" with scenarios {
   with_example(() => {
     _ = run_command("weekend.json w", input: example_replies)
-    write_file("moved.json", example.replace("09:30", "09:45"))
+    var moved = example_file()
+    moved.matches[1].start = saturday("09:45")
+    write_weekend("moved.json", moved)
     expect run_command("moved.json w")
       == refusal("that folder's offers were made from a different weekend file")
 
@@ -470,23 +459,10 @@ test "a log with any number or region changed is refused or finished" with scena
   })
 }
 
-// Returns a weekend with one match, for which these officials don't have the grade.
-fn one_match(names: [Str]) -> Text {
-  """
-    \{
-      "rest_minutes": 20, "travel_kmh": 40, "regions": ["north"],
-      "venues": [\{"name": "Mill Park", "location": \{"lat": 53.85, "lon": -1.55}}],
-      "clubs": [\{"name": "Rovers", "teams": ["Rovers A", "Rovers B"]}],
-      "matches": [
-        \{"name": "Y1", "start": "2027-01-09 09:00", "end": "2027-01-09 10:00",
-         "venue": "Mill Park", "home": "Rovers A", "away": "Rovers B", "referee_grade": 3}
-      ],
-      "officials": [{names.map(name => json.encode(person(name))).join(", ")}]
-    }
-    """
-}
+// A match between two teams of Rovers, whose referee needs grade 3.
+fn derby() -> Match { fixture("Y1", "09:00", "10:00", "Rovers A", "Rovers B", [3]) }
 
-// Returns the result of a sitting in which that match is offered to nobody, for these reasons.
+// Returns the result of a sitting in which the derby is offered to nobody, for these reasons.
 fn unfilled(reasons: Str, skipped: Str? = none) -> CommandResult {
   CommandResult {
     exit_code: if skipped is none { 0 } else { 1 },
@@ -505,16 +481,10 @@ fn unfilled(reasons: Str, skipped: Str? = none) -> CommandResult {
   }
 }
 
-// The example, with Bo as its only official. He has a conflict with Rovers, who play in Y2.
-fn only_bo() -> List<u8> {
-  bo = json.encode(person("Bo", 4, ["Rovers"]))
-  concat([example.cut_bytes(`"officials"`).0, "\"officials\": [{bo}]}"])
-}
-
 test "a second spelling can't book someone twice at once, or hide their conflict" with scenarios {
-  with_example(() => {
-    write_file("bo.json", only_bo())
-    result = run_command("bo.json w", input: "accept 1 Bo\n{sign_up(person("bo"))}\naccept 2 bo\n")
+  // Y1 and Y2 are at the same time, and Rovers play in Y2.
+  with_weekend(WeekendFile { ..example_file(), officials: [person("Bo", 4, ["Rovers"])] }, () => {
+    result = sitting(["accept 1 Bo", sign_up(person("bo")), "accept 2 bo"])
     expect result.stdout.starts_with("SLATE (1 of 4 matches)")
     expect result.exit_code == 1 and outbox("north") == ["offer 1 Bo"]
     expect result.stderr == """
@@ -526,8 +496,8 @@ test "a second spelling can't book someone twice at once, or hide their conflict
 }
 
 // The file has to be refused in a new folder, and in one that's in use, and change neither.
-fn expect_refused(source: [u8], message: Str) {
-  write_file("slip.json", source)
+fn expect_refused(file: WeekendFile, message: Str) {
+  write_weekend("slip.json", file)
   expect run_command("slip.json new") == refusal(message)
   expect read_file("new/offers.json") is none
 
@@ -540,33 +510,28 @@ fn expect_refused(source: [u8], message: Str) {
 
 test "a weekend file with two spellings of a name is refused" with scenarios {
   with_example(() => {
-    expect_refused(
-      one_match(["Ann Lee", "Bo", "ann lee"]),
-      "ann lee is another spelling of Ann Lee",
-    )
+    officials = ["Ann Lee", "Bo", "ann lee"].map(name => person(name))
+    file = WeekendFile { matches: [derby()], officials }
+    expect_refused(file, "ann lee is another spelling of Ann Lee")
   })
 }
 
 test "a sign-up under a second spelling is skipped, even after a withdrawal" with scenarios {
-  with_example(() => {
-    write_file("one.json", one_match(["Bo"]))
-    expect run_command("one.json a", input: sign_up(person("bo", 3)))
+  with_weekend(WeekendFile { matches: [derby()], officials: [person("Bo")] }, () => {
+    expect sitting([sign_up(person("bo", 3))], "a")
       == unfilled("1 below the grade", "line 1: bo is another spelling of Bo")
 
-    lines = "withdraw Bo\n{sign_up(person("BO", 3))}\n{sign_up(person("Bo", 3, ["Rovers"]))}"
-    expect run_command("one.json b", input: lines)
+    back = sign_up(person("Bo", 3, ["Rovers"]))
+    expect sitting(["withdraw Bo", sign_up(person("BO", 3)), back], "b")
       == unfilled("1 with a conflict", "line 2: BO is another spelling of Bo")
   })
 }
 
 test "an accent counts, but not how it's typed, even in a later sitting" with scenarios {
-  with_example(() => {
-    write_file("one.json", one_match(["Bo"]))
-    expect run_command(
-      "one.json w",
-      input: sign_up(person("Zo\u{eb}")) + "\n" + sign_up(person("Zoe")),
-    ) == unfilled("3 below the grade")
-    expect run_command("one.json w", input: sign_up(person("Zoe\u{308}", 3)))
+  with_weekend(WeekendFile { matches: [derby()], officials: [person("Bo")] }, () => {
+    expect sitting([sign_up(person("Zo\u{eb}")), sign_up(person("Zoe"))])
+      == unfilled("3 below the grade")
+    expect sitting([sign_up(person("Zoe\u{308}", 3))])
       == unfilled("3 below the grade", "line 1: Zoe\u{308} is another spelling of Zo\u{eb}")
   })
 }
@@ -582,59 +547,50 @@ test "replies and withdrawals need the exact name" with scenarios {
 }
 
 test "a log that already has a second spelling still opens" with scenarios {
-  with_example(() => {
-    source = one_match(["Bo"])
-    write_file("one.json", source)
-    write_file(
-      "w/offers.json",
-      """
-        \{"weekend_sha256": "{codec.hex(sha256.sha256(source))}", "history": \{
-          "offers": [], "roster_changes": [\{"signed_up": {json.encode(person("bo", 3, ["Rovers"]))}}],
-          "message_count": 0, "unsent": []
-        }}
-        """,
-    )
-    expect run_command("one.json w") == unfilled("1 with a conflict, 1 below the grade")
+  with_weekend(WeekendFile { matches: [derby()], officials: [person("Bo")] }, () => {
+    write_log([], [:signed_up(person("bo", 3, ["Rovers"]))])
+    expect sitting([]) == unfilled("1 with a conflict, 1 below the grade")
   })
 }
 
 test "two spellings in a log keep their offers, and each may withdraw and come back"
     with scenarios {
-  with_example(() => {
-    write_file("bo.json", only_bo())
-    first = run_command("bo.json w", input: "accept 1 Bo\n{sign_up(person("Xy"))}\naccept 2 Xy\n")
+  with_weekend(WeekendFile { ..example_file(), officials: [person("Bo", 4, ["Rovers"])] }, () => {
+    first = sitting(["accept 1 Bo", sign_up(person("Xy")), "accept 2 Xy"])
     expect first.stdout.starts_with("SLATE (2 of 4 matches)")
     write_file("w/offers.json", (read_file("w/offers.json") else "").replace("Xy", "bo"))
-    expect run_command("bo.json w")
-      == CommandResult { exit_code: 0, stdout: first.stdout.replace("Xy", "bo") }
+    expect sitting([]) == CommandResult { exit_code: 0, stdout: first.stdout.replace("Xy", "bo") }
 
     name = each("Bo", "bo")
-    expect run_command("bo.json w", input: "withdraw {name}\n{sign_up(person(name))}\n").exit_code
-      == 0
+    expect sitting(["withdraw {name}", sign_up(person(name))]).exit_code == 0
   })
 }
 
 test "a slip that lists a team against itself can't hide a conflict" with scenarios {
   with_example(() => {
-    source = example.replace(`"home": "Rovers U12"`, `"home": "Albion U12"`)
-    expect_refused(source, "Y2: Albion U12 can't play itself")
+    var file = example_file()
+    file.matches[1].home = "Albion U12"
+    expect_refused(file, "Y2: Albion U12 can't play itself")
   })
 }
 
 test "two teams of one club may play each other, but neither may play itself" with scenarios {
   with_example(() => {
-    source = one_match(["Bo"])
-    write_file("one.json", source)
-    expect run_command("one.json derby") == unfilled("1 below the grade")
-    expect_refused(
-      source.replace(`"away": "Rovers B"`, `"away": "Rovers A"`),
-      "Y1: Rovers A can't play itself",
-    )
+    var file = WeekendFile { matches: [derby()], officials: [person("Bo")] }
+    write_weekend("derby.json", file)
+    expect run_command("derby.json derby") == unfilled("1 below the grade")
+    file.matches[0].away = "Rovers A"
+    expect_refused(file, "Y1: Rovers A can't play itself")
   })
 }
 
-// The example, with this name for the north. Ann lives there.
-fn with_north_as(region: Str) -> List<u8> { example.replace(`"north"`, json.encode(Text(region))) }
+// Returns the example, with this name for the north. Ann lives there.
+fn example_with_north_as(region: Str) -> WeekendFile {
+  var file = example_file()
+  file.regions[0] = region
+  file.officials[0].region = region
+  file
+}
 
 fn too_long(region: Str) -> Text {
   "the region {region} has more than 255 characters in its name"
@@ -643,7 +599,7 @@ fn too_long(region: Str) -> Text {
 test "a region whose name is too long for a folder is refused" with scenarios {
   with_example(() => {
     region = "n".repeat(300)
-    expect_refused(with_north_as(region), too_long(region))
+    expect_refused(example_with_north_as(region), too_long(region))
   })
 }
 
@@ -651,10 +607,12 @@ test "a region's name may have 255 characters and no more, even if nobody lives 
     with scenarios {
   with_example(() => {
     (longest, over) = ("n".repeat(255), "n".repeat(256))
-    source = one_match(["Bo"])
-    write_file("one.json", source.replace(`["north"]`, "[\"north\", \"{longest}\"]"))
-    expect run_command("one.json longest") == unfilled("1 below the grade")
-    expect_refused(source.replace(`["north"]`, "[\"north\", \"{over}\"]"), too_long(over))
+    var file = WeekendFile { matches: [derby()], officials: [person("Bo")] }
+    file.regions = ["north", longest]
+    write_weekend("longest.json", file)
+    expect run_command("longest.json longest") == unfilled("1 below the grade")
+    file.regions = ["north", over]
+    expect_refused(file, too_long(over))
   })
 }
 
@@ -666,7 +624,7 @@ test "whatever a region is called, it's refused at the start or its offers go ou
 ) with scenarios {
   with_example(() => {
     region = start.pad_end(length, 'n')
-    write_file("renamed.json", with_north_as(region))
+    write_weekend("renamed.json", example_with_north_as(region))
     result = run_command("renamed.json w")
     is_usable = 1 <= region.size <= 255
       and region != "south"

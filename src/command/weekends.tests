@@ -4,6 +4,7 @@ import codec
 import json { Json }
 import sha256
 import server/scenarios { read_file, write_file }
+import ./harness { example }
 import ../main { with_weekend_file }
 
 pub data WeekendFile is Json {
@@ -55,6 +56,10 @@ fn usual_clubs() -> List<Club> {
   ]
 }
 
+pub fn example_file() -> WeekendFile {
+  json.decode_strict<WeekendFile>(example) catch e { panic("{e}") }
+}
+
 pub fn saturday(time: Str) -> Text { "2027-01-09 {time}" }
 pub fn sunday(time: Str) -> Text { "2027-01-10 {time}" }
 
@@ -103,6 +108,8 @@ pub fn add(details: Match) -> Text { "add {json.encode(details)}" }
 pub fn sign_up(details: Person) -> Text { "signup {json.encode(details)}" }
 
 pub fn with_weekend(file: WeekendFile, scene: fn()) { with_weekend_file(json.encode(file), scene) }
+
+pub fn write_weekend(path: Str, file: WeekendFile) { write_file(path, json.encode(file)) }
 
 // The log as the first version wrote it, before matches could change.
 data Log is Json { weekend_sha256: Text, history: History }
