@@ -1,14 +1,13 @@
 // These tests run the real main on a simulated machine.
-import server/scenarios {
-  CommandResult, HostProcess, read_file, run_command, start_command, wait, write_file,
-}
+import server/scenarios { CommandResult, read_file, run_command, start_command, wait, write_file }
 import ./command/harness {
-  collect_mail, damaged, example, example_replies, kill, mail, outbox, refusal, remembered,
-  saved_history, sitting, slate_in, start_sitting, with_example,
+  Line, Pause, Script, collect_mail, damaged, example, example_replies, input_of, kill, mail,
+  outbox, refusal, remembered, saved_history, sitting, slate_in, start_sitting, type_out,
+  with_example,
 }
 import ./command/weekends {
-  Match, WeekendFile, add, example_file, fixture, mill_park, offer, person, saturday, sign_up,
-  sunday, with_bo_booked, with_weekend, write_log, write_weekend,
+  Match, Offer, WeekendFile, add, example_file, fixture, mill_park, offer, person, saturday,
+  sign_up, sunday, with_bo_booked, with_weekend, write_log, write_weekend,
 }
 import ./ledger { History, Message }
 
@@ -42,132 +41,6 @@ test "the example weekend" with scenarios {
     expect read_file("w/report.txt") == result.stdout
     expect outbox("north") == ["offer 2 Ann", "offer 5 Ann", "offer 6 Di"]
     expect outbox("south") == ["offer 1 Bo", "offer 3 Bo", "offer 4 Cy"]
-  })
-}
-
-test "offers go out while it waits, and a signal withdraws the open ones" with scenarios {
-  with_example(() => {
-    process = start_sitting()
-    expect outbox("north") == ["offer 2 Ann", "offer 5 Ann"]
-    process.type_text("accept 2 Ann\n")
-    wait(1m)
-    process.signal(each(:int, :term, :hup))
-    expect process.wait_for_exit(1m) == 0
-    expect outbox("north") == ["offer 2 Ann", "offer 5 Ann", "withdrawal 5 Ann"]
-    expect process.stdout().starts_with("SLATE (1 of 4 matches)")
-  })
-}
-
-test "lines that came just before a signal still count" with scenarios {
-  with_example(() => {
-    process = start_sitting()
-    process.type_text("accept 1 Bo\naccept 2 Ann\nwithdraw Bo\n")
-    wait(1ms)
-    process.signal(:term)
-    expect process.wait_for_exit(1m) == 0
-    expect process.stdout().cut_text("\nUNFILLED").0 == """
-      SLATE (1 of 4 matches)
-      Y2, Rovers U12 v Albion U12, Sat 2027-01-09 09:30 to 10:30, Canal Road
-        referee: Ann
-
-      """
-  })
-}
-
-// Lines of every kind for the example weekend. Whether one counts depends on those before it.
-table Line     | words: Str {
-  bo_accepts   | "accept 1 Bo"
-  ann_accepts  | "accept 2 Ann"
-  ann_declines | "decline 5 Ann"
-  cy_declines  | "decline 4 Cy"
-  di_accepts   | "accept 6 Di"
-  bo_withdraws | "withdraw Bo"
-  di_signs_up  | `signup {"name": "Di", "region": "north", "grade": 2, "home": {"lat": 53.8, "lon": -1.5}, "available": [{"from": "2027-01-09 08:00", "to": "2027-01-09 17:00"}], "conflicts": []}`
-  nonsense     | "hello"
-  blank        | ""
-}
-
-// The next thing may come at once, during a save, or when all is quiet.
-table Pause | length: Duration {
-  no_time   | 0s
-  instant   | 1ms
-  moment    | 60ms
-  long      | 2s
-}
-
-type Script = List<(Line, Pause)> where it.size <= 8
-
-fn type_out(process: HostProcess, script: Script) {
-  for (line, pause) in script {
-    process.type_text("{line.words}\n")
-    if pause is not :no_time { wait(pause.length) }
-  }
-}
-
-fn input_of(lines: [(Line, Pause)]) -> Text { lines.map(it => "{it.0.words}\n").join("") }
-
-test "however the lines are timed, a signal after them does what the end of the input would" (
-  script: Script,
-) with scenarios {
-  with_example(() => {
-    expected = run_command("weekend.json other", input: input_of(script))
-    process = start_sitting()
-    type_out(process, script)
-    process.signal(:term)
-    expect process.wait_for_exit(1m) == Int(expected.exit_code)
-    expect process.stderr() == expected.stderr
-    expect slate_in(process.stdout()) == slate_in(expected.stdout)
-  })
-}
-
-test "lines that are typed at a terminal count as they do from a pipe" (script: Script)
-    with scenarios {
-  with_example(() => {
-    expected = run_command("weekend.json other", input: input_of(script))
-    process = start_command("weekend.json w", has_piped_output: true, has_terminal: true)
-    wait(5s)
-    type_out(process, script)
-    process.signal(:int)
-    expect process.wait_for_exit(1m) == Int(expected.exit_code)
-    expect slate_in(process.stdout()) == slate_in(expected.stdout)
-  })
-}
-
-// A read runs out of time, though there's input, if the program is held up as it begins. For a
-// pipe, test/stalls.py shows that.
-test "after a signal, one read that runs out of time doesn't lose what's waiting" with scenarios {
-  with_example(() => {
-    process = start_command("weekend.json w", has_piped_output: true, has_terminal: true)
-    wait(5s)
-    Stdin.read.answer_next(:timed_out)
-    process.signal(:term)
-    wait(1ms)
-    process.type_text("accept 1 Bo\n")
-    expect process.wait_for_exit(1m) == 0
-    expect process.stdout().starts_with("SLATE (1 of 4 matches)")
-  })
-}
-
-test "a line that a signal cuts short is reported and not applied" with scenarios {
-  with_example(() => {
-    process = start_sitting()
-    process.type_text("accept 1 Bo\nwithdraw Bo")
-    process.signal(:int)
-    expect process.wait_for_exit(1m) == 1
-    expect process.stderr() == "slate: line 2: skipped, as it was cut short\n"
-    expect process.stdout().starts_with("SLATE (1 of 4 matches)")
-  })
-}
-
-test "a bad line is reported and skipped, and a stale one isn't an error" with scenarios {
-  with_example(() => {
-    bad = run_command("weekend.json a", input: "accept one Bo\n\naccept 1 Bo\n")
-    expect bad.exit_code == 1 and bad.stderr == "slate: line 1: expected accept OFFER NAME\n"
-    expect bad.stdout.starts_with("SLATE (1 of 4 matches)")
-
-    stale = run_command("weekend.json b", input: "withdraw Cy\naccept 4 Cy\n")
-    expect stale.exit_code == 0
-    expect stale.stderr == "slate: line 2: ignored, as offer 4 was already withdrawn\n"
   })
 }
 
@@ -389,18 +262,6 @@ test "a damaged weekend file is refused or staffed" (position: u16, new_byte: u8
     final_slate = Desk.open(Slate.new(plan)).close()
     expect report.write(final_slate, Book.copy_history().offers).starts_with("SLATE (0 of")
   }
-}
-
-test "a damaged line is skipped or applied, and the next run can read the log" (
-  position: u16,
-  new_byte: u8?,
-) with scenarios {
-  with_example(() => {
-    result = run_command("weekend.json w", input: damaged(example_replies, position, new_byte))
-    complaints = result.stderr.lines().filter(it => not it.contains(": ignored, as "))
-    expect result.exit_code == if complaints.is_empty() { 0 } else { 1 }
-    expect run_command("weekend.json w").exit_code == 0
-  })
 }
 
 // Returns a log as a kill leaves it, with offers in every state, and messages that haven't gone
@@ -1371,79 +1232,6 @@ test "a crew that loses someone is refilled before an earlier match can take the
     expect outbox("north") == expected
     process.close_input()
     expect process.wait_for_exit(1m) == 0 and process.stderr() == ""
-  })
-}
-
-test "a last cancel or withdraw with no line ending is skipped, even if it looks whole"
-    with scenarios {
-  with_bo_booked(conflicts: ["Albion"], second: "Y12", () => {
-    report = sitting([]).stdout
-    expect run_command("weekend.json w", input: each("cancel Y1", "withdraw Bo")) == CommandResult {
-      exit_code: 1,
-      stdout: report,
-      stderr: "slate: line 1: skipped, as it was cut short\n",
-    }
-
-    result = run_command("weekend.json w", input: "cancel Y12\ncancel Y1")
-    expect result.exit_code == 1 and result.stdout.starts_with("SLATE (1 of 1 match)\nY1, ")
-    expect result.stderr == "slate: line 2: skipped, as it was cut short\n"
-  })
-}
-
-test "any other last line needs no ending, and CR LF is one" with scenarios {
-  with_bo_booked(conflicts: ["Albion"], second: "Y12", () => {
-    teams = run_command("weekend.json w", input: rovers_in_y1)
-    expect teams.exit_code == 0
-    expect teams.stdout.starts_with("SLATE (2 of 2 matches)\nY1, Town A v Rovers A, ")
-    expect run_command("weekend.json w", input: "accept 1 Bo") == CommandResult {
-      exit_code: 0,
-      stdout: teams.stdout,
-      stderr: "slate: line 1: ignored, as offer 1 was already accepted\n",
-    }
-
-    cancel = run_command("weekend.json w", input: "cancel Y1\r\n")
-    expect cancel.exit_code == 0 and cancel.stdout.starts_with("SLATE (1 of 1 match)\nY12, ")
-  })
-}
-
-test "wherever the input is cut, only whole lines call off a match or withdraw an official"
-    with scenarios {
-  with_bo_booked(conflicts: ["Albion"], second: "Y12", () => {
-    expect sitting([sign_up(person("Bo\u{eb}")), sign_up(person("Bob"))]).exit_code == 0
-    log = read_file("w/offers.json") else ""
-    input = "\u{feff}cancel Y12\r\n  withdraw Bo\u{eb} \nwithdraw  Bob\n".bytes
-    for size in 0..=input.size {
-      given = input[..size]
-      whole_size = given.find_last('\n').map(at => at + 1) else 0
-      write_file("w/offers.json", log)
-      expected = run_command("weekend.json w", input: given[..whole_size])
-      write_file("w/offers.json", log)
-      result = run_command("weekend.json w", input: given)
-      expect slate_in(result.stdout) == slate_in(expected.stdout)
-      expect remembered("w").1.count(it => it is :withdrew(_))
-        == max(given.count(it => it == '\n') - 1, 0)
-
-      rest = given[whole_size..]
-      if rest.contains("cancel") or rest.contains("withdraw") {
-        number = given.count(it => it == '\n') + 1
-        expect result.exit_code == 1
-        expect result.stderr == "slate: line {number}: skipped, as it was cut short\n"
-      }
-    }
-  })
-}
-
-test "no last line without an ending counts if a signal comes with the end of the input"
-    with scenarios {
-  with_example(() => {
-    process = start_sitting()
-    process.type_text("accept 1 Bo\naccept 2 Ann")
-    if each(true, false) { wait(1s) }
-    process.signal(:int)
-    process.close_input()
-    expect process.wait_for_exit(1m) == 1
-    expect process.stderr() == "slate: line 2: skipped, as it was cut short\n"
-    expect process.stdout().starts_with("SLATE (1 of 4 matches)")
   })
 }
 

@@ -75,3 +75,35 @@ pub fn damaged(input: [u8], position: u16, new_byte: u8?) -> List<u8> {
   if new_byte is some(byte) { bytes[index] = byte } else { bytes.truncate(index) }
   bytes
 }
+
+// Lines of every kind for the example weekend. Whether one counts depends on those before it.
+pub table Line | words: Str {
+  bo_accepts   | "accept 1 Bo"
+  ann_accepts  | "accept 2 Ann"
+  ann_declines | "decline 5 Ann"
+  cy_declines  | "decline 4 Cy"
+  di_accepts   | "accept 6 Di"
+  bo_withdraws | "withdraw Bo"
+  di_signs_up  | `signup {"name": "Di", "region": "north", "grade": 2, "home": {"lat": 53.8, "lon": -1.5}, "available": [{"from": "2027-01-09 08:00", "to": "2027-01-09 17:00"}], "conflicts": []}`
+  nonsense     | "hello"
+  blank        | ""
+}
+
+// The next thing may come at once, during a save, or when all is quiet.
+pub table Pause | length: Duration {
+  no_time       | 0s
+  instant       | 1ms
+  moment        | 60ms
+  long          | 2s
+}
+
+pub type Script = List<(Line, Pause)> where it.size <= 8
+
+pub fn type_out(process: HostProcess, script: Script) {
+  for (line, pause) in script {
+    process.type_text("{line.words}\n")
+    if pause is not :no_time { wait(pause.length) }
+  }
+}
+
+pub fn input_of(lines: [(Line, Pause)]) -> Text { lines.map(it => "{it.0.words}\n").join("") }
