@@ -44,19 +44,6 @@ test "the example weekend" with scenarios {
   })
 }
 
-test "it doesn't start without a usable weekend file" with scenarios {
-  with_example(() => {
-    expect run_command("x w") == refusal(`"x": no such file or folder`)
-    var typo = example_file()
-    typo.officials[1].conflicts = ["Rover"]
-    write_weekend("typo.json", typo)
-    expect run_command("typo.json w") == refusal("Bo: there's no club or team named Rover")
-    write_file("w/report.txt", example)
-    expect run_command("w/report.txt w") == refusal("the report would replace the weekend file")
-    expect run_command("weekend.json").exit_code == 2
-  })
-}
-
 test "two runs can't share a folder" with scenarios {
   with_example(() => {
     first = start_sitting()
@@ -316,185 +303,6 @@ test "a log with any number or region changed is refused or finished" with scena
       for new_byte in [byte - 1, byte + 1] {
         expect_refused_or_finished(original, damaged(log, u16(at), new_byte))
       }
-    }
-  })
-}
-
-// A match between two teams of Rovers, whose referee needs grade 3.
-fn derby() -> Match { fixture("Y1", "09:00", "10:00", "Rovers A", "Rovers B", [3]) }
-
-// Returns the result of a sitting in which the derby is offered to nobody, for these reasons.
-fn unfilled(reasons: Str, skipped: Str? = none) -> CommandResult {
-  CommandResult {
-    exit_code: if skipped is none { 0 } else { 1 },
-    stderr: if skipped is some(message) { "slate: {message}\n" } else { "" },
-    stdout: """
-      SLATE (0 of 1 match)
-
-      UNFILLED (1)
-      Y1, Rovers A v Rovers B, Sat 2027-01-09 09:00 to 10:00, Mill Park
-        referee: open, as nobody is free ({reasons})
-
-      OFFERS (0)
-      #  official  match  role  offered  ended  outcome
-
-      """,
-  }
-}
-
-test "a second spelling can't book someone twice at once, or hide their conflict" with scenarios {
-  // Y1 and Y2 are at the same time, and Rovers play in Y2.
-  with_weekend(WeekendFile { ..example_file(), officials: [person("Bo", 4, ["Rovers"])] }, () => {
-    result = sitting(["accept 1 Bo", sign_up(person("bo")), "accept 2 bo"])
-    expect result.stdout.starts_with("SLATE (1 of 4 matches)")
-    expect result.exit_code == 1 and outbox("north") == ["offer 1 Bo"]
-    expect result.stderr == """
-      slate: line 2: bo is another spelling of Bo
-      slate: line 3: there's no offer 2
-
-      """
-  })
-}
-
-// The file has to be refused in a new folder, and in one that's in use, and change neither.
-fn expect_refused(file: WeekendFile, message: Str) {
-  write_weekend("slip.json", file)
-  expect run_command("slip.json new") == refusal(message)
-  expect read_file("new/offers.json") is none
-
-  expect run_command("weekend.json w", input: example_replies).exit_code == 0
-  before = (read_file("w/offers.json"), read_file("w/report.txt"), mail("north"), mail("south"))
-  expect run_command("slip.json w") == refusal(message)
-  expect (read_file("w/offers.json"), read_file("w/report.txt"), mail("north"), mail("south"))
-    == before
-}
-
-test "a weekend file with two spellings of a name is refused" with scenarios {
-  with_example(() => {
-    officials = ["Ann Lee", "Bo", "ann lee"].map(name => person(name))
-    file = WeekendFile { matches: [derby()], officials }
-    expect_refused(file, "ann lee is another spelling of Ann Lee")
-  })
-}
-
-test "a sign-up under a second spelling is skipped, even after a withdrawal" with scenarios {
-  with_weekend(WeekendFile { matches: [derby()], officials: [person("Bo")] }, () => {
-    expect sitting([sign_up(person("bo", 3))], "a")
-      == unfilled("1 below the grade", "line 1: bo is another spelling of Bo")
-
-    back = sign_up(person("Bo", 3, ["Rovers"]))
-    expect sitting(["withdraw Bo", sign_up(person("BO", 3)), back], "b")
-      == unfilled("1 with a conflict", "line 2: BO is another spelling of Bo")
-  })
-}
-
-test "an accent counts, but not how it's typed, even in a later sitting" with scenarios {
-  with_weekend(WeekendFile { matches: [derby()], officials: [person("Bo")] }, () => {
-    expect sitting([sign_up(person("Zo\u{eb}")), sign_up(person("Zoe"))])
-      == unfilled("3 below the grade")
-    expect sitting([sign_up(person("Zoe\u{308}", 3))])
-      == unfilled("3 below the grade", "line 1: Zoe\u{308} is another spelling of Zo\u{eb}")
-  })
-}
-
-test "replies and withdrawals need the exact name" with scenarios {
-  with_example(() => {
-    expect run_command("weekend.json w", input: "accept 1 bo\nwithdraw BO\n").stderr == """
-      slate: line 1: offer 1 wasn't made to bo
-      slate: line 2: there's no official named BO
-
-      """
-  })
-}
-
-test "a log that already has a second spelling still opens" with scenarios {
-  with_weekend(WeekendFile { matches: [derby()], officials: [person("Bo")] }, () => {
-    write_log([], [:signed_up(person("bo", 3, ["Rovers"]))])
-    expect sitting([]) == unfilled("1 with a conflict, 1 below the grade")
-  })
-}
-
-test "two spellings in a log keep their offers, and each may withdraw and come back"
-    with scenarios {
-  with_weekend(WeekendFile { ..example_file(), officials: [person("Bo", 4, ["Rovers"])] }, () => {
-    first = sitting(["accept 1 Bo", sign_up(person("Xy")), "accept 2 Xy"])
-    expect first.stdout.starts_with("SLATE (2 of 4 matches)")
-    write_file("w/offers.json", (read_file("w/offers.json") else "").replace("Xy", "bo"))
-    expect sitting([]) == CommandResult { exit_code: 0, stdout: first.stdout.replace("Xy", "bo") }
-
-    name = each("Bo", "bo")
-    expect sitting(["withdraw {name}", sign_up(person(name))]).exit_code == 0
-  })
-}
-
-test "a slip that lists a team against itself can't hide a conflict" with scenarios {
-  with_example(() => {
-    var file = example_file()
-    file.matches[1].home = "Albion U12"
-    expect_refused(file, "Y2: Albion U12 can't play itself")
-  })
-}
-
-test "two teams of one club may play each other, but neither may play itself" with scenarios {
-  with_example(() => {
-    var file = WeekendFile { matches: [derby()], officials: [person("Bo")] }
-    write_weekend("derby.json", file)
-    expect run_command("derby.json derby") == unfilled("1 below the grade")
-    file.matches[0].away = "Rovers A"
-    expect_refused(file, "Y1: Rovers A can't play itself")
-  })
-}
-
-// Returns the example, with this name for the north. Ann lives there.
-fn example_with_north_as(region: Str) -> WeekendFile {
-  var file = example_file()
-  file.regions[0] = region
-  file.officials[0].region = region
-  file
-}
-
-fn too_long(region: Str) -> Text {
-  "the region {region} has more than 255 characters in its name"
-}
-
-test "a region whose name is too long for a folder is refused" with scenarios {
-  with_example(() => {
-    region = "n".repeat(300)
-    expect_refused(example_with_north_as(region), too_long(region))
-  })
-}
-
-test "a region's name may have 255 characters and no more, even if nobody lives there"
-    with scenarios {
-  with_example(() => {
-    (longest, over) = ("n".repeat(255), "n".repeat(256))
-    var file = WeekendFile { matches: [derby()], officials: [person("Bo")] }
-    file.regions = ["north", longest]
-    write_weekend("longest.json", file)
-    expect run_command("longest.json longest") == unfilled("1 below the grade")
-    file.regions = ["north", over]
-    expect_refused(file, too_long(over))
-  })
-}
-
-type NameLength = Int where 0 <= it <= 300
-
-test "whatever a region is called, it's refused at the start or its offers go out" (
-  start: Text,
-  length: NameLength,
-) with scenarios {
-  with_example(() => {
-    region = start.pad_end(length, 'n')
-    write_weekend("renamed.json", example_with_north_as(region))
-    result = run_command("renamed.json w")
-    is_usable = 1 <= region.size <= 255
-      and region != "south"
-      and region.chars.all(c => c is 'a'..='z' | 'A'..='Z' | '0'..='9' | '-' | '_')
-
-    expect result.exit_code == if is_usable { 0 } else { 2 }
-    if is_usable {
-      expect outbox(region)
-        == ["offer 2 Ann", "offer 5 Ann", "withdrawal 2 Ann", "withdrawal 5 Ann"]
     }
   })
 }

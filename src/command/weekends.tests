@@ -85,6 +85,9 @@ pub fn fixture(
   }
 }
 
+// A match between two teams of Rovers, whose referee needs grade 3.
+pub fn derby() -> Match { fixture("Y1", "09:00", "10:00", "Rovers A", "Rovers B", [3]) }
+
 // Those who share a home are asked in the order that they're listed.
 pub fn person(
   name: Str,
