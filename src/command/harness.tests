@@ -1,5 +1,4 @@
-// Runs the real main on a simulated machine, and reads what it leaves there. The other files in
-// this folder each test one subject that way.
+// Runs the real main on a simulated machine, and reads what it leaves there.
 import json
 import server/scenarios { CommandResult, HostProcess, read_file, run_command, start_command, wait }
 import ../ledger { History, Message, RosterChange }

@@ -1,7 +1,12 @@
 // Weekend files that are refused, and those that come close.
 import server/scenarios { read_file, run_command, write_file }
 import ./expected { unfilled }
-import ./harness { example, example_replies, mail, outbox, refusal, with_example }
+import ../desk { Desk }
+import ../ledger { Book, Ledger }
+import ../report
+import ../slate { Slate }
+import ../weekend { Invalid }
+import ./harness { damaged, example, example_replies, mail, outbox, refusal, with_example }
 import ./weekends { WeekendFile, derby, example_file, person, write_weekend }
 
 // The file has to be refused in a new folder, and in one that's in use, and change neither.
@@ -108,4 +113,12 @@ test "whatever a region is called, it's refused at the start or its offers go ou
         == ["offer 2 Ann", "offer 5 Ann", "withdrawal 2 Ann", "withdrawal 5 Ann"]
     }
   })
+}
+
+test "a damaged weekend file is refused or staffed" (position: u16, new_byte: u8?) {
+  plan = weekend.parse(damaged(example, position, new_byte)) catch Invalid(_) { return }
+  with Book = Ledger.new() {
+    final_slate = Desk.open(Slate.new(plan)).close()
+    expect report.write(final_slate, Book.copy_history().offers).starts_with("SLATE (0 of")
+  }
 }
