@@ -2,10 +2,13 @@
 import server/scenarios { read_file, run_command, wait, write_file }
 import ../ledger { History }
 import ./harness {
-  Line, collect_mail, damaged, example_replies, kill, refusal, saved_history, start_sitting,
-  with_example,
+  Line, collect_mail, damaged, example_replies, kill, refusal, saved_history, sitting,
+  start_sitting, with_example,
 }
-import ./weekends { example_file, saturday, write_weekend }
+import ./weekends {
+  WeekendFile, example_file, fixture, offer, person, saturday, with_weekend, write_log,
+  write_weekend,
+}
 
 test "a log that's damaged, or is for another weekend, is refused and left alone" with scenarios {
   with_example(() => {
@@ -91,5 +94,34 @@ test "a log with any number or region changed is refused or finished" with scena
         expect_refused_or_finished(original, damaged(log, u16(at), new_byte))
       }
     }
+  })
+}
+
+fn expect_refused_and_left_alone(message: Str) {
+  log = read_file("w/offers.json")
+  expect sitting([]) == refusal(message)
+  expect read_file("w/offers.json") == log
+}
+
+test "one more line ending makes it another weekend file" with scenarios {
+  with_weekend(
+    WeekendFile { matches: [fixture("Y1", "09:00", "10:00")], officials: [person("Bo")] },
+    () => {
+      write_log([offer(1, "Bo", "Y1", :accepted)])
+      write_file("weekend.json", "{read_file("weekend.json") else ""}\n")
+      expect_refused_and_left_alone("that folder's offers were made from a different weekend file")
+    },
+  )
+}
+
+test "a log that leaves someone a minute short of their rest is refused" with scenarios {
+  file = WeekendFile {
+    matches: [fixture("Y1", "09:00", "10:00"), fixture("Y2", "10:19", "11:19")],
+    officials: [person("Bo")],
+  }
+
+  with_weekend(file, () => {
+    write_log([offer(1, "Bo", "Y1", :accepted), offer(2, "Bo", "Y2", :accepted)])
+    expect_refused_and_left_alone("the log of offers is damaged: offer 2 doesn't fit this weekend")
   })
 }

@@ -1,7 +1,9 @@
 // Lines that are wrong, stale, damaged or cut short.
 import server/scenarios { CommandResult, read_file, run_command, write_file }
 import ./harness { damaged, example_replies, remembered, sitting, slate_in, with_example }
-import ./weekends { person, sign_up, with_bo_booked }
+import ./weekends {
+  WeekendFile, fixture, offer, person, sign_up, with_bo_booked, with_weekend, write_log,
+}
 
 test "a bad line is reported and skipped, and a stale one isn't an error" with scenarios {
   with_example(() => {
@@ -84,4 +86,35 @@ test "wherever the input is cut, only whole lines call off a match or withdraw a
       }
     }
   })
+}
+
+test "wrong replies leave an acceptance alone, and blank lines count in their numbers"
+    with scenarios {
+  with_weekend(
+    WeekendFile { matches: [fixture("Y1", "09:00", "10:00")], officials: [person("Bo")] },
+    () => {
+      write_log([offer(1, "Bo", "Y1", :accepted)])
+      expect sitting(["", "accept 1 Cy", "", "decline 1 Bo", "accept 9 Bo"]) == CommandResult {
+        exit_code: 1,
+        stderr: """
+          slate: line 2: offer 1 wasn't made to Cy
+          slate: line 4: offer 1 was already accepted
+          slate: line 5: there's no offer 9
+
+          """,
+        stdout: """
+          SLATE (1 of 1 match)
+          Y1, Town A v Town B, Sat 2027-01-09 09:00 to 10:00, Mill Park
+            referee: Bo
+
+          UNFILLED (0)
+
+          OFFERS (1)
+          #  official  match  role     offered               ended                 outcome
+          1  Bo        Y1     referee  2027-01-04T18:00:00Z  2027-01-04T19:00:00Z  accepted
+
+          """,
+      }
+    },
+  )
 }

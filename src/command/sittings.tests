@@ -1,11 +1,13 @@
 // Carrying on in a later sitting, even after a kill, or a save or a send that failed.
-import server/scenarios { run_command, start_command, wait, write_file }
+import server/scenarios { CommandResult, run_command, start_command, wait, write_file }
 import ../ledger { Message }
 import ./harness {
-  Script, collect_mail, example_replies, input_of, kill, outbox, remembered, saved_history,
+  Script, collect_mail, example_replies, input_of, kill, outbox, remembered, saved_history, sitting,
   start_sitting, type_out, with_example,
 }
-import ./weekends { WeekendFile, add, fixture, person, saturday, with_weekend }
+import ./weekends {
+  WeekendFile, add, fixture, offer, person, saturday, sign_up, with_weekend, write_log,
+}
 
 test "a second sitting keeps acceptances, declines and sign-ups, and asks again for the rest"
     with scenarios {
@@ -191,4 +193,29 @@ test "the next run keeps the offers that a failed or killed run's lines accept" 
     expect next.stdout().starts_with("SLATE (3 of 4 matches)")
     expect outbox("north") == ["offer 1 Ann", "offer 2 Bo", "offer 3 Cy"]
   })
+}
+
+test "an earlier sitting's decline still counts after a withdrawal and a new sign-up"
+    with scenarios {
+  with_weekend(
+    WeekendFile { matches: [fixture("Y1", "09:00", "10:00")], officials: [person("Bo")] },
+    () => {
+      write_log([offer(1, "Bo", "Y1", :declined)])
+      expect sitting(["withdraw Bo", "withdraw Bo", sign_up(person("Bo", 3))]) == CommandResult {
+        stderr: "slate: line 2: ignored, as Bo has already withdrawn\n",
+        stdout: """
+          SLATE (0 of 1 match)
+
+          UNFILLED (1)
+          Y1, Town A v Town B, Sat 2027-01-09 09:00 to 10:00, Mill Park
+            referee: open, as nobody is free (1 declined)
+
+          OFFERS (1)
+          #  official  match  role     offered               ended                 outcome
+          1  Bo        Y1     referee  2027-01-04T18:00:00Z  2027-01-04T19:00:00Z  declined
+
+          """,
+      }
+    },
+  )
 }

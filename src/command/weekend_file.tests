@@ -7,7 +7,7 @@ import ../report
 import ../slate { Slate }
 import ../weekend { Invalid }
 import ./harness { damaged, example, example_replies, mail, outbox, refusal, with_example }
-import ./weekends { WeekendFile, derby, example_file, person, write_weekend }
+import ./weekends { WeekendFile, derby, example_file, fixture, person, write_weekend }
 
 // The file has to be refused in a new folder, and in one that's in use, and change neither.
 fn expect_refused(file: WeekendFile, message: Str) {
@@ -41,6 +41,15 @@ test "a weekend file with two spellings of a name is refused" with scenarios {
     file = WeekendFile { matches: [derby()], officials }
     expect_refused(file, "ann lee is another spelling of Ann Lee")
   })
+}
+
+test "a conflict that names no club or team is refused" with scenarios {
+  file = WeekendFile {
+    matches: [fixture("Y1", "09:00", "10:00")],
+    officials: [person("Bo", 1, ["Rover"])],
+  }
+
+  with_example(() => expect_refused(file, "Bo: there's no club or team named Rover"))
 }
 
 test "a slip that lists a team against itself can't hide a conflict" with scenarios {
