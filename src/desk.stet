@@ -8,9 +8,9 @@ import ./slate {
   Slate, Slot, is_enrolled, is_impartial, keeps_acceptances, keeps_holders, names_the_conflicted,
   only_changes, same_accepted, same_details,
 }
+import ./trouble { Invalid, Stale }
 import ./weekend {
-  Fixture, Invalid, MatchChange, Official, Stale, is_as_given, is_changed, name_key,
-  second_spelling,
+  Fixture, MatchChange, Official, is_as_given, is_changed, name_key, second_spelling,
 }
 
 // It holds offers, so it can't be dropped either. Every path has to end in `close`.

@@ -1,6 +1,7 @@
 // What officials and the assignor say while the command runs. Each line of input is one event.
 import json
-import ./weekend { Invalid, MatchChange, MatchEntry, MoveEntry, Official, TeamsEntry }
+import ./trouble { Invalid }
+import ./weekend { MatchChange, MatchEntry, MoveEntry, Official, TeamsEntry }
 
 pub type Answer = accept | decline
 

@@ -7,7 +7,8 @@ import json { Json }
 import sha256
 import ./ledger { History, Message }
 import ./session { Archive, Outbox }
-import ./weekend { Invalid, Region }
+import ./trouble { Invalid }
+import ./weekend { Region }
 
 const log_name = "offers.json"
 const report_name = "report.txt"

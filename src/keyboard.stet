@@ -6,7 +6,7 @@ import net { ConnId }
 import system { FsError }
 import tasks
 import unix
-import ./weekend { Invalid }
+import ./trouble { Invalid }
 
 // After a signal, the lines that are waiting get this long, so that a flood can't keep it running.
 pub const catch_up_time = 5s

@@ -7,7 +7,7 @@ import ./event
 import ./keyboard { Keyboard, Typed, catch_up_time, quiet_reads, quiet_time }
 import ./ledger { Book }
 import ./session { Pacer }
-import ./weekend { Invalid, Stale }
+import ./trouble { Invalid, Stale, complain }
 
 pub type Listener {
   input: io.Reader,
@@ -130,7 +130,7 @@ fn Listener.hear(edit self, edit desk: Desk, line: [u8]) {
   if line.trim().is_empty() { return }
   desk.apply(event.parse(line)) catch e {
     match e {
-      Stale(stale) => io.print_error("slate: line {@line_count}: ignored, as {stale.message}")
+      Stale(stale) => complain("line {@line_count}: ignored, as {stale.message}")
       Invalid(problem) => @skip("line {@line_count}: {problem.message}")
     }
 
@@ -145,6 +145,6 @@ pub fn Listener.first_unsaved_line(self) -> Int? {
 }
 
 fn Listener.skip(edit self, message: Str) {
-  io.print_error("slate: {message}")
+  complain(message)
   @has_skipped = true
 }

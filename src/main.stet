@@ -12,7 +12,8 @@ import ./report
 import ./resume
 import ./session { Archive, Outbox }
 import ./slate { Slate }
-import ./weekend { Invalid }
+import ./trouble { Invalid, complain }
+import ./weekend
 
 const exit_bad_input = u8(1)
 const exit_not_started = u8(2)
@@ -77,8 +78,6 @@ fn main() -> u8 {
     exit_not_started
   }
 }
-
-fn complain(message: Str) { io.print_error("slate: {message}") }
 
 fn start(options: Options) -> u8 {
   source = io.read(options.weekend.path())

@@ -2,7 +2,8 @@
 // was killed leaves nothing dangling for good. The slate checks its rules again on the way.
 import ./ledger { History, Record }
 import ./slate { Slate, Slot }
-import ./weekend { Invalid, MatchChange, Stale, Weekend }
+import ./trouble { Invalid, Stale }
+import ./weekend { MatchChange, Weekend }
 
 pub fn restore(take weekend: Weekend, history: History) -> Slate {
   claim if succeeds {

@@ -1,10 +1,10 @@
 // One sitting, from the first offer to the last withdrawal. The desk hears events in one task, a
 // second saves the log, and each region has a task that sends its messages.
-import io
 import tasks
 import ./desk { Desk }
 import ./ledger { Book, History, Message, changed }
 import ./slate { Slate }
+import ./trouble { complain }
 import ./weekend { Region }
 
 // The whole log is written each time, so a burst of events shares one save.
@@ -118,7 +118,7 @@ type Trouble { job: Text, is_reported: Bool = false }
 fn Trouble.pause_after(edit self, problem: Text?, usual_pause: Duration) -> Bool {
   if tasks.is_canceled() { return false }
   if problem is some(reason) and not @is_reported {
-    io.print_error("slate: can't {@job}, and will keep trying: {reason}")
+    complain("can't {@job}, and will keep trying: {reason}")
   }
 
   @is_reported = problem is not none

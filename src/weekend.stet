@@ -2,6 +2,7 @@
 import json { Json }
 import unicode
 import ./travel { Location, Speed }
+import ./trouble { Invalid, Stale }
 import ./wall_time { WallTime }
 
 pub type Name = Text where is_name(it), "must be one line, with no space at either end"
@@ -123,13 +124,6 @@ pub spec fn MatchChange.match_name(self) -> Str {
     :teams(entry) => entry.name
   }
 }
-
-// Input that can't be used. The message is for the assignor.
-pub data Invalid { message: Text }
-
-// A line that changes nothing, through no fault of its sender: it crossed with a change to the
-// offer or its match, or it repeats what's already so.
-pub data Stale { message: Text }
 
 pub fn parse(source: [u8]) -> Weekend {
   claim if succeeds {

@@ -5,7 +5,8 @@ import ../desk { Desk }
 import ../ledger { Book, Ledger }
 import ../report
 import ../slate { Slate }
-import ../weekend { Invalid }
+import ../trouble { Invalid }
+import ../weekend
 import ./harness { damaged, example, example_replies, mail, outbox, refusal, with_example }
 import ./weekends { WeekendFile, derby, example_file, fixture, person, write_weekend }
 
