@@ -2,7 +2,6 @@
 import cli
 import io
 import sockets
-import tasks
 import ./desk { Desk }
 import ./folder { Away, Folder }
 import ./keyboard { Backlog, Typed }
@@ -12,7 +11,7 @@ import ./report
 import ./resume
 import ./session { Archive, Outbox }
 import ./slate { Slate }
-import ./trouble { Invalid, complain }
+import ./trouble { Invalid, complain, keep_trying }
 import ./weekend
 
 const exit_bad_input = u8(1)
@@ -128,35 +127,28 @@ fn staff(slate: Slate, files: Folder, signals: sockets.SignalQueue) -> u8 {
 
 // Saves the report and prints it, and tries each even if the other fails.
 fn publish(text: Str, files: Folder, stopped: MonotonicTime) -> Bool {
-  var is_complete = true
-  save_report(text, files, stopped) catch e {
+  is_saved = keep_trying(
+    "save the report",
+    () => try_to_save_report(text, files, stopped),
+  ) catch e {
     complain("can't save the report: {e}")
-    is_complete = false
+    false
   }
 
   io.write_stdout(text) catch e {
     complain("can't print the report: {e}")
-    is_complete = false
+    return false
   }
 
-  is_complete
+  is_saved
 }
 
-// If the folder is away, this waits for it as long as a save of the log would.
-fn save_report(text: Str, files: Folder, stopped: MonotonicTime) {
-  var has_said_why = false
-  loop {
-    files.save_report(text) catch Away(why) {
-      if Clock.monotonic() - stopped >= session.closing_time { fail why }
-      if not has_said_why {
-        complain("can't save the report, and will keep trying: {why}")
-      }
-
-      has_said_why = true
-      _ = tasks.sleep(session.pause_before_retry)
-      continue
-    }
-
-    return
+// Only a folder that's away is worth another try, and only for as long as a save of the log gets.
+fn try_to_save_report(text: Str, files: Folder, stopped: MonotonicTime) -> Text? {
+  files.save_report(text) catch Away(why) {
+    if Clock.monotonic() - stopped >= session.closing_time { fail why }
+    return "{why}"
   }
+
+  none
 }

@@ -4,12 +4,11 @@ import tasks
 import ./desk { Desk }
 import ./ledger { Book, History, Message, changed }
 import ./slate { Slate }
-import ./trouble { complain }
+import ./trouble { keep_trying }
 import ./weekend { Region }
 
 // The whole log is written each time, so a burst of events shares one save.
 const pause_between_saves = 50ms
-pub const pause_before_retry = 1s
 
 // In a burst of events, the desk works this long, and then gives the other tasks up to as long.
 const turn_length = 1s
@@ -71,18 +70,22 @@ fn keep_saving() {
       and identical(history, marked.history)
   }
 
-  var trouble = Trouble { job: "save the log" }
   while changed.wait_until(forever, () => not Book.is_saved()) {
-    snapshot = Book.snapshot()
-    problem: Text? = match Archive.save(snapshot.history) {
-      :saved => none
-      :failed(reason) => reason
-      :timed_out | :canceled | :malformed => "no answer"
-    }
-
-    if problem is none { Book.mark_saved(snapshot) }
-    if not trouble.pause_after(problem, pause_between_saves) { return }
+    if not keep_trying("save the log", try_to_save) { return }
+    if tasks.sleep(pause_between_saves) is not :woke { return }
   }
+}
+
+// Returns why the log wasn't saved, if it wasn't.
+fn try_to_save() -> Text? {
+  snapshot = Book.snapshot()
+  match Archive.save(snapshot.history) {
+    :saved => Book.mark_saved(snapshot)
+    :failed(reason) => return reason
+    :timed_out | :canceled | :malformed => return "no answer"
+  }
+
+  none
 }
 
 fn keep_sending(region: Region) {
@@ -97,30 +100,20 @@ fn keep_sending(region: Region) {
       and batch.last() == marked
   }
 
-  var trouble = Trouble { job: "send to {region}" }
   while changed.wait_until(forever, () => not Book.ready_to_send(region).is_empty()) {
-    messages = Book.ready_to_send(region)
-    problem: Text? = match Outbox.send(region, messages) {
-      :sent | :cut_short(:sent) => none
-      :failed(reason) | :cut_short(:failed(reason)) => reason
-      :timed_out | :canceled | :malformed => "no answer"
-    }
-
-    if problem is none { Book.mark_sent(messages[messages.size - 1]) }
-    if not trouble.pause_after(problem, 0s) { return }
+    if not keep_trying("send to {region}", () => try_to_send(region)) { return }
+    if tasks.sleep(0s) is not :woke { return }
   }
 }
 
-// Tells the assignor once about each run of failures.
-type Trouble { job: Text, is_reported: Bool = false }
-
-// Waits before the next round. Returns false if the session is over.
-fn Trouble.pause_after(edit self, problem: Text?, usual_pause: Duration) -> Bool {
-  if tasks.is_canceled() { return false }
-  if problem is some(reason) and not @is_reported {
-    complain("can't {@job}, and will keep trying: {reason}")
+// Returns why the region's messages weren't sent, if they weren't.
+fn try_to_send(region: Region) -> Text? {
+  messages = Book.ready_to_send(region)
+  match Outbox.send(region, messages) {
+    :sent | :cut_short(:sent) => Book.mark_sent(messages[messages.size - 1])
+    :failed(reason) | :cut_short(:failed(reason)) => return reason
+    :timed_out | :canceled | :malformed => return "no answer"
   }
 
-  @is_reported = problem is not none
-  tasks.sleep(if problem is none { usual_pause } else { pause_before_retry }) is :woke
+  none
 }

@@ -10,6 +10,7 @@ import ./samples {
   Few, FixtureSketch, HalfHours, OfficialSketch, Sketch, clubs, crowded, entry_for, field, fixture,
   hour, official, useful_official, weekend_of,
 }
+import ./trouble { pause_before_retry }
 import ./weekend { MoveEntry, TeamsEntry, Weekend, role_name }
 
 // The disk and the mail. Each may fail in a simulation.
