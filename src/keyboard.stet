@@ -1,20 +1,18 @@
 // Keeps the lines that are entered at a terminal, which would throw away any unread ones at Ctrl-C
 // or a hang-up. A rematch never waits, so they're read on a thread of their own.
+//
+// - `read_during` starts that thread, which adds all that it reads to a `Backlog`.
+// - `Typed` is the port through which the thread and the listener's task share that backlog.
+// - `Keyboard` gives the backlog to input.stet, as if it were standard input.
+// - `Tty` is the terminal's modes, which the thread sets as it starts and puts back as it ends.
 import cores
 import exec { TerminalFlag }
 import net { ConnId }
 import system { FsError }
 import tasks
 import unix
+import ./catch_up
 import ./trouble { Invalid }
-
-// After a signal, the lines that are waiting get this long, so that a flood can't keep it running.
-pub const catch_up_time = 5s
-
-// After a signal, nothing more is waiting once this many reads in a row have each taken this long.
-// One isn't enough, since a read that's held up as it begins times out even if there's input.
-pub const quiet_reads = 3
-pub const quiet_time = 20ms
 
 // A terminal holds no more than this, so one read takes all of a line.
 const terminal_bytes = 4096
@@ -29,7 +27,7 @@ pub type Backlog {
   ending: Ending? = none,
   is_awaited: Bool = false,  // The listener has dealt with all that came, and is waiting for more.
   is_stopping: Bool = false,
-  is_in_doubt: Bool = false,
+  may_lack_lines: Bool = false,  // The terminal may have dropped some before they were read.
 }
 
 pub locked port Typed = Backlog { add, end, next, stop, should_stop, may_lack_lines }
@@ -42,10 +40,11 @@ fn Backlog.add(edit self, chunk: [u8]) {
   changed.wake_all()
 }
 
-// `is_whole` says that the terminal can't have dropped anything.
-fn Backlog.end(edit self, ending: Ending, is_whole: Bool) {
+fn Backlog.end(edit self, ending: Ending, may_lack_lines: Bool) {
   @ending = ending
-  @is_in_doubt = not is_whole and not @is_awaited
+
+  // Hanging up is a normal way to stop, so it gets no warning if the listener was idle.
+  @may_lack_lines = may_lack_lines and not @is_awaited
   changed.wake_all()
 }
 
@@ -73,7 +72,7 @@ fn Backlog.stop(edit self) {
 }
 
 fn Backlog.should_stop(self) -> Bool { @is_stopping }
-fn Backlog.may_lack_lines(self) -> Bool { @is_in_doubt }
+fn Backlog.may_lack_lines(self) -> Bool { @may_lack_lines }
 
 // Gives the backlog as standard input.
 pub data Keyboard {}
@@ -121,39 +120,45 @@ pub fn read_during(work: concurrent fn() -> u8) -> u8 {
 fn read_ahead() {
   terminal = Tty.keep_input()
   var ending = tasks.cancel_when(
-    () => read_until_quiet(forever),
+    () => fill_backlog(read_once),
     () => _ = changed.wait_until(forever, () => Typed.should_stop()),
   )
 
   if ending is none {
-    ending = tasks.limit_waits(catch_up_time, () => read_until_quiet(quiet_time))
+    ending = tasks.limit_waits(catch_up.time_limit, () => {
+      fill_backlog(() => catch_up.read_unless_quiet(read_once))
+    })
   }
 
-  is_whole = ending == :closed or (terminal is some(it) and it.is_keeping_input())
+  may_lack_lines = ending != :closed and not (terminal is some(it) and it.is_keeping_input())
   if terminal is some(it) {
     if ending is none { it.drop_unentered() }
     it.restore()
   }
 
-  Typed.end(ending else :closed, is_whole)
+  Typed.end(ending else :closed, may_lack_lines)
 }
 
-// Returns none if it's canceled, or if the terminal is quiet. The limit is for each read.
-fn read_until_quiet(limit: Duration) -> Ending? {
-  var misses = 0
-  while misses < quiet_reads {
-    match tasks.limit_waits(limit, () => Stdin.read(terminal_bytes)) {
-      :ok(chunk) => {
-        Typed.add(chunk)
-        misses = 0
-      }
-      :closed => return :closed
-      :failed(reason) => return :failed(reason)
-      :timed_out | :canceled | :malformed => misses += 1
+type Piece = bytes(List<u8>) | end(Ending)
+
+// Returns how the input ended, or none as soon as `read` gets nothing.
+fn fill_backlog(read: fn() -> Piece?) -> Ending? {
+  loop {
+    match try read() {
+      :bytes(chunk) => Typed.add(chunk)
+      :end(ending) => return ending
     }
   }
+}
 
-  none
+// Returns none if it's canceled or runs out of time.
+fn read_once() -> Piece? {
+  match Stdin.read(terminal_bytes) {
+    :ok(chunk) => :bytes(chunk)
+    :closed => :end(:closed)
+    :failed(reason) => :end(:failed(reason))
+    :timed_out | :canceled | :malformed => none
+  }
 }
 
 // The terminal, and whether it kept its input at Ctrl-C before we asked it to.
@@ -172,7 +177,7 @@ fn Tty.is_keeping_input(self) -> Bool { Exec.modes(@stream) is :ok(modes) and mo
 // the terminal isn't waiting for whole lines.
 fn Tty.drop_unentered(self) {
   was_by_line = set_flag(@stream, :icanon, false) else return
-  _ = tasks.limit_waits(quiet_time, () => Stdin.read(terminal_bytes))
+  _ = tasks.limit_waits(catch_up.quiet_time, read_once)
   _ = set_flag(@stream, :icanon, was_by_line)
 }
 

@@ -1,128 +1,85 @@
 // Passes each line of standard input to the desk, and tells the assignor of any that don't count.
-import io
 import sockets
 import tasks
+import ./catch_up
 import ./desk { Desk }
 import ./event
-import ./keyboard { Keyboard, Typed, catch_up_time, quiet_reads, quiet_time }
+import ./input { Input }
 import ./ledger { Book }
 import ./session { Pacer }
 import ./trouble { Invalid, Stale, complain }
 
 pub type Listener {
-  input: io.Reader,
-  is_terminal: Bool,
+  input: Input,
   line_count: Int = 0,
   applied: List<Applied> = [],
-  is_out_of_time: Bool = false,
   pub readonly has_skipped: Bool = false,  // A line was wrong, or couldn't be read.
 }
 
 // A line that counted, and the first revision of the log that has it.
 data Applied { line_number: Int, revision: Int }
 
-pub fn Listener.new() -> Listener {
-  Listener { input: io.stdin(), is_terminal: Terminal.is_terminal(:input) }
-}
+pub fn Listener.new() -> Listener { Listener { input: Input.new() } }
 
 // Applies lines until the input ends, or until a signal has come and none are left waiting.
 pub fn Listener.listen(edit self, edit desk: Desk, signals: sockets.SignalQueue) {
-  if not @is_terminal {
-    @hear_all(edit desk, signals) catch e { @skip("can't read the replies: {e}") }
-    return
-  }
-
-  // A terminal's input fails when it hangs up, just before or after the signal.
-  with Stdin = Keyboard {} {
-    @hear_all(edit desk, signals) catch _ { @skip_rest() }
-  }
-
-  if not @is_out_of_time and Typed.may_lack_lines() {
-    @skip("line {@line_count + 1} and any after it: the terminal may have dropped them")
-  }
+  @hear_all(edit desk, signals) catch e { @skip("can't read the replies: {e}") }
 }
 
 fn Listener.hear_all(edit self, edit desk: Desk, signals: sockets.SignalQueue) {
   has_ended = tasks.cancel_when(() => @follow(edit desk, signals), () => _ = signals.next())
-  if not has_ended {
-    Typed.stop()
-    @catch_up(edit desk)
-  }
+  if not has_ended { @hear_waiting(edit desk) }
 }
 
-// Returns true at the end of the input, or false if a signal comes first.
+// Returns true at the end of the input, or false if a signal or a hang-up comes first.
 fn Listener.follow(edit self, edit desk: Desk, signals: sockets.SignalQueue) -> Bool {
   var pacer = Pacer.new()
   loop {
-    has_line = @wait_for_line() catch io.Error { reason: :canceled, .. } { return false }
-    if not has_line { break }
-    @hear(edit desk, @input.read_line() else panic("a line is in the buffer"))
+    match @input.wait_for_line() {
+      :ready => @hear(edit desk, @input.take_line() else panic("it has a line"))
+      :ended => break
+      :interrupted => return false
+    }
+
     if not pacer.give_way() { return false }
   }
 
   // A signal that stops the writer too may be seen only after the end of the input.
   if signals.next(wait: 0s) is not none or tasks.is_canceled() { return false }
 
-  last = @input.read_line() else return true
+  last = @input.take_line() else return true
   if event.needs_ending(last) { @skip_as_cut_short() } else { @hear(edit desk, last) }
   true
 }
 
-// Returns true once a line and its ending are in the buffer, or false if the input ends first.
-fn Listener.wait_for_line(edit self) -> Bool {
-  var searched = 0
-  while not @input.buffered()[searched..].has('\n') {
-    searched = @input.buffered().size
-    if @input.fill(searched + 1) == searched { return false }
-  }
-
-  true
-}
-
-fn Listener.catch_up(edit self, edit desk: Desk) {
+// Applies the whole lines that came before the signal or the hang-up.
+fn Listener.hear_waiting(edit self, edit desk: Desk) {
+  @input.stop()
   started = Clock.monotonic()
   loop {
-    has_line = @input.buffered().has('\n')
-    if not has_line and not @read_more() { break }
-    if Clock.monotonic() - started >= catch_up_time {
-      @skip("line {@line_count + 1} and any after it: skipped, as there was no time left")
-      @is_out_of_time = true
+    has_line = @input.has_line()
+    if not has_line and @input.read_more() is not :ready { break }
+    if Clock.monotonic() - started >= catch_up.time_limit {
+      @skip_the_rest("skipped, as there was no time left")
       return
     }
 
     if has_line {
-      @hear(edit desk, @input.read_line() else panic("a line is in the buffer"))
+      @hear(edit desk, @input.take_line() else panic("it has a line"))
     }
   }
 
-  @skip_rest()
+  // The writer may have been stopped too, and part of a name can be someone else's.
+  if @input.has_text() { @skip_as_cut_short() }
+  if @input.may_lack_lines() { @skip_the_rest("the terminal may have dropped them") }
 }
 
-// A signal or a hang-up may have stopped the writer too, and part of a name can be someone else's.
-fn Listener.skip_rest(edit self) {
-  if not @input.buffered().trim().is_empty() { @skip_as_cut_short() }
+fn Listener.skip_the_rest(edit self, why: Str) {
+  @skip("line {@line_count + 1} and any after it: {why}")
 }
 
 fn Listener.skip_as_cut_short(edit self) {
   @skip("line {@line_count + 1}: skipped, as it was cut short")
-}
-
-// Returns false if no more input is waiting.
-fn Listener.read_more(edit self) -> Bool {
-  had = @input.buffered().size
-
-  // The keyboard's thread ends the input itself, once the terminal is quiet.
-  limit = if @is_terminal { forever } else { quiet_time }
-  for _ in 0..quiet_reads {
-    size = tasks.limit_waits(limit, () => @input.fill(had + 1)) catch e {
-      if e.reason is :busy | :canceled { continue }
-      fail e
-    }
-
-    return size > had
-  }
-
-  false
 }
 
 fn Listener.hear(edit self, edit desk: Desk, line: [u8]) {

@@ -186,6 +186,15 @@ def test_a_line_that_is_dropped():
     assert (code, without_notes(err), accepted("dropped")) == (1, dropped(2001), {1}), err[-200:]
 
 
+# The first Ctrl-D passes on a line that has no ending, and the second ends the input.
+def test_the_end_of_the_input():
+    sitting = Sitting(EXAMPLE / "weekend.json", "ended")
+    sitting.type("accept 1 Bo\naccept 2 Ann\x04\x04")
+    code, _, err = sitting.finish()
+    assert (code, err, accepted("ended")) == (0, "", {1, 2}), err
+    sitting.expect_a_clean_terminal()
+
+
 # A job in the background may not change the terminal's modes, and still has to send its offers.
 def test_a_job_in_the_background():
     script = 'set -m; "$@" & until [ -e stop ]; do sleep 0.1; done; kill $!; wait $!'
@@ -201,4 +210,5 @@ for how in ["Ctrl-C", "hang-up", "kill -INT"]:
     test_a_large_weekend(how)
     test_a_region_that_is_down(how)
 test_a_line_that_is_dropped()
+test_the_end_of_the_input()
 test_a_job_in_the_background()
