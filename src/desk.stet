@@ -6,7 +6,7 @@ import ./matcher { Matcher }
 import ./resume
 import ./slate {
   Slate, Slot, is_enrolled, is_impartial, keeps_acceptances, keeps_holders, names_the_conflicted,
-  only_changes, same_accepted, same_details,
+  only_changes, only_rematched, same_accepted, same_details,
 }
 import ./trouble { Invalid, Stale }
 import ./weekend {
@@ -46,14 +46,6 @@ pub fn Desk.open(take slate: Slate) -> Desk {
   desk.matcher.fill_in(edit desk.slate)
   desk.pending.make_missing(desk.slate)
   desk
-}
-
-// Returns true if nothing differs but who is on offer for the slots that aren't accepted.
-spec fn only_rematched(before: Slate, after: Slate) -> Bool {
-  identical(after.weekend, before.weekend)
-    and identical(after.roster, before.roster)
-    and identical(after.declines, before.declines)
-    and same_accepted(before.crews, after.crews)
 }
 
 // Withdraws every offer that's still open. Returns the slate as it stood, so that a report can say

@@ -3,7 +3,7 @@
 // An official can work several matches, so this isn't plain bipartite matching, and the best slate
 // is NP-hard to find. The search follows chains in which each official gives up at most one slot
 // that has to be refilled, and takes the shortest, so that few offers are withdrawn.
-import ./slate { AugmentingPath, Move, Seat, Slate, Slot, clash, keeps_holders, same_accepted }
+import ./slate { AugmentingPath, Move, Seat, Slate, Slot, clash, keeps_holders, only_rematched }
 import ./travel
 import ./weekend { Weekend }
 
@@ -73,10 +73,7 @@ fn Matcher.cover_in_order(self, edit slate: Slate, candidates: Candidates, just_
 
 // Only offers change, and no covered match loses its crew, however many paths there are.
 spec fn only_covers_more(before: Slate, after: Slate) -> Bool {
-  identical(after.weekend, before.weekend)
-    and identical(after.roster, before.roster)
-    and identical(after.declines, before.declines)
-    and same_accepted(before.crews, after.crews)
+  only_rematched(before, after)
     and every f, crew in before.crews { crew.has(:vacant) or not after.crews[f].has(:vacant) }
 }
 
@@ -112,9 +109,7 @@ fn short_crews_in(path: AugmentingPath, slate: Slate) -> List<Size> {
 // Covers what it can without moving anyone who holds a slot. After a rematch that's nothing, so a
 // sitting that's taken over carries on just as it would have.
 pub fn Matcher.fill_in(self, edit slate: Slate) {
-  claim identical(slate.weekend, old slate.weekend)
-  claim identical(slate.roster, old slate.roster) and identical(slate.declines, old slate.declines)
-  claim same_accepted(old slate.crews, slate.crews) and keeps_holders(old slate.crews, slate.crews)
+  claim only_rematched(old slate, slate) and keeps_holders(old slate.crews, slate.crews)
 
   var trial = copy slate
   for slot in slate.offered_slots() { trial.accept(slot) }

@@ -498,6 +498,14 @@ fn Slate.make_moves(edit self, moves: [Move]) -> Bool {
   true
 }
 
+// Returns true if nothing differs but who is on offer for the slots that aren't accepted.
+pub spec fn only_rematched(before: Slate, after: Slate) -> Bool {
+  identical(after.weekend, before.weekend)
+    and identical(after.roster, before.roster)
+    and identical(after.declines, before.declines)
+    and same_accepted(before.crews, after.crews)
+}
+
 pub spec fn same_accepted(before: [List<Seat>], after: [List<Seat>]) -> Bool {
   after.size == before.size and every f in 0..before.size {
     after[f].size == before[f].size and every r in 0..before[f].size {
