@@ -3,6 +3,10 @@
 // An official can work several matches, so this isn't plain bipartite matching, and the best slate
 // is NP-hard to find. The search follows chains in which each official gives up at most one slot
 // that has to be refilled, and takes the shortest, so that few offers are withdrawn.
+//
+// Matches are tried in the order of `uncovered`, and refill.stet has the rule that outranks it.
+part refill
+
 import ./slate { AugmentingPath, Move, Seat, Slate, Slot, clash, keeps_holders, only_rematched }
 import ./travel
 import ./weekend { Weekend }
@@ -33,42 +37,8 @@ pub fn Matcher.rematch(self, edit slate: Slate, just_moved: Size? = none) {
   claim only_covers_more(old slate, slate)
 
   if uncovered(slate).is_empty() { return }
-  candidates = Candidates.new(slate)
-
-  // One match may use up the officials who could refill a crew, and another then break that crew
-  // up. If the usual order would end so, the crew is refilled first, and the rest are tried again.
-  loop {
-    var trial = copy slate
-    @cover_in_order(edit trial, candidates, just_moved)
-    changed = uncovered(slate, just_moved).filter(at => trial.crews[at] != slate.crews[at])
-    broken_up = changed.filter(at => not trial.is_covered(at))
-    mended = changed.filter(at => trial.is_covered(at))
-    path = @next_path(slate, candidates, broken_up, spared: mended) else {
-      slate = trial
-      return
-    }
-
-    if not slate.augment(path) { panic("the search proposed a path that the slate refused") }
-  }
-}
-
-fn Matcher.cover_in_order(self, edit slate: Slate, candidates: Candidates, just_moved: Size?) {
-  claim only_covers_more(old slate, slate)
-
-  var waiting = uncovered(slate, just_moved), failures_in_a_row = 0
-
-  // A path rearranges the slate, so a match that failed before it gets another try.
-  while failures_in_a_row < waiting.size {
-    if @next_path(slate, candidates, waiting[..1], []) is some(path) {
-      if not slate.augment(path) { panic("the search proposed a path that the slate refused") }
-      waiting.retain(at => not slate.is_covered(at))
-      failures_in_a_row = 0
-    } else {
-      failed = waiting.remove(0)
-      waiting.push(failed)
-      failures_in_a_row += 1
-    }
-  }
+  search = Search.new(self, slate, Pins.of(slate, seat => seat is :accepted(_)))
+  search.cover(edit slate, just_moved)
 }
 
 // Only offers change, and no covered match loses its crew, however many paths there are.
@@ -77,47 +47,83 @@ spec fn only_covers_more(before: Slate, after: Slate) -> Bool {
     and every f, crew in before.crews { crew.has(:vacant) or not after.crews[f].has(:vacant) }
 }
 
-// Returns a path for the first of these matches that has one, and that moves nobody in the spared
-// matches. But if it would take someone from a crew that can be refilled, that crew's comes first.
-fn Matcher.next_path(
-  self,
-  slate: Slate,
-  candidates: Candidates,
-  fixtures: [Size],
-  spared: [Size],
-) -> AugmentingPath? {
-  var found: AugmentingPath? = none, to_try = copy fixtures, waiting = copy spared
-  while not to_try.is_empty() {
-    fixture = to_try.remove(0)
-    path = @find_path(slate, candidates, fixture, spared: waiting) else continue
-    waiting.push(fixture)
-    to_try = short_crews_in(path, slate).filter(at => at != fixture)
-    found = path
-  }
-
-  found
-}
-
-// Returns the uncovered matches that a path changes, by kickoff.
-fn short_crews_in(path: AugmentingPath, slate: Slate) -> List<Size> {
-  changed = Set.of(path.moves.map(it => it.slot.fixture)).keys()
-  changed
-    .filter(at => not slate.is_covered(at))
-    .sorted_by(at => slate.weekend.fixtures[at].start.minute)
-}
-
 // Covers what it can without moving anyone who holds a slot. After a rematch that's nothing, so a
 // sitting that's taken over carries on just as it would have.
 pub fn Matcher.fill_in(self, edit slate: Slate) {
   claim only_rematched(old slate, slate) and keeps_holders(old slate.crews, slate.crews)
 
+  if uncovered(slate).is_empty() { return }
+  search = Search.new(self, slate, Pins.of(slate, seat => seat is not :vacant))
   var trial = copy slate
-  for slot in slate.offered_slots() { trial.accept(slot) }
-  @rematch(edit trial)
+  search.cover(edit trial, none)
+
+  // The slate knows nothing of pins, so it's given only new offers, which can move nobody.
   for slot in trial.offered_slots() {
     :offered(official) = trial.seat(slot) else panic("the slot is on offer")
-    if not slate.place(slot, official) { panic("the trial differs only in who has accepted") }
+    if slate.seat(slot) != :offered(official) and not slate.place(slot, official) {
+      panic("the search moved someone who was pinned")
+    }
   }
+}
+
+// The slots whose holders no chain may move.
+type Pins { by_slot: List<List<Bool>> }
+
+fn Pins.of(slate: Slate, is_pinned: fn(Seat) -> Bool) -> Pins {
+  Pins { by_slot: slate.crews.map(crew => crew.map(is_pinned)) }
+}
+
+fn Pins.pin_crew(edit self, slate: Slate, fixture: Size) {
+  @by_slot[fixture] = slate.crews[fixture].map(seat => seat is not :vacant)
+}
+
+// What stays the same from the first path of a rematch to the last.
+type Search { matcher: read Matcher, candidates: Candidates, pins: Pins }
+
+fn Search.new(matcher: Matcher, slate: Slate, take pins: Pins) -> Search {
+  from matcher
+
+  Search { matcher, candidates: Candidates.new(slate, pins), pins }
+}
+
+// Each round is tried on a copy, and is started again if a crew has to be refilled first.
+fn Search.cover(self, edit slate: Slate, just_moved: Size?) {
+  claim only_covers_more(old slate, slate)
+
+  loop {
+    var trial = copy slate
+    @cover_in_order(edit trial, just_moved)
+    refill = @refill_before_round(slate, trial, just_moved) else {
+      slate = trial
+      return
+    }
+
+    apply(edit slate, refill)
+  }
+}
+
+// One round, which ends when no match has a path.
+fn Search.cover_in_order(self, edit slate: Slate, just_moved: Size?) {
+  claim only_covers_more(old slate, slate)
+
+  var queue = uncovered(slate, just_moved), failures_in_a_row = 0
+
+  // A path rearranges the slate, so a match that failed before it gets another try.
+  while failures_in_a_row < queue.size {
+    if @find_path(slate, queue[0], @pins) is some(path) {
+      apply(edit slate, @refill_before_path(slate, queue[0], path) else path)
+      queue.retain(at => not slate.is_covered(at))
+      failures_in_a_row = 0
+    } else {
+      failed = queue.remove(0)
+      queue.push(failed)
+      failures_in_a_row += 1
+    }
+  }
+}
+
+fn apply(edit slate: Slate, path: AugmentingPath) {
+  if not slate.augment(path) { panic("the search proposed a path that the slate refused") }
 }
 
 // A match that has just moved comes first, and then those that have part of a crew, before another
@@ -133,11 +139,11 @@ fn uncovered(slate: Slate, just_moved: Size? = none) -> List<Size> {
   fixtures
 }
 
-// The officials who may work each slot that can still change. Someone whom a move released from it
+// The officials who may work each slot that isn't pinned. Someone whom a move released from it
 // comes first, and then those with the nearest homes.
 type Candidates { by_slot: List<List<List<Size>>> }
 
-fn Candidates.new(slate: Slate) -> Candidates {
+fn Candidates.new(slate: Slate, pins: Pins) -> Candidates {
   var by_venue = Map<Text, List<Size>>(), by_slot = List<List<List<Size>>>()
   for fixture, details in slate.weekend.fixtures {
     edit nearest = by_venue.get_or_insert_by(details.venue.name, () => {
@@ -146,7 +152,7 @@ fn Candidates.new(slate: Slate) -> Candidates {
 
     by_slot.push(List.filled_by(details.grades.size, role => {
       slot = Slot { fixture, role }
-      if slate.seat(slot) is :accepted(_) { return List<Size>() }
+      if pins.by_slot[fixture][role] { return List<Size>() }
       var fit = nearest.filter(official => slate.bar(official, slot) is none)
       if slate.released.get(slot) is some(former) { fit.sort_by(official => official != former) }
       fit
@@ -162,18 +168,12 @@ fn nearest_first(slate: Slate, venue: travel.Location) -> List<Size> {
 }
 
 // A crew takes one chain for each of its vacant slots, and the path is all of them together.
-fn Matcher.find_path(
-  self,
-  slate: Slate,
-  candidates: Candidates,
-  fixture: Size,
-  spared: [Size],
-) -> AugmentingPath? {
-  var draft = Draft.new(slate, fixture, spared)
-  draft.bring_back_crew(self, slate, fixture)
+fn Search.find_path(self, slate: Slate, fixture: Size, pins: Pins) -> AugmentingPath? {
+  var draft = Draft.new(slate, fixture, pins)
+  draft.bring_back_crew(@matcher, slate, fixture)
   for role in 0..slate.crews[fixture].size {
     if draft.crews[fixture][role] is :vacant {
-      draft.follow(self, try draft.find_chain(self, candidates, Slot { fixture, role }))
+      draft.follow(@matcher, try draft.find_chain(@matcher, @candidates, Slot { fixture, role }))
     }
   }
 
@@ -183,22 +183,14 @@ fn Matcher.find_path(
 // A working copy of the slate, on which one match's chains are tried.
 type Draft {
   crews: List<List<Seat>>,
-  held: List<List<Slot>>,  // Each official's slots.
-  needs_crew: List<Bool>,  // True for the covered matches, and for the one that's being covered.
+  held: List<List<Slot>>,   // Each official's slots.
+  needs_crew: List<Bool>,   // True for the covered matches, and for the one that's being covered.
+  is_pinned: [List<Bool>],  // The pins' own table, which the innermost loop reads.
 }
 
-fn Draft.new(slate: Slate, target: Size, spared: [Size]) -> Draft {
+fn Draft.new(slate: Slate, target: Size, pins: Pins) -> Draft {
   needs_crew = List.filled_by(slate.crews.size, at => at == target or slate.is_covered(at))
-  var crews = copy slate.crews
-
-  // No chain moves someone who has accepted, so that's how those in the spared matches count here.
-  for at in spared {
-    for edit seat in crews[at] {
-      if seat is :offered(official) { seat = :accepted(official) }
-    }
-  }
-
-  Draft { crews, held: slate.slots_by_official(), needs_crew }
+  Draft { crews: slate.crews, held: slate.slots_by_official(), needs_crew, is_pinned: pins.by_slot }
 }
 
 // Gives vacant slots back to those whom a move released, if they're free. That comes before the
@@ -210,7 +202,7 @@ fn Draft.bring_back_crew(edit self, matcher: Matcher, slate: Slate, fixture: Siz
     step = Step { slot, official }
     if seat is :vacant
         and slate.bar(official, slot) is none
-        and @price(matcher, [], step) is :nothing {
+        and @price(matcher.clashes[fixture], [], step) is :nothing {
       @follow(matcher, [step])
     }
   }
@@ -239,9 +231,10 @@ fn Draft.find_chain(self, matcher: Matcher, candidates: Candidates, vacant: Slot
   while at < openings.size {
     slot = openings[at].slot
     chain = steps_to(openings, at)
+    clashes = matcher.clashes[slot.fixture]
     var last_resort: Size? = none
     for official in candidates.by_slot[slot.fixture][slot.role] {
-      match @price(matcher, chain, Step { slot, official }) {
+      match @price(clashes, chain, Step { slot, official }) {
         :nothing => return chain + [Step { slot, official }]
         :leaves_uncovered => if last_resort is none { last_resort = official }
         :refill(opened) => if not replace(edit is_opened[opened.fixture][opened.role], true) {
@@ -268,9 +261,8 @@ fn steps_to(openings: [Opening], last: Size) -> List<Step> {
   steps
 }
 
-// Returns the price of a step, if it comes after the chain's.
-fn Draft.price(self, matcher: Matcher, chain: [Step], step: Step) -> Price {
-  clashes = matcher.clashes[step.slot.fixture]
+// Returns the price of a step, if it comes after the chain's. `clashes` is the row for its match.
+fn Draft.price(self, clashes: [Bool], chain: [Step], step: Step) -> Price {
   if chain.any(earlier => earlier.official == step.official and clashes[earlier.slot.fixture]) {
     return :too_high
   }
@@ -278,7 +270,7 @@ fn Draft.price(self, matcher: Matcher, chain: [Step], step: Step) -> Price {
   var price = Price.nothing
   for slot in @held[step.official] {
     if not clashes[slot.fixture] or chain.any(earlier => earlier.slot == slot) { continue }
-    if @crews[slot.fixture][slot.role] is :accepted(_) { return :too_high }
+    if @is_pinned[slot.fixture][slot.role] { return :too_high }
     if @needs_crew[slot.fixture] {
       if price is :refill(_) { return :too_high }
       price = :refill(slot)
