@@ -1,5 +1,7 @@
 // The assignor's desk. It applies each event to the slate, and keeps one open offer for each slot
 // that's pencilled in.
+part desk_rules
+
 import ./event { Answer, Event, Reply }
 import ./ledger { Book, Disruption, Offer, Outcome, Record, Withdrawal }
 import ./matcher { Matcher }
@@ -63,74 +65,23 @@ pub fn Desk.close(take self) -> Slate {
   slate
 }
 
-// Fails with Stale or Invalid, and changes nothing, if the event can't be applied.
+// Fails with Stale or Invalid, and changes nothing, if the event can't be applied. The rules that
+// these claims name are in desk_rules.stet.
 pub fn Desk.apply(edit self, event: Event) {
+  // The slate. The first two say what the event does, and the rest what it must never do.
   claim if fails { identical(@slate, old @slate) }
+  claim if succeeds { has_applied(old @slate, @slate, old @pending, event) }
+  claim only_match_changes_touch_matches(old @slate, @slate, event)
+  claim new_teams_change_only_teams(old @slate, @slate, event)
+  claim releases_only_for_cause(old @slate, @slate, event)
+  claim bookings_are_as_accepted(old @slate, @slate, event)
+  claim newcomers_have_new_names(old @slate, @slate)
 
-  // Nor does it change the log, from which all messages come.
-  claim if fails {
-    Book.note_sign_up never called
-      and Book.note_withdrawal never called
-      and Book.note_match_change never called
-      and Book.make_offer never called
-      and Book.end never called
-  }
-
-  claim event is :change(_)
-    or (identical(@slate.weekend, old @slate.weekend) and keeps_acceptances(old @slate, @slate))
-
-  // Nobody joins the roster under a name that's like someone else's, even someone who has left.
-  claim every o in (old @slate.roster).size..@slate.roster.size {
-    every p in 0..o {
-      name_key(@slate.roster[p].official.name) != name_key(@slate.roster[o].official.name)
-    }
-  }
-
-  // An accepted slot changes only if this event is its own official's withdrawal, or it moves or
-  // calls off that very match, or gives it a team that its official has a conflict with.
-  claim every f, crew in old @slate.crews {
-    every r, seat in crew {
-      if seat is :accepted(o) {
-        @slate.crews[f][r] == seat
-          or (event is :withdraw(name) and name == (old @slate.roster)[o].official.name)
-          or (event is :change(change)
-            and change is not :add(_)
-            and change.match_name() == (old @slate.weekend.fixtures)[f].name
-            and (change is not :teams(_)
-              or not is_impartial(@slate.roster[o].official, @slate.weekend.fixtures[f])))
-      }
-    }
-  }
-
-  // New teams change no match's time, venue, grades or place in the list, and no decline.
-  claim if event is :change(:teams(_)) {
-    identical(@slate.declines, old @slate.declines)
-      and @slate.weekend.fixtures.size == (old @slate.weekend.fixtures).size
-      and every f, was in old @slate.weekend.fixtures {
-        is_same_but_for_teams(was, @slate.weekend.fixtures[f])
-      }
-  }
-
-  // Nobody is left booked for a match that isn't as it was when they accepted, but for new teams.
-  claim every f, crew in @slate.crews {
-    if any seat in crew { seat is :accepted(_) } {
-      f < (old @slate.crews).size
-        and (event is :change(:teams(_))
-          or identical(@slate.weekend.fixtures[f], (old @slate.weekend.fixtures)[f]))
-    }
-  }
-
-  // The log says that someone answered, signed up or withdrew only if this event says so.
-  claim before Book.end(offer, outcome) {
-    match outcome {
-      :accepted =>
-        event is :reply(reply) and reply.answer is :accept and reply.offer == offer.number
-      :declined =>
-        event is :reply(reply) and reply.answer is :decline and reply.offer == offer.number
-      :withdrawn(_) => true
-    }
-  }
-
+  // The log, from which all messages come. It has each event that counts, and no other.
+  claim if fails { has_logged_nothing() }
+  claim if succeeds { has_logged(event) }
+  claim if succeeds and event is :reply(reply) { was_open_to_its_sender(reply) }
+  claim before Book.end(offer, outcome) { allows_ending(event, offer.number, outcome) }
   claim before Book.note_sign_up(official) {
     event is :sign_up(given) and is_as_given(given, official)
   }
@@ -138,33 +89,6 @@ pub fn Desk.apply(edit self, event: Event) {
   claim before Book.note_withdrawal(name) { event is :withdraw(given) and given == name }
   claim before Book.note_match_change(change, fixture, _) {
     event is :change(given) and given == change and fixture.name == change.match_name()
-  }
-
-  claim if succeeds {
-    match event {
-      :reply(_) => Book.end(outcome: :accepted) called or Book.end(outcome: :declined) called
-      :sign_up(_) => Book.note_sign_up called
-      :withdraw(_) => Book.note_withdrawal called
-      :change(_) => Book.note_match_change called
-    }
-  }
-
-  // A reply counts only if the log has that offer as open, and as made to its sender.
-  claim if succeeds and event is :reply(reply) {
-    any Book.find(number) returned some(record) {
-      number == reply.offer and record.official == reply.official and is_open(record)
-    }
-  }
-
-  claim if succeeds {
-    match event {
-      :reply(reply) => identical(@slate.roster, old @slate.roster)
-        and (old @pending.by_number).get(reply.offer) is some(pending)
-        and is_answered(old @slate, @slate, pending.slot, reply.answer)
-      :sign_up(given) => has_signed_up(old @slate, @slate, given)
-      :withdraw(name) => has_withdrawn(old @slate, @slate, name)
-      :change(change) => has_changed(old @slate, @slate, change)
-    }
   }
 
   // Other tasks save the log and send its messages. They mustn't see a reply without the offers
@@ -176,44 +100,6 @@ pub fn Desk.apply(edit self, event: Event) {
       :withdraw(name) => @withdraw(name)
       :change(change) => @change_match(change)
     }
-  }
-}
-
-spec fn is_open(record: Record) -> Bool { record.ending is none and record.voided_by is none }
-
-spec fn is_same_but_for_teams(was: Fixture, now: Fixture) -> Bool {
-  identical(now, Fixture { ..was, home: now.home, away: now.away })
-}
-
-// An acceptance fixes the slot with whoever was offered it. A decline rules them out of the match.
-spec fn is_answered(before: Slate, after: Slate, slot: Slot, answer: Answer) -> Bool {
-  before.has(slot) and before.seat(slot) is :offered(official) and match answer {
-    :accept =>
-      only_changes(before.crews, after.crews, slot) and after.seat(slot) == :accepted(official)
-    :decline =>
-      same_accepted(before.crews, after.crews) and after.declines.has((official, slot.fixture))
-  }
-}
-
-spec fn has_signed_up(before: Slate, after: Slate, given: Official) -> Bool {
-  same_accepted(before.crews, after.crews) and any member in after.roster {
-    is_as_given(given, member.official)
-      and is_enrolled(before.roster, after.roster, member.official)
-  }
-}
-
-spec fn has_withdrawn(before: Slate, after: Slate, name: Str) -> Bool {
-  same_details(before.roster, after.roster)
-    and before.find_official(name) is some(at)
-    and every o, member in after.roster {
-      member.has_left == (o == at or before.roster[o].has_left)
-    }
-}
-
-spec fn has_changed(before: Slate, after: Slate, change: MatchChange) -> Bool {
-  identical(after.roster, before.roster) and any at in 0..after.crews.size {
-    is_changed(before.weekend, after.weekend, change, at)
-      and every pair in before.declines { pair.1 == at or after.declines.has(pair) }
   }
 }
 
