@@ -36,8 +36,8 @@ claim never uses Book.note_sign_up except [Desk.apply]
 claim never uses Book.note_withdrawal except [Desk.apply]
 claim never uses Book.note_match_change except [Desk.apply]
 
-// Opening and closing the desk only withdraw offers, so an answer in the log is always someone's.
-claim never uses Book.end except [Desk.open, Desk.apply, Desk.close]
+// Closing the desk only withdraws offers, so an answer in the log is always someone's.
+claim never uses Book.end except [Desk.apply, Desk.close]
 
 // And only these two may save the log or send a message, and say that they have.
 claim never uses Archive.save except [session.keep_saving]

@@ -297,7 +297,7 @@ pub fn Slate.accept(edit self, slot: Slot) {
   @crews[slot.fixture][slot.role] = :accepted(official)
 }
 
-// Reopens a slot that's on offer, and rules that official out of the match for good.
+// Reopens a slot that's on offer, and rules that official out of the match until it moves.
 pub fn Slate.decline(edit self, slot: Slot) {
   claim identical(@roster, old @roster)
   claim only_changes(old @crews, @crews, slot)
