@@ -149,6 +149,8 @@ fn Desk.sign_up(edit self, details: Official) {
     identical(@slate, old @slate)
   }
 
+  claim newcomers_have_new_names(old @slate, @slate)
+
   // This isn't the slate's rule, since an older log may have two spellings, and has to open.
   if @slate.find_official(details.name) is none and @slate.find_alike(details.name) is some(known) {
     fail second_spelling(details.name, @slate.roster[known].official.name)
