@@ -1,14 +1,14 @@
 #!/usr/bin/env python3
-# Pastes replies into a real terminal, and stops the built program, $PROGRAM, while it's busy.
+# Pastes replies into a real terminal, and stops the built program, $PROGRAM, while it's busy or idle.
 import fcntl, functools, json, os, pathlib, pty, random, re, signal, subprocess, tempfile
 import termios, time
 
 EXAMPLE = pathlib.Path(__file__).parent / "../example"
 
 
-# A run that has a terminal as its input.
+# A run that has a terminal as its input. `typed_ahead` is typed as it starts.
 class Sitting:
-    def __init__(self, weekend, folder, shell=()):
+    def __init__(self, weekend, folder, shell=(), typed_ahead=""):
         self.folder = pathlib.Path(folder)
         self.keyboard, self.terminal = pty.openpty()
         self.modes = termios.tcgetattr(self.terminal)
@@ -17,9 +17,13 @@ class Sitting:
             stdin=self.terminal, stdout=subprocess.PIPE, stderr=subprocess.PIPE, text=True,
             start_new_session=True, preexec_fn=lambda: fcntl.ioctl(0, termios.TIOCSCTTY, 0),
         )
-        deadline = time.monotonic() + 60
-        while not ((self.folder / "offers.json").exists() and offers(folder)):
-            assert time.monotonic() < deadline, "the offers were never saved"
+        self.type(typed_ahead)
+        self.wait_for_log('"number"')
+
+    def wait_for_log(self, text):
+        log, deadline = self.folder / "offers.json", time.monotonic() + 60
+        while not (log.exists() and text in log.read_text()):
+            assert time.monotonic() < deadline, f"{text} was never saved"
             time.sleep(0.02)
 
     def type(self, text):
@@ -169,6 +173,17 @@ def test_a_drawn_sitting(how, count):
         sitting.expect_a_clean_terminal()
 
 
+# Closing the terminal is a normal way to stop it, so once it's idle there must be no warning.
+def test_an_idle_hang_up():
+    sitting = Sitting(EXAMPLE / "weekend.json", "idle", typed_ahead="accept 1 Bo\n")
+    os.close(sitting.terminal)
+    sitting.wait_for_log('"accepted"')
+    sitting.stop("hang-up")
+    code, out, err = sitting.finish()
+    assert (code, err) == (0, ""), (code, err)
+    assert out.startswith("SLATE (1 of 4 matches)")
+
+
 # The program is held still, so no way of reading could save the line.
 def test_a_line_that_is_dropped():
     sitting = Sitting(EXAMPLE / "weekend.json", "dropped")
@@ -209,6 +224,7 @@ for how in ["Ctrl-C", "hang-up", "kill -INT"]:
         test_a_drawn_sitting(how, count)
     test_a_large_weekend(how)
     test_a_region_that_is_down(how)
+test_an_idle_hang_up()
 test_a_line_that_is_dropped()
 test_the_end_of_the_input()
 test_a_job_in_the_background()
