@@ -1,59 +1,105 @@
 # slate
 
-Staffs a weekend of matches with referees and assistants. It drafts a slate by augmenting paths,
-sends tentative offers through an outbox for each region, and rematches as officials decline, sign up
-and withdraw, and as matches are added, moved, given new teams and called off. When it stops, it withdraws
-the unanswered offers, and prints the slate, each unfilled match with its reason, any that are called off,
-and the log of offers.
+slate helps a regional assignor to staff a weekend of matches with referees and assistants. You give it the
+matches and the officials. It works out who can take each slot, writes an offer to each of them, and finds someone
+else whenever one declines or withdraws. At the end it prints the slate, the reason that each unfilled match failed,
+and a log of every offer.
 
-## Running it
+It never gives anyone a match with a team or club that they have a conflict with, above their grade or outside
+their hours. It also leaves them time to travel and rest between matches.
+
+## An example
+[example/weekend.json](example/weekend.json) has four matches and three officials, and
+[example/replies.txt](example/replies.txt) has their answers. Cy declines, and Di signs up and takes that slot.
+Run this from the top of the project:
 
     stet build
     tmp/main example/weekend.json tmp/weekend < example/replies.txt
 
-The arguments are a weekend file and a folder for that weekend. It listens on standard input until
-that ends, or until Ctrl-C, SIGTERM or SIGHUP. Lines that came before the signal still count. Each line
-is one of these:
+It prints this report, with the times of your own run, in UTC:
 
-    accept OFFER NAME
-    decline OFFER NAME
-    withdraw NAME
-    signup JSON          (an official as in the weekend file, on one line)
-    add JSON             (a match as in the weekend file, on one line)
-    move JSON            ("name", with "start", "venue" or both)
-    teams JSON           ("name", with "home", "away" or both)
-    cancel MATCH
+    SLATE (3 of 4 matches)
+    Y1, Town U12 v Celtic U12, Sat 2027-01-09 09:00 to 10:00, Mill Park
+      referee: Bo
+    Y2, Rovers U12 v Albion U12, Sat 2027-01-09 09:30 to 10:30, Canal Road
+      referee: Ann
+    A1, Albion Women v Town Women, Sat 2027-01-09 14:00 to 15:45, Canal Road
+      referee: Bo
+      assistant 1: Di
+      assistant 2: Ann
 
-**A `cancel` or `withdraw` line needs its line ending.** If the input ends without one, that line is skipped
-as cut short, even if it looks whole, since `cancel Y1` may be the start of `cancel Y12`. Any other last line
-counts without an ending, unless a signal came.
+    UNFILLED (1)
+    A2, Rovers Men v Albion Men, Sun 2027-01-10 11:00 to 12:45, Mill Park
+      referee: open, as nobody is free (1 with a conflict, 3 below the grade)
+      assistant 1: open, as a whole crew couldn't be found (1 free for this slot)
 
-At a terminal, the lines that were entered before Ctrl-C or a hang-up count too, however busy it was. If it
-was still busy at a hang-up, it can't know that it got them all. It then names the first line that it didn't
-get, and exits with 1. While it listens, it sets the terminal's `noflsh` mode, so that Ctrl-C drops nothing.
+    OFFERS (6)
+    #  official  match  role         offered               ended                 outcome
+    1  Bo        Y1     referee      2027-01-07T19:07:13Z  2027-01-07T19:07:13Z  accepted
+    2  Ann       Y2     referee      2027-01-07T19:07:13Z  2027-01-07T19:07:13Z  accepted
+    3  Bo        A1     referee      2027-01-07T19:07:13Z  2027-01-07T19:07:13Z  accepted
+    4  Cy        A1     assistant 1  2027-01-07T19:07:13Z  2027-01-07T19:07:13Z  declined
+    5  Ann       A1     assistant 2  2027-01-07T19:07:13Z  2027-01-07T19:07:13Z  accepted
+    6  Di        A1     assistant 1  2027-01-07T19:07:13Z  2027-01-07T19:07:13Z  accepted
 
-Run it again with the same file and folder to carry on, even after a crash. Acceptances, declines, the
-roster and changes to the matches are kept, and the slots that are still empty are offered again. Any
-offers that the last run left open stay open, and nobody who holds one is moved to make room.
+The folder tmp/weekend remembers those answers, so remove it before you run the example again.
 
-It exits with 0 even if some matches are unfilled, 1 if it had to skip a line or may have missed one, 2 if it
-couldn't start, and 3 if the log, a message or the report couldn't be written. If the saved log may lack
-some lines, it says which. Give those to the next run, or it will withdraw their offers as unanswered.
+## Staffing a weekend
 
-### The weekend file
-[example/weekend.json](example/weekend.json) has every field.
-- Times are local, as in `2027-01-09 14:30`. A higher grade is more senior.
-- A match gives the lowest grade for its referee, and one for each assistant that it needs.
-- A match with the same team at home and away is refused. Two teams of one club may play each other.
-- A region's name is its folder's in the outbox, so it may have up to 255 letters, digits, `-` and `_`.
-- `conflicts` names teams and clubs. They have to be listed in `clubs`, so a typo is refused.
+### 1. Write the weekend file
+Start from [example/weekend.json](example/weekend.json), which has every field.
+- Times are local, as in `2027-01-09 14:30`.
+- A match gives the lowest grade for its referee, and one for each assistant that it needs. A higher grade is
+  more senior. Two teams of one club may play each other, but a team that plays itself is refused.
+- An official's `conflicts` names teams and clubs. They have to be listed in `clubs`, so a typo is refused.
 - A trip is the straight line between two venues at `travel_kmh`, so pick a speed that allows for the
   roads. The gap between two matches has to hold that trip plus `rest_minutes`.
+- A region's name is also its folder's in the outbox, so it may have up to 255 letters, digits, `-` and `_`.
+- **List any spare venues and teams now,** since a folder only opens with the file that it started with.
 
-### Changing the matches
-Leave the weekend file as it is, since a folder only opens with the file that it started with. So
-**spare venues and teams have to be listed in the file beforehand.**
+### 2. Start the program, and leave it running
+Give it the weekend file, and a folder to keep for that weekend. One such run is a *sitting*.
 
+    tmp/main weekend.json my-weekend
+
+It writes the first offers at once, and then waits for lines on standard input. It keeps the log in the folder's
+`offers.json`.
+
+### 3. Send the offers
+The program sends no mail itself. It writes each official's messages to `outbox/REGION/*.jsonl` in the folder, one
+on each line. This is the example's first:
+
+    {"id":1,"region":"south","to":"Bo","kind":"offer","offer":1,"text":"Can you be referee for Y1, Town U12 v Celtic U12, Sat 2027-01-09 09:00 to 10:00, Mill Park? Reply 'accept 1 Bo' or 'decline 1 Bo'."}
+
+Have your mailer take each region's files in order of name, send each `text` to the official in `to`, and delete
+the files. A message whose `kind` is `withdrawal` takes back an offer or an acceptance, and needs no answer.
+
+### 4. Pass on the replies
+A reply line is `accept` or `decline`, then the message's `offer`, and then its `to`. So when Bo says yes to the
+offer above, you or your mailer give the program the line `accept 1 Bo`. Officials can also leave and join.
+
+| Line | What it does |
+|-|-|
+| `accept OFFER NAME` | It fixes that slot with that official. |
+| `decline OFFER NAME` | It reopens the slot, and the program asks someone else. |
+| `withdraw NAME` | It takes the official out of the weekend, and reopens all their slots. |
+| `signup JSON` | It adds an official, written as in the weekend file, but on one line. |
+
+To cover one more match, the program may withdraw offers that have no answer yet and make others, so keep sending
+the outbox. It never moves someone who has accepted.
+
+### 5. Finish
+End the input, or stop the program with Ctrl-C, SIGTERM or SIGHUP. It withdraws the offers that have no answer,
+prints the report, and saves a copy as `report.txt` in the folder.
+
+To carry on later, run it again with the same file and folder. It keeps the acceptances, the declines, the roster
+and the changes to the matches, and offers the slots that are still empty again.
+
+## Changing the matches
+Leave the weekend file as it is, and give the program one of these lines. `add` takes a match as in the weekend
+file. `move` takes a `start`, a `venue` or both, and `teams` takes a `home`, an `away` or both.
+
+    add {"name": "Y3", "start": "2027-01-10 09:00", "end": "2027-01-10 10:00", "venue": "Mill Park", "home": "Town U12", "away": "Albion U12", "referee_grade": 1}
     move {"name": "Y1", "start": "2027-01-09 11:00", "venue": "Canal Road"}
     teams {"name": "Y1", "away": "Albion U12"}
     cancel Y2
@@ -66,7 +112,7 @@ Leave the weekend file as it is, since a folder only opens with the file that it
 - `teams` changes one side or both, and swapping them is a change. The match keeps its time, venue, grades,
   place in the report, crew and declines. The report and later offers give the new teams, but the crew
   isn't told. **Anyone in the crew who has a conflict with a new team loses their offer or acceptance,**
-  and the rematch tries to fill that slot.
+  and the program tries to fill that slot.
 - A `teams` line is skipped if it has an unknown match, team or field, a `null`, or neither side, if a team
   would play itself, or if the match is called off.
 - A match that's called off loses its offers and acceptances too, and can't be moved or offered again.
@@ -75,21 +121,42 @@ Leave the weekend file as it is, since a folder only opens with the file that it
 - These are ignored with a note: a move to where and when the match already is, the teams that it already
   has, calling it off again, and a reply to an offer that was lost to a change.
 
+## When something goes wrong
+
+| Exit code | What it means |
+|-|-|
+| 0 | The sitting finished, even if some matches are unfilled. |
+| 1 | It had to skip a line, or may have missed one. Standard error says which. |
+| 2 | It couldn't start. A run that's refused leaves the folder's log as it was. |
+| 3 | The log, a message or the report couldn't be written. Run it again to finish. |
+
+### A crash, or a save that fails
+Run it again with the same file and folder, even after a crash. Any offers that the last run left open stay open,
+and nobody who holds one is moved to make room. A message may then come twice, with the same `id`.
+
+If the program says that the saved log may lack some lines, give those to the next run. Otherwise that run will
+withdraw their offers as unanswered.
+
+A run writes only to the folder that it opened. While that's moved, removed or replaced, its saves fail, and it
+says so and keeps trying. If the folder isn't back 30 seconds after it begins to stop, it prints the report and
+exits with 3. Your mailer may still delete files and regions' folders from the outbox.
+
+### Input that's cut short
+**A `cancel` or `withdraw` line needs its line ending.** If the input ends without one, that line is skipped
+as cut short, even if it looks whole, since `cancel Y1` may be the start of `cancel Y12`. Any other last line
+counts without an ending, unless a signal came.
+
+Whole lines that came before a signal still count. At a terminal, so do those that were entered before Ctrl-C or
+a hang-up, however busy the program was. If it was still busy at a hang-up, it can't know that it got them all. It
+then names the first line that it didn't get, and exits with 1. While it listens, it sets the terminal's `noflsh`
+mode, so that Ctrl-C drops nothing.
+
 ### Officials' names
 Two names are alike if they differ only in case, or in whether an accented letter is typed as one
 character or two. Accents count, so `Zoë` and `Zoe` are two people.
 - A weekend file with two officials whose names are alike is refused.
 - A sign-up under a new name that's like a known one is skipped, even if that official has withdrawn, or
   signed up in an earlier sitting. Replies, withdrawals and signing up again need the exact name.
-
-### The folder
-- `outbox/REGION/*.jsonl` has the offers and withdrawals for that region's officials, one on each
-  line. Have your mailer send the files in order of name, and delete them. After a failure a message
-  may come twice, with the same `id`.
-- `offers.json` is the log, which is kept up to date. `report.txt` is a copy of the final report.
-- A run writes only to the folder that it opened. While that's moved, removed or replaced, its saves fail, and
-  it says so and keeps trying. If the folder isn't back 30 seconds after it begins to stop, it prints the report
-  and exits with 3. Your mailer may still delete files and regions' folders from the outbox.
 
 ## Limits
 
@@ -122,26 +189,26 @@ character or two. Accents count, so `Zoë` and `Zoe` are two people.
 **The search**
 - It doesn't promise the most matches possible, which is NP-hard when officials work several. Nor does it spread
   the work evenly.
-- A chain never forks, so the search doesn't take someone off two covered matches to cover one. If Ann holds
-  offers for two youth matches and is the only one with the grade for an adult match, that stays unfilled,
-  though Bo is free to take both of hers.
+- It follows chains of reassignments, and a chain never forks. So it doesn't take someone off two covered matches
+  to cover one. If Ann holds offers for two youth matches and is the only one with the grade for an adult match,
+  that stays unfilled, though Bo is free to take both of hers.
 - It can also miss a chain, even a short one, as it fills a crew's slots one at a time, and tries only the
   shortest way to reopen a slot. In all, about 1 in 13 small, crowded weekends has, at some point, a match that
   a rearrangement could cover.
-- Every line that counts, other than an acceptance, costs one rematch. That takes about 30 ms with 600 matches and
-  too few officials, and about 0.1 s with 1,000. It grows fastest when many matches share a kickoff. With just
+- Every line that counts, other than an acceptance, costs one more search. That takes about 30 ms with 600 matches
+  and too few officials, and about 0.1 s with 1,000. It grows fastest when many matches share a kickoff. With just
   three kickoffs and crews of three, it can take 0.4 s with 600 matches and 4 s with 1,200.
 
-## What's certain
+## What is proved, and what is only tested
 Here the *slate* is the command's working record of who is offered, or has accepted, each slot. A match is
 *covered* when all its slots are offered or accepted. A *path* is a chain of reassignments that covers one more
-match, and a *sitting* is one run of the command.
+match, and a *rematch* applies paths until it finds no more.
 
-The proofs stop short of these jobs, which are only tested:
-- Reading JSON, dates and lines of input, and deciding which lines are skipped or ignored, as when one is
-  cut short.
-- Keeping the slate and the log in step, as in a reply fixing the very slot that its offer named.
-- **Writing the report,** the wording of messages, and reading and writing the folder's files.
+The proofs stop short of three jobs.
+- Reading JSON, dates and lines of input is only tested. So is deciding which lines are skipped or ignored, as
+  when one is cut short.
+- Keeping the slate and the log in step is only tested, as in a reply fixing the very slot that its offer named.
+- **Writing the report is only tested,** as are the wording of messages, and reading and writing the folder's files.
 
 **Proved of the slate**
 - Nobody is in a match with a team or club that they conflict with, above their grade, outside their hours,
@@ -198,13 +265,19 @@ The proofs stop short of these jobs, which are only tested:
 - The open offers that a change to a match undoes are withdrawn before the change is logged.
 
 **Only tested**
-- That the open offers are just the slate's, so that nobody holds two that clash. In generated sittings,
-  and in some where saves and sends fail, the rules are checked on the log at each step, and on the
-  messages in the order that they arrive. At the end, what officials were told has to match the slate
-  and the report, down to the time and venue that each accepted.
-- That a valid line is applied, even just before a signal, Ctrl-C or a hang-up, and that a run after a crash
-  finishes the job.
-- Who is asked first, that a moved match is tried first, and that withdrawals come before the new offers.
-- The reasons in the report, the command line, and that a refused weekend file leaves the folder alone.
-- That the search finds paths. In generated weekends it's compared with a model that tries every chain, and
-  it can miss even a short one.
+- The open offers are just the slate's, so nobody holds two that clash. In generated sittings, and in some where
+  saves and sends fail, the rules are checked on the log at each step, and on the messages in the order that they
+  arrive. At the end, what officials were told has to match the slate and the report, down to the time and venue
+  that each accepted.
+- A valid line is applied, even just before a signal, Ctrl-C or a hang-up, and a run after a crash finishes the job.
+- Officials are asked in the order that NOTES.md gives, a moved match is tried first, and withdrawals come before
+  the new offers.
+- The report gives the right reasons, and a wrong command line is refused. A refused weekend file leaves the folder
+  alone, and any refused run leaves its log as it was.
+- The search finds paths, within the limits above. In generated weekends it's compared with a model that tries
+  every chain.
+
+## Working on it
+[SPEC.md](SPEC.md) is the owner's brief, and [NOTES.md](NOTES.md) has the rules that must always hold and the finer
+ones. A change has to pass `stet prove --thorough`, and then `stet test --thorough --scripts`. The tests of the
+whole command are in src/command/, by subject, and the scripts in test/ try the built program.
